@@ -1,0 +1,49 @@
+// Flows and areas, kept as whole millionths of their unit so that they add up exactly.
+import decimal
+
+const places = 6
+
+// Millionths of a cubic metre per second. It's negative where a river runs backward.
+pub type Flow = Int
+
+// Millionths of a square kilometre.
+pub type Area = Int where it >= 0
+
+// Reads a number such as 12.5 or 1.25e1, to the nearest millionth.
+pub fn read(text: Str) -> Int? {
+  if decimal.read(text, places) is some(exact) { return exact }
+  number = try text.to_float()
+  (number * 1e6).round().to_int()
+}
+
+pub fn read_area(text: Str) -> Area? { Area.of(try read(text)) }
+
+// Rounds to `shown` places, with halves away from zero.
+fn rounded(millionths: i128, shown: decimal.Places) -> Text {
+  require shown <= places
+
+  step = i128(10.pow(places - shown))
+  half = if millionths < 0 { -step / 2 } else { step / 2 }
+  decimal.text((millionths + half) / step, shown).with_commas()
+}
+
+// An amount that would round to nothing is given in full, so that only zero looks like zero.
+fn text(millionths: i128, shown: decimal.Places) -> Text {
+  short = rounded(millionths, shown)
+  if millionths != 0 and short == rounded(0, shown) {
+    rounded(millionths, places).without_trailing_zeros()
+  } else {
+    short
+  }
+}
+
+pub fn flow_text(flow: i128) -> Text { text(flow, 3) }
+pub fn area_text(area: i128) -> Text { text(area, 1) }
+
+expect read("12.5") == 12_500_000 and read("-1.25e1") == -12_500_000
+expect read("0.30000000000000004") == 300_000 and read("0.0000006") == 1
+expect read(each("", "high", "1,5", "NaN", "inf", "1e300")) is none
+expect read_area("0") == 0 and read_area("-1") is none
+expect flow_text(1_234_567_500) == "1,234.568" and flow_text(-1_500) == "-0.002"
+expect flow_text(0) == "0.000" and flow_text(400) == "0.0004" and flow_text(-1) == "-0.000001"
+expect area_text(99_950_000) == "100.0"

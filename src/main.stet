@@ -1,0 +1,56 @@
+// upstream REACHES
+//
+// Browses stream gauges along the river network.
+import cli
+import io
+import screen_io { ScreenIo }
+import system
+import terminal
+import extra/term_ui as ui
+import ./reaches { Reaches }
+import ./sheet { Mistake }
+import ./view
+
+// Browses stream gauges along the river network.
+data Options {
+  reaches: cli.File,  // CSV with reach, river, flows_into and area_km2
+}
+
+Options is cli.Cli { reaches as "REACHES" }
+
+// How long the program has to finish after a signal such as SIGTERM.
+const time_to_stop = 5s
+
+type Failure { message: Text }
+
+fn read_file<T: Owned>(file: cli.File, parse: fn(Str) -> T fails Mistake) -> T {
+  path = file.path()
+  text = io.read_text(path) catch e { fail Failure { message: "{e.unquoted()}" } }
+  parse(text) catch e {
+    fail Failure { message: "{path.display()}, line {e.line}: {e.message}" }
+  }
+}
+
+fn browse(loaded: Reaches) -> ui.Ending {
+  (ending, received) = terminal.full_screen(time_to_stop, screen => with ScreenIo = screen.io() {
+    ui.run_without_undo(view: (edit provider) => with ui.View = edit provider { view.show(loaded) })
+  }) catch e {
+    fail Failure { message: "can't use the terminal: {e}" }
+  }
+
+  // If a signal stopped the program, it exits by that signal once main has returned.
+  if received is some(signal) { Signals.exit_with_signal(signal) }
+  ending
+}
+
+fn main() -> u8 {
+  options = cli.read<Options>("upstream") catch e { return cli.report(e) }
+  ending = browse(read_file(options.reaches, text => reaches.parse(text))) catch e {
+    return io.report(1, "upstream: {system.unquoted_line(e.message)}")
+  }
+
+  match ending {
+    :quit => 0
+    :interrupted => 130  // as a shell reports Ctrl-C
+  }
+}

@@ -1,0 +1,39 @@
+const header = "reach,river,flows_into,area_km2\n"
+
+fn refusal(text: Str) -> Text {
+  _ = parse(text) catch e { return "{e.line}: {e.message}" }
+  "accepted"
+}
+
+test "a reach can flow into one that's listed later" {
+  reaches = parse(header + "a,Alder,b,10\nb,Alder,,25.5\n")
+  expect reaches.all == [
+    Reach { id: "a", river: "Alder", area: 10_000_000, into: 1, line: 2 },
+    Reach { id: "b", river: "Alder", area: 25_500_000, into: none, line: 3 },
+  ]
+  expect reaches.find("b") == 1 and reaches.find("c") is none
+}
+
+test "a spreadsheet's export is read, whatever its columns' order" {
+  reaches = parse("\u{feff}Area_km2, Reach ,Note,River,Flows_Into\r\n3, 007 ,x,\"Ill, Upper\",\r\n")
+  expect reaches.all
+    == [Reach { id: "007", river: "Ill, Upper", area: 3_000_000, into: none, line: 2 }]
+}
+
+test "what isn't a river network is refused, with its line" {
+  expect refusal(header) == "1: there are no reaches"
+  expect refusal("reach,river,area_km2\n") == "1: the header has no column named flows_into"
+  expect refusal(header + ",A,,1") == "2: reach is blank"
+  expect refusal(header + "a,A,,") == "2: area_km2 is blank"
+  expect refusal(header + "a,A,,-1") == `2: "-1" isn't a drainage area`
+  expect refusal(header + "a,A,,1\na,B,,1") == "3: reach a is already on line 2"
+  expect refusal(header + "a,A,z,1")
+    == "2: reach a flows into z, which isn't listed (an outlet's is blank)"
+  expect refusal(header + "a,\"A,,1") == "2: a quote isn't closed"
+}
+
+test "a loop is refused, and a reach that's in it is named" {
+  expect refusal(header + "a,A,a,1") == "2: reach a flows back into itself"
+  expect refusal(header + "sea,A,,1\nfeeder,A,b,1\nb,A,c,1\nc,A,b,1")
+    == "4: reach b flows back into itself"
+}
