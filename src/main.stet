@@ -1,4 +1,4 @@
-// upstream REACHES
+// upstream REACHES GAUGES
 //
 // Browses stream gauges along the river network.
 import cli
@@ -7,16 +7,19 @@ import screen_io { ScreenIo }
 import system
 import terminal
 import extra/term_ui as ui
-import ./reaches { Reaches }
+import ./gauges
+import ./network { Network }
+import ./reaches
 import ./sheet { Mistake }
 import ./view
 
 // Browses stream gauges along the river network.
 data Options {
   reaches: cli.File,  // CSV with reach, river, flows_into and area_km2
+  gauges: cli.File,   // CSV with gauge, name, reach and, if you like, area_km2
 }
 
-Options is cli.Cli { reaches as "REACHES" }
+Options is cli.Cli { reaches as "REACHES", gauges as "GAUGES" }
 
 // How long the program has to finish after a signal such as SIGTERM.
 const time_to_stop = 5s
@@ -31,7 +34,12 @@ fn read_file<T: Owned>(file: cli.File, parse: fn(Str) -> T fails Mistake) -> T {
   }
 }
 
-fn browse(loaded: Reaches) -> ui.Ending {
+fn load(options: Options) -> Network {
+  listed = read_file(options.reaches, text => reaches.parse(text))
+  Network.new(listed, read_file(options.gauges, text => gauges.parse(text, listed)))
+}
+
+fn browse(loaded: Network) -> ui.Ending {
   (ending, received) = terminal.full_screen(time_to_stop, screen => with ScreenIo = screen.io() {
     ui.run_without_undo(view: (edit provider) => with ui.View = edit provider { view.show(loaded) })
   }) catch e {
@@ -45,7 +53,7 @@ fn browse(loaded: Reaches) -> ui.Ending {
 
 fn main() -> u8 {
   options = cli.read<Options>("upstream") catch e { return cli.report(e) }
-  ending = browse(read_file(options.reaches, text => reaches.parse(text))) catch e {
+  ending = browse(load(options)) catch e {
     return io.report(1, "upstream: {system.unquoted_line(e.message)}")
   }
 

@@ -8,10 +8,11 @@ const quit = "\x11"
 fn disk_with_files() -> FakeDisk {
   var disk = FakeDisk.new()
   disk.files["reaches.csv"] = copy "reach,river,flows_into,area_km2\na,Alder,,10\n".bytes
+  disk.files["gauges.csv"] = copy "gauge,name,reach\n1,Weir,a\n".bytes
   disk
 }
 
-with Env = FakeEnv { vars: Map(), arguments: ["reaches.csv"] },
+with Env = FakeEnv { vars: Map(), arguments: ["reaches.csv", "gauges.csv"] },
   Fs, Disk = disk_with_files(),
   Log = FakeLog.new(),
   Signals = FakeSignals.new(),
@@ -23,7 +24,7 @@ test "the files are shown until Ctrl-Q, and the terminal is put back" {
   run_as_written()  // If the key were lost, the program would rightly keep running.
   Stdin.after(1s, quit)
   expect main() == 0 and Terminal.mode is :normal
-  expect Stdout.out.contains("Alder")
+  expect Stdout.out.contains("Alder") and Stdout.out.contains("Weir")
 }
 
 test "Ctrl-C isn't a success" {

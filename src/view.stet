@@ -1,12 +1,12 @@
 // What the screen shows, and what each key does.
 import extra/term_ui as ui
 import ./amount
-import ./reaches { Reaches }
+import ./network { Network }
 
-pub fn show(loaded: Reaches) {
-  ui.panel("Reaches", () => ui.scroll_list("reaches", loaded.all.size, item: at => {
-    reach = loaded.all[at]
-    ui.label("{reach.id}  {reach.river}  {amount.area_text(reach.area)} km²")
+pub fn show(net: Network) {
+  ui.panel("Stops", () => ui.scroll_list("stops", net.stops.size, item: at => {
+    stop = net.stops[at]
+    ui.label("{stop.id}  {stop.title()}  {amount.area_text(stop.area)} km²")
   }))
 
   if ui.is_pressed(:char('q'), mods: :ctrl, help: "quit") { ui.quit() }

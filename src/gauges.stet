@@ -1,0 +1,28 @@
+// The stream gauges, as the file lists them.
+import ./amount { Area }
+import ./reaches { Reaches }
+import ./sheet
+
+pub data Gauge {
+  id: Text,
+  name: Text,
+  reach: Size,
+  area: Area?,  // none if it's at the reach's lower end
+}
+
+pub fn parse(text: Str, known: Reaches) -> List<Gauge> {
+  var all = List<Gauge>(), lines = Map<Text, Size>()
+  sheet.each_row(text, ["gauge", "name", "reach", "area_km2"], optional: ["area_km2"], row => {
+    id = row.filled_cell(0)
+    if lines.get(id) is some(line) { fail row.mistake("gauge {id} is already on line {line}") }
+    lines[id] = row.line()
+
+    reach_id = row.filled_cell(2)
+    reach = known.find(reach_id)
+      else fail row.mistake("gauge {id} is on reach {reach_id}, which isn't among the reaches")
+    area: Area? = if row.cell(3).is_empty() { none } else { row.area(3) }
+    all.push(Gauge { id, name: row.cell(1), reach, area })
+  })
+
+  all
+}

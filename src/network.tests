@@ -1,0 +1,69 @@
+import ./fixtures { model_from, network_from, sample_network, stop_of }
+
+const reach_header = "reach,river,flows_into,area_km2\n"
+const gauge_header = "gauge,name,reach,area_km2\n"
+
+fn ids(net: Network) -> Text { net.stops.map(stop => stop.id).join(" ") }
+
+fn river_of(net: Network, id: Str) -> Text {
+  mouth = net.stops[stop_of(net, id)].river else return "the sea"
+  net.stops[mouth].id
+}
+
+test "each river runs from its source to its mouth, with its tributaries where they join" {
+  expect ids(sample_network())
+    == "1010 1020 1025 F1 1030 M2 D1 1040 2010 2020 K1 L1 T2 U1 2030 B3 1050 1060 R1 A5 S1 3010 C2"
+}
+
+test "rivers that share a name are kept apart" {
+  net = sample_network()
+  expect net.stops.filter(stop => stop.name == "Mill Creek").map(stop => river_of(net, stop.id))
+    == ["A5", "B3", "C2"]
+  expect river_of(net, "1020") == "M2" and river_of(net, "2020") == "K1"
+}
+
+test "where two rivers of one name meet, the larger carries on" {
+  net = network_from(
+    reach_header + "small,Mill,low,1\nlarge,MILL,low,2\nother,Alder,low,9\nlow,Mill,,20",
+    gauge_header + "s,,small,\nl,,large,",
+  )
+  expect river_of(net, "l") == "low" and river_of(net, "s") == "small"
+}
+
+test "gauges on one reach are ordered by area, and then as they're listed" {
+  net = network_from(
+    reach_header + "a,Alder,,10",
+    gauge_header + "end,,a,\nlow,,a,11\nold,,a,5\nnew,,a,5\ntop,,a,2",
+  )
+  expect ids(net) == "top old new low end a"
+}
+
+test "a gauge is above just the stops that the files' links lead to" (seed: u64) {
+  model = model_from(seed)
+  net = model.network()
+  for upper, gauge in model.gauges {
+    from = stop_of(net, "g{upper}")
+    for lower in 0..model.gauges.size {
+      expect net.drainage.is_above(from, stop_of(net, "g{lower}"))
+        == model.drains_through(upper, lower)
+    }
+
+    for reach in 0..model.reaches.size {
+      mouth = net.stops.find_where(stop => stop.id == "r{reach}") else continue
+      expect net.drainage.is_above(from, mouth) == model.leads_to(gauge.reach, reach)
+    }
+  }
+}
+
+test "a gauge's river runs from it to the mouth under one name" (seed: u64) {
+  model = model_from(seed)
+  net = model.network()
+  for at, gauge in model.gauges {
+    mouth = river_of(net, "g{at}")
+    var reach = gauge.reach
+    while "r{reach}" != mouth {
+      reach = model.reaches[reach].into else panic("{mouth} isn't downstream")
+      expect model.reaches[reach].name == model.reaches[gauge.reach].name
+    }
+  }
+}
