@@ -1,5 +1,6 @@
 // Networks for the tests: the sample, and generated ones with a plain model of where water goes.
 import random
+import time { Date }
 import ./gauges
 import ./network { Network }
 import ./reaches
@@ -23,6 +24,8 @@ pub fn sample_network() -> Network {
 pub fn stop_of(net: Network, id: Str) -> Size {
   net.stops.find_where(stop => stop.id == id) else panic("there's no stop {id}")
 }
+
+pub fn march(day: Int) -> Date { Date.of(2026, 3, day) else panic("March has no day {day}") }
 
 pub data ModelReach { into: Size?, name: Int, area: Int }
 pub data ModelGauge { reach: Size, area: Int? }

@@ -1,0 +1,55 @@
+import ./fixtures { march, sample_network, stop_of }
+
+fn parse_rows(rows: Str, missing: [Text] = []) -> Flows {
+  parse("gauge,date,flow_m3s\n{rows}", sample_network(), missing)
+}
+
+// Returns gauge 1010's reading for a day, if the file has this for its flow.
+fn reading(cell: Str, missing: [Text] = []) -> Flow? {
+  parse_rows("1010,2026-03-01,{cell}", missing).on(stop_of(sample_network(), "1010"), march(1))
+}
+
+fn refusal(rows: Str) -> Text {
+  _ = parse_rows(rows) catch e { return "{e.line}: {e.message}" }
+  "accepted"
+}
+
+test "zero and backward flows are readings, and gaps aren't" {
+  expect reading("0") == 0 and reading("-1.5") == -1_500_000
+  expect reading(each("", " ", "NA", "nan")) is none
+}
+
+test "a file's own marks for a missing reading can be named" {
+  expect reading(each("Ice", "-9999", "-9999.00"), ["Ice", "-9999"]) is none
+  expect reading("2", ["Ice", "-9999"]) == 2_000_000
+  expect reading("Eqp", ["Ice"]) fails Mistake { line: 2, .. }
+}
+
+test "a flow that can't be trusted is refused" {
+  expect refusal("") == "1: there are no flows"
+  expect refusal("A5,2026-03-01,1") == "2: gauge A5 isn't among the gauges"
+  expect refusal("1010,2026-02-30,1") == `2: "2026-02-30" isn't a date such as 2026-03-31`
+  expect refusal("1010,2026-03-01,Ice")
+    == `2: "Ice" isn't a flow (if it means no reading, use --missing)`
+  expect refusal("1010,2026-03-01,1\n1010,2026-03-02,1\n1010,2026-03-01,2")
+    == "4: gauge 1010 has a different flow for 2026-03-01 on line 2"
+}
+
+test "each reading is found, whatever the rows' order or repeats" (rows: List<(Bool, u8)>) {
+  net = sample_network()
+  var text = "3010,2026-03-05,\n", days: List<Int> = [5]
+  for (is_first, draw) in rows {
+    day = Int(draw % 9) + 1
+    text.add(if is_first { "1010,{march(day)},{day}\n" } else { "1020,{march(day)},0\n" })
+    days.push(day)
+  }
+
+  flows = parse_rows(text)
+  expect flows.first_day.day == days.min() and flows.last_day.day == days.max()
+  for day in 1..=10 {
+    is_listed = rows.any(((is_first, draw)) => is_first and draw % 9 + 1 == day)
+    expected: Flow? = if is_listed { day * 1_000_000 } else { none }
+    expect flows.on(stop_of(net, "1010"), march(day)) == expected
+    expect flows.on(stop_of(net, "3010"), march(day)) is none
+  }
+}
