@@ -28,6 +28,11 @@ pub type Drainage {
     }
   }
 
+  // Basins nest.
+  claim every lower, first in @first {
+    every upper in first..lower { first <= @first[upper] }
+  }
+
 // Returns none if the places aren't numbered as this module needs.
 pub fn Drainage.of(take next: List<Size?>) -> Drainage? {
   claim if result is some(drainage) { drainage.next == old next }
@@ -67,6 +72,12 @@ pub fn Drainage.of(take next: List<Size?>) -> Drainage? {
     every upper in 0..next.size {
       if drains_through(next, upper, lower) { start <= upper }
     }
+  } by {
+    basins_nest(next, first, upper, lower)
+  }
+
+  prove every lower, start in first {
+    every upper in start..lower { start <= first[upper] }
   } by {
     basins_nest(next, first, upper, lower)
   }

@@ -1,12 +1,14 @@
 // Networks for the tests: the sample, and generated ones with a plain model of where water goes.
 import random
 import time { Date }
+import ./flows { Flows }
 import ./gauges
 import ./network { Network }
 import ./reaches
 
 pub const sample_reaches: [u8] = embed "../sample/reaches.csv"
 pub const sample_gauges: [u8] = embed "../sample/gauges.csv"
+pub const sample_days: [u8] = embed "../sample/flows.csv"
 
 pub fn network_from(reach_file: Str, gauge_file: Str) -> Network {
   {
@@ -19,6 +21,10 @@ pub fn network_from(reach_file: Str, gauge_file: Str) -> Network {
 
 pub fn sample_network() -> Network {
   network_from(sample_reaches.utf8_lossy(), sample_gauges.utf8_lossy())
+}
+
+pub fn sample_flows(net: Network) -> Flows {
+  flows.parse(sample_days.utf8_lossy(), net) catch e { panic("line {e.line}: {e.message}") }
 }
 
 pub fn stop_of(net: Network, id: Str) -> Size {

@@ -1,0 +1,111 @@
+// Finds the gauges that feed a stop on a given day.
+import time { Date }
+import ./amount { Flow }
+import ./drainage { drains_through }
+import ./flows { Flows }
+import ./network { Network }
+
+// A gauge above the stop. It's counted if it has a flow.
+pub data Source {
+  stop: Size,
+  flow: Flow?,
+  stands_in_for: Size?,  // none if it's one of the stop's nearest gauges
+}
+
+pub spec fn is_above(net: Network, upper: Int, lower: Int) -> Bool {
+  drains_through(net.drainage.next, upper, lower)
+}
+
+pub spec fn is_gauge(net: Network, stop: Int) -> Bool {
+  0 <= stop < net.stops.size and net.stops[stop].kind is :gauge
+}
+
+// Returns the nearest gauges above `stop`. Each that has no reading is followed by the gauges above
+// it, as far up each branch as the first that has one.
+pub fn find(net: Network, readings: Flows, day: Date, stop: Size) -> List<Source> {
+  require stop < net.stops.size
+
+  // Each is a gauge above the stop, with its own reading for the day.
+  claim every source in result {
+    is_gauge(net, source.stop)
+      and is_above(net, source.stop, stop)
+      and source.flow == readings.on(source.stop, day)
+  }
+
+  // No water is counted twice: no gauge is repeated, and none drains through one that's counted.
+  claim every i, a in result {
+    every j, b in result {
+      (i == j or a.stop != b.stop) and not (b.flow is not none and is_above(net, a.stop, b.stop))
+    }
+  }
+
+  // No water is left out: each gauge above is listed, or drains through one that's counted.
+  claim every upper in 0..net.stops.size {
+    if is_gauge(net, upper) and is_above(net, upper, stop) { is_covered(net, result, upper) }
+  }
+
+  // A gauge is a stand-in just if there's another between it and the stop. It then names the
+  // nearest gauge that it drains through, which is listed as having no reading.
+  claim every source in result { is_explained(net, result, source, stop) }
+
+  first = net.drainage.first
+  var found = List<Source>(), silent: Size? = none, end = stop
+  while end > first[stop] {
+    invariant every source in found {
+      end <= source.stop and (source.flow is none or end <= first[source.stop])
+    }
+
+    invariant every i, a in found {
+      every j, b in found {
+        (i == j or a.stop != b.stop)
+          and not (b.flow is not none and first[b.stop] <= a.stop < b.stop)
+      }
+    }
+
+    invariant if silent is some(gauge) {
+      end <= gauge < stop and found.has(Source { stop: gauge, flow: none, stands_in_for: none })
+    }
+
+    // Any gauge that's been passed, and has more of its basin to come, is in the silent one's.
+    invariant every passed in end..stop {
+      if is_gauge(net, passed) and first[passed] < end {
+        silent is some(gauge) and first[gauge] <= first[passed]
+      }
+    }
+
+    invariant every source in found { is_explained(net, found, source, stop) }
+
+    at = end - 1
+    end = at
+    if net.stops[at].kind is not :gauge { continue }
+
+    if silent is some(gauge) and at < first[gauge] { silent = none }
+    flow = readings.on(at, day)
+    found.push(Source { stop: at, flow, stands_in_for: silent })
+    if flow is not none {
+      end = first[at]  // Its reading includes all the water from above it.
+    } else if silent is none {
+      silent = at
+    }
+  }
+
+  found
+}
+
+pub spec fn is_covered(net: Network, found: [Source], gauge: Int) -> Bool {
+  any source in found {
+    source.stop == gauge or (source.flow is not none and is_above(net, gauge, source.stop))
+  }
+}
+
+pub spec fn is_explained(net: Network, found: [Source], source: Source, stop: Int) -> Bool {
+  match source.stands_in_for {
+    some(silent) => is_above(net, source.stop, silent)
+      and found.has(Source { stop: silent, flow: none, stands_in_for: none })
+    none => every between in 0..net.stops.size {
+      not (is_gauge(net, between)
+        and is_above(net, source.stop, between)
+        and is_above(net, between, stop))
+    }
+  }
+}
