@@ -1,4 +1,4 @@
-// upstream REACHES GAUGES
+// upstream REACHES GAUGES FLOWS
 //
 // Browses stream gauges along the river network.
 import cli
@@ -7,6 +7,8 @@ import screen_io { ScreenIo }
 import system
 import terminal
 import extra/term_ui as ui
+import ./app { App }
+import ./flows
 import ./gauges
 import ./network { Network }
 import ./reaches
@@ -15,11 +17,15 @@ import ./view
 
 // Browses stream gauges along the river network.
 data Options {
-  reaches: cli.File,  // CSV with reach, river, flows_into and area_km2
-  gauges: cli.File,   // CSV with gauge, name, reach and, if you like, area_km2
+  reaches: cli.File,    // CSV with reach, river, flows_into and area_km2
+  gauges: cli.File,     // CSV with gauge, name, reach and, if you like, area_km2
+  flows: cli.File,      // CSV with gauge, date and flow_m3s
+  missing: List<Text>,  // take this flow to mean that there is no reading, such as -9999 or Ice
 }
 
-Options is cli.Cli { reaches as "REACHES", gauges as "GAUGES" }
+Options is cli.Cli {
+  reaches as "REACHES", gauges as "GAUGES", flows as "FLOWS", missing as "--missing MARK"
+}
 
 // How long the program has to finish after a signal such as SIGTERM.
 const time_to_stop = 5s
@@ -34,14 +40,19 @@ fn read_file<T: Owned>(file: cli.File, parse: fn(Str) -> T fails Mistake) -> T {
   }
 }
 
-fn load(options: Options) -> Network {
+fn load(options: Options) -> App {
   listed = read_file(options.reaches, text => reaches.parse(text))
-  Network.new(listed, read_file(options.gauges, text => gauges.parse(text, listed)))
+  net = Network.new(listed, read_file(options.gauges, text => gauges.parse(text, listed)))
+  readings = read_file(options.flows, text => flows.parse(text, net, options.missing))
+  App.new(net, readings)
 }
 
-fn browse(loaded: Network) -> ui.Ending {
+fn browse(take loaded: App) -> ui.Ending {
+  var state = loaded
   (ending, received) = terminal.full_screen(time_to_stop, screen => with ScreenIo = screen.io() {
-    ui.run_without_undo(view: (edit provider) => with ui.View = edit provider { view.show(loaded) })
+    ui.run_without_undo(view: (edit provider) => with ui.View = edit provider {
+      view.show(edit state)
+    })
   }) catch e {
     fail Failure { message: "can't use the terminal: {e}" }
   }

@@ -9,10 +9,11 @@ fn disk_with_files() -> FakeDisk {
   var disk = FakeDisk.new()
   disk.files["reaches.csv"] = copy "reach,river,flows_into,area_km2\na,Alder,,10\n".bytes
   disk.files["gauges.csv"] = copy "gauge,name,reach\n1,Weir,a\n".bytes
+  disk.files["flows.csv"] = copy "gauge,date,flow_m3s\n1,2026-03-01,-9999\n".bytes
   disk
 }
 
-with Env = FakeEnv { vars: Map(), arguments: ["reaches.csv", "gauges.csv"] },
+with Env = FakeEnv { vars: Map(), arguments: ["reaches.csv", "gauges.csv", "flows.csv"] },
   Fs, Disk = disk_with_files(),
   Log = FakeLog.new(),
   Signals = FakeSignals.new(),
@@ -25,6 +26,13 @@ test "the files are shown until Ctrl-Q, and the terminal is put back" {
   Stdin.after(1s, quit)
   expect main() == 0 and Terminal.mode is :normal
   expect Stdout.out.contains("Alder") and Stdout.out.contains("Weir")
+}
+
+test "--missing names a mark for no reading" {
+  run_as_written()
+  Env.arguments = ["reaches.csv", "gauges.csv", "flows.csv", "--missing", "-9999"]
+  Stdin.after(1s, quit)
+  expect main() == 0 and Stdout.out.contains("no reading")
 }
 
 test "Ctrl-C isn't a success" {

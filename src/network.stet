@@ -20,7 +20,11 @@ pub data Stop {
 
 // The stops are in the diagram's order. Each river runs from its source down to its mouth, with
 // each tributary's stops inserted where it joins.
-pub type Network { pub readonly stops: List<Stop>, pub readonly drainage: Drainage }
+pub type Network {
+  pub readonly stops: List<Stop>,
+  pub readonly drainage: Drainage,
+  gauges_before: List<Int>,  // for each stop, and then for the end
+}
   claim @stops.size == @drainage.next.size
 
 pub fn Stop.title(self) -> Str {
@@ -29,6 +33,18 @@ pub fn Stop.title(self) -> Str {
     :gauge => "Unnamed gauge"
     :mouth => "Unnamed stream"
   }
+}
+
+// Returns how many gauges are in a stop's basin, including the stop itself.
+pub fn Network.gauge_count(self, stop: Size) -> Int {
+  @gauges_before[stop + 1] - @gauges_before[@drainage.first[stop]]
+}
+
+// Returns the mouth at which a stop's water leaves the network.
+pub fn Network.outlet(self, stop: Size) -> Size {
+  var at = stop
+  while @stops[at].river is some(mouth) { at = mouth }
+  at
 }
 
 // A reach that's still to be visited, on the way upstream.
@@ -76,7 +92,17 @@ pub fn Network.new(listed: Reaches, stations: [Gauge]) -> Network {
   stops.reverse()
   links.reverse()
   drainage = Drainage.of(links) else panic("the stops are listed basin by basin")
-  Network { stops, drainage }
+  gauges_before = running_gauge_counts(stops)
+  Network { stops, drainage, gauges_before }
+}
+
+fn running_gauge_counts(stops: [Stop]) -> List<Int> {
+  var counts: List<Int> = [0]
+  for at, stop in stops {
+    counts.push(counts[at] + if stop.kind is :gauge { 1 } else { 0 })
+  }
+
+  counts
 }
 
 // Returns the reaches that flow into each reach, the largest first.

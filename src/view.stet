@@ -1,13 +1,14 @@
 // What the screen shows, and what each key does.
 import extra/term_ui as ui
-import ./amount
-import ./network { Network }
+import ./app { App }
+import ./diagram_view
 
-pub fn show(net: Network) {
-  ui.panel("Stops", () => ui.scroll_list("stops", net.stops.size, item: at => {
-    stop = net.stops[at]
-    ui.label("{stop.id}  {stop.title()}  {amount.area_text(stop.area)} km²")
-  }))
+pub fn show(edit state: App) {
+  balance = state.balance(state.cursor())
+  basin = state.net.stops[state.net.outlet(state.cursor())]
+  ui.panel("{state.day} · {basin.title()} basin", height: :fill, () => {
+    diagram_view.show(state, balance.sources)
+  })
 
   if ui.is_pressed(:char('q'), mods: :ctrl, help: "quit") { ui.quit() }
   ui.key_help()

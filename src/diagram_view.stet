@@ -1,0 +1,91 @@
+// Draws the diagram, with each gauge's flow and its part in the selected stop's total.
+import extra/term_ui as ui
+import extra/tui { Frame, Style }
+import ./amount
+import ./app { App }
+import ./diagram { Row }
+import ./sources { Source }
+
+const number_width = 12
+const role_width = 12
+
+// `feeding` has the selected stop's sources.
+pub fn show(state: App, feeding: [Source]) {
+  ui.canvas(draw: (edit frame) => {
+    muted = Style { dim: true }
+    put_figures(edit frame, 0, "flow m³/s", "unmeasured", "", muted)
+
+    all = diagram.rows(state.net, state.viewpoint)
+    shown = diagram.window(all, state.cursor(), max(frame.rows - 1, 0))
+    for at, row in shown { put_row(edit frame, at + 1, state, feeding, row) }
+
+    if shown.first() is some(top) {
+      above = all.partition_point(row => row.stop < top.stop)
+      below = all.size - above - shown.size
+      if shown.size < all.size { frame.put(2, 0, "{above} rows above, {below} below", muted) }
+    }
+  })
+}
+
+fn put_row(edit frame: Frame, line: Size, state: App, feeding: [Source], row: Row) {
+  is_selected = row.stop == state.cursor()
+  (role, color) = role_of(state, feeding, row)
+  is_ungauged = state.net.gauge_count(row.stop) == 0
+  style = Style { color, reverse: is_selected, dim: is_ungauged and not is_selected }
+
+  branches = row.branches()
+  frame.put(0, line, if is_selected { ">" } else { " " }, Style { bold: true })
+  frame.put(2, line, branches, Style { color: :blue })
+
+  start = 3 + tui.display_width(branches)
+  frame.put(start, line, " ".repeat(frame.columns), style)
+  figures_width = if row.shape is :gauge { 2 * number_width } else { 0 }
+  room = max(frame.columns - start - figures_width - role_width, 0)
+  frame.put(start, line, tui.truncate(label(state, row), room), style)
+
+  (flow, unmeasured) = figures(state, row)
+  put_figures(edit frame, line, flow, unmeasured, role, style)
+}
+
+// The figures are placed from the right, so that a long one moves the others and isn't cut.
+fn put_figures(edit frame: Frame, line: Size, flow: Str, rest: Str, role: Str, style: Style) {
+  end = frame.columns - role_width
+  frame.put(end + 2, line, role, style)
+  if flow.is_empty() { return }
+
+  text = " {flow} {rest.pad_start(number_width - 1)}"
+  frame.put(end - tui.display_width(text), line, text, style)
+}
+
+fn label(state: App, row: Row) -> Text {
+  stop = state.net.stops[row.stop]
+  count = state.net.gauge_count(row.stop)
+  match row.shape {
+    :gauge => "{stop.id} {stop.title()}"
+    :outlet => "{stop.title()} (outlet)"
+    :open => stop.title()
+    :folded | :bare if count == 0 => "{stop.title()} (ungauged)"
+    :folded | :bare => "{stop.title()} ({count.with_noun("gauge", "gauges")})"
+  }
+}
+
+// Returns the texts for a row's flow and for the part of it that's unmeasured.
+fn figures(state: App, row: Row) -> (Text, Text) {
+  if row.shape is not :gauge { return ("", "") }
+  flow = state.readings.on(row.stop, state.day) else return ("no reading", "")
+  unmeasured = state.balance(row.stop).unmeasured else panic("it has a reading")
+  (amount.flow_text(flow), amount.flow_text(unmeasured))
+}
+
+fn role_of(state: App, feeding: [Source], row: Row) -> (Text, tui.Color) {
+  if row.shape is :folded {
+    drainage = state.net.drainage
+    count =
+      feeding.count(source => source.flow is not none and drainage.is_above(source.stop, row.stop))
+    if count > 0 { return ("{count} counted", :green) }
+  }
+
+  source = feeding.first_where(each => each.stop == row.stop) else return ("", :usual)
+  if source.flow is none { return ("", :red) }
+  if source.stands_in_for is none { ("counted", :green) } else { ("stands in", :yellow) }
+}
