@@ -3,6 +3,7 @@ import time { Date }
 import ./balance { Balance }
 import ./diagram { Viewpoint }
 import ./flows { Flows }
+import ./moves { Move }
 import ./network { Network }
 
 pub type App {
@@ -10,6 +11,7 @@ pub type App {
   pub readonly readings: Flows,
   pub readonly viewpoint: Viewpoint,
   pub readonly day: Date,
+  pub notice: Text = "",  // why the last key did nothing
 }
 
 // Starts on the last day, at the gauge with the largest basin, or the largest river if there's
@@ -24,3 +26,24 @@ pub fn App.new(take net: Network, take readings: Flows) -> App {
 pub fn App.cursor(self) -> Size { @viewpoint.cursor }
 
 pub fn App.balance(self, stop: Size) -> Balance { Balance.at(@net, @readings, @day, stop) }
+
+pub fn App.move(edit self, move: Move) {
+  match move.target(@net, @viewpoint) {
+    some(stop) => @viewpoint.cursor = stop
+    none => @notice = move.dead_end
+  }
+}
+
+pub fn App.toggle_ungauged(edit self) { @viewpoint.hides_ungauged = not @viewpoint.hides_ungauged }
+
+// Stops at the first or last day that the flows cover.
+pub fn App.step_days(edit self, days: Int) {
+  (first, last) = (@readings.first_day.day_number(), @readings.last_day.day_number())
+  day = Date.from_day_number((@day.day_number() + days).clamp(first, last))
+  if day == @day { @notice = @span_notice() }
+  @day = day
+}
+
+fn App.span_notice(self) -> Text {
+  "The flows run from {@readings.first_day} to {@readings.last_day}."
+}

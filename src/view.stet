@@ -1,15 +1,48 @@
 // What the screen shows, and what each key does.
 import extra/term_ui as ui
+import extra/tui { Style }
 import ./app { App }
 import ./diagram_view
+import ./sources { Source }
+
+const long_step_days = 30
 
 pub fn show(edit state: App) {
-  balance = state.balance(state.cursor())
-  basin = state.net.stops[state.net.outlet(state.cursor())]
-  ui.panel("{state.day} · {basin.title()} basin", height: :fill, () => {
-    diagram_view.show(state, balance.sources)
+  ui.intercept_keys(_ => {
+    state.notice.clear()
+    false
   })
 
-  if ui.is_pressed(:char('q'), mods: :ctrl, help: "quit") { ui.quit() }
-  ui.key_help()
+  balance = state.balance(state.cursor())
+  diagram_panel(edit state, balance.sources)
+  status_line(state)
+
+  if ui.is_pressed(:char('[')) { state.step_days(-1) }
+  if ui.is_pressed(:char(']')) { state.step_days(1) }
+  if ui.is_pressed(:char('{')) { state.step_days(-long_step_days) }
+  if ui.is_pressed(:char('}')) { state.step_days(long_step_days) }
+  if ui.is_pressed(:char('*')) { state.toggle_ungauged() }
+  if ui.is_pressed(:char('q'), mods: :ctrl) { ui.quit() }
+}
+
+fn diagram_panel(edit state: App, feeding: [Source]) {
+  basin = state.net.stops[state.net.outlet(state.cursor())]
+  hidden = if state.viewpoint.hides_ungauged { " · ungauged rivers hidden" } else { "" }
+  ui.panel("{state.day} · {basin.title()} basin{hidden}", width: :fill, height: :fill, () => {
+    ui.control("diagram", width: :fill, height: :fill, _ => diagram_view.show(state, feeding))
+    if ui.is_pressed(:up) { state.move(:upstream) }
+    if ui.is_pressed(:down) { state.move(:downstream) }
+    if ui.is_pressed(:right) { state.move(:into_tributary) }
+    if ui.is_pressed(:left) { state.move(:out_to_mouth) }
+    if ui.is_pressed(:page_up) { state.move(:gauge_above) }
+    if ui.is_pressed(:page_down) { state.move(:gauge_below) }
+  })
+}
+
+fn status_line(state: App) {
+  if not state.notice.is_empty() {
+    return ui.label(state.notice, style: Style { color: :yellow })
+  }
+
+  ui.label("↑↓ along  → tributary  ← out  [ ] day  ^Q quit", style: Style { dim: true })
 }

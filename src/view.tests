@@ -1,6 +1,13 @@
 // A Session runs the view with no terminal.
 import ./fixtures { sample_flows, sample_network }
 
+const up = "\x1b[A"
+const down = "\x1b[B"
+const right = "\x1b[C"
+const left = "\x1b[D"
+const page_up = "\x1b[5~"
+const page_down = "\x1b[6~"
+
 fn sample_app() -> App {
   net = sample_network()
   App.new(net, sample_flows(net))
@@ -34,6 +41,36 @@ test "it opens on the last day at the largest gauge, with the diagram around it"
   expect has_words(screen, "● 1050 Alder at Longmead 14.120 4.730 counted")
   expect has_words(screen, "│ ● 2030 Birch at Eastwick no reading")
   expect has_words(screen, "│ ├─▸ Tarn Beck (ungauged)")
+}
+
+test "the keys move along a river, into a tributary and out again" {
+  expect has_words(screen_after([up, up]), "> ├─╯ Birch River")
+  expect has_words(screen_after([up, up, right]), "> │ ● 2030")
+  expect has_words(screen_after([up + right + up + left + down]), "> ● 1050")
+  expect has_words(screen_after([page_up, page_up, page_up, page_down]), "> ● 1040")
+}
+
+test "a key that can't go on says why, until the next one" {
+  expect screen_after([page_down]).contains("There's no gauge downstream.")
+  expect not screen_after([page_down, up]).contains("There's no gauge")
+}
+
+test "the day can be changed, within those that the flows cover" {
+  expect screen_after(["[[]"]).contains("2026-03-06 ·")
+  expect has_words(screen_after(["\{"]), "Alder at Kingsmill 12.040 0.390")
+  expect screen_after(["\{}]"]).contains("The flows run from 2026-03-01 to 2026-03-07.")
+}
+
+test "the diagram marks the gauges that are counted, and those that stand in" {
+  screen = screen_after([up])
+  expect has_words(screen, "Alder at Crossing 7.160 2.780 counted")
+  expect has_words(screen, "Birch at Stonebridge 2.230 2.230 stands in")
+  expect not has_words(screen, "Alder at Highfell 2.750 2.750 counted")
+}
+
+test "* hides the ungauged rivers, and shows them again" {
+  expect not screen_after(["*"]).contains("Dry Gulch")
+    and screen_after(["**"]).contains("Dry Gulch")
 }
 
 test "a screen of any size can be drawn" (columns: u8, rows: u8) {
