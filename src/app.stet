@@ -11,7 +11,8 @@ pub type App {
   pub readonly readings: Flows,
   pub readonly viewpoint: Viewpoint,
   pub readonly day: Date,
-  pub notice: Text = "",  // why the last key did nothing
+  pub chosen_source: Size = 0,  // the selected row in the list of gauges above
+  pub notice: Text = "",        // why the last key did nothing
 }
 
 // Starts on the last day, at the gauge with the largest basin, or the largest river if there's
@@ -27,9 +28,14 @@ pub fn App.cursor(self) -> Size { @viewpoint.cursor }
 
 pub fn App.balance(self, stop: Size) -> Balance { Balance.at(@net, @readings, @day, stop) }
 
+pub fn App.go_to(edit self, stop: Size) {
+  @viewpoint.cursor = stop
+  @chosen_source = 0
+}
+
 pub fn App.move(edit self, move: Move) {
   match move.target(@net, @viewpoint) {
-    some(stop) => @viewpoint.cursor = stop
+    some(stop) => @go_to(stop)
     none => @notice = move.dead_end
   }
 }

@@ -43,6 +43,8 @@ pub fn Balance.at(net: Network, readings: Flows, day: Date, stop: Size) -> Balan
   Balance { sources: found, flow, accounted, unmeasured, counted_area, nearest_area }
 }
 
+pub fn Balance.has_counted(self) -> Bool { @sources.any(source => source.flow is not none) }
+
 pub spec fn area_if_counted(net: Network, source: Source) -> Int {
   if source.flow is not none and source.stop < net.stops.size {
     net.stops[source.stop].area

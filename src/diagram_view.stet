@@ -3,6 +3,7 @@ import extra/term_ui as ui
 import extra/tui { Frame, Style }
 import ./amount
 import ./app { App }
+import ./details_view
 import ./diagram { Row }
 import ./sources { Source }
 
@@ -79,13 +80,18 @@ fn figures(state: App, row: Row) -> (Text, Text) {
 
 fn role_of(state: App, feeding: [Source], row: Row) -> (Text, tui.Color) {
   if row.shape is :folded {
-    drainage = state.net.drainage
-    count =
-      feeding.count(source => source.flow is not none and drainage.is_above(source.stop, row.stop))
+    count = sources.counted_above(state.net, feeding, row.stop)
     if count > 0 { return ("{count} counted", :green) }
   }
 
   source = feeding.first_where(each => each.stop == row.stop) else return ("", :usual)
-  if source.flow is none { return ("", :red) }
-  if source.stands_in_for is none { ("counted", :green) } else { ("stands in", :yellow) }
+  role = if source.flow is none {
+    ""
+  } else if source.stands_in_for is none {
+    "counted"
+  } else {
+    "stands in"
+  }
+
+  (role, details_view.color_of(source))
 }

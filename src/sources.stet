@@ -92,6 +92,11 @@ pub fn find(net: Network, readings: Flows, day: Date, stop: Size) -> List<Source
   found
 }
 
+// Returns how many of these sources are counted and drain through `stop`.
+pub fn counted_above(net: Network, found: [Source], stop: Size) -> Int {
+  found.count(source => source.flow is not none and net.drainage.is_above(source.stop, stop))
+}
+
 pub spec fn is_covered(net: Network, found: [Source], gauge: Int) -> Bool {
   any source in found {
     source.stop == gauge or (source.flow is not none and is_above(net, gauge, source.stop))

@@ -2,10 +2,14 @@
 import extra/term_ui as ui
 import extra/tui { Style }
 import ./app { App }
+import ./details_view
 import ./diagram_view
 import ./sources { Source }
 
 const long_step_days = 30
+
+// From this width on, the two panels go side by side.
+const wide_screen = 150
 
 pub fn show(edit state: App) {
   ui.intercept_keys(_ => {
@@ -13,8 +17,7 @@ pub fn show(edit state: App) {
     false
   })
 
-  balance = state.balance(state.cursor())
-  diagram_panel(edit state, balance.sources)
+  ui.with_size(children: (columns, rows) => panels(edit state, columns, rows))
   status_line(state)
 
   if ui.is_pressed(:char('[')) { state.step_days(-1) }
@@ -23,6 +26,19 @@ pub fn show(edit state: App) {
   if ui.is_pressed(:char('}')) { state.step_days(long_step_days) }
   if ui.is_pressed(:char('*')) { state.toggle_ungauged() }
   if ui.is_pressed(:char('q'), mods: :ctrl) { ui.quit() }
+}
+
+fn panels(edit state: App, columns: Size, rows: Size) {
+  totals = state.balance(state.cursor())
+  if columns >= wide_screen {
+    ui.row(height: :fill, () => {
+      diagram_panel(edit state, totals.sources)
+      details_view.show(edit state, totals, :fill)
+    })
+  } else {
+    diagram_panel(edit state, totals.sources)
+    details_view.show(edit state, totals, :fixed(max(min(rows / 2, 12), rows / 3)))
+  }
 }
 
 fn diagram_panel(edit state: App, feeding: [Source]) {
@@ -44,5 +60,11 @@ fn status_line(state: App) {
     return ui.label(state.notice, style: Style { color: :yellow })
   }
 
-  ui.label("↑↓ along  → tributary  ← out  [ ] day  ^Q quit", style: Style { dim: true })
+  keys = if ui.has_focus("sources") {
+    "↑↓ choose  Enter go there  Tab diagram  [ ] day  ^Q quit"
+  } else {
+    "↑↓ along  → tributary  ← out  Tab list  [ ] day  ^Q quit"
+  }
+
+  ui.label(keys, style: Style { dim: true })
 }

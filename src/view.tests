@@ -73,6 +73,28 @@ test "* hides the ungauged rivers, and shows them again" {
     and screen_after(["**"]).contains("Dry Gulch")
 }
 
+test "a substitution is shown in full on a standard terminal" {
+  screen = screen_after([up], (80, 24))
+  expect has_words(screen, "Flow 14.120 m³/s = 9.390 from gauges above + 4.730 unmeasured")
+  expect has_words(screen, "Basin 600.0 km²; gauges above miss 35.0% of it, or 210.0 km²")
+  expect has_words(screen, "2030 Birch at Eastwick no reading 240.0 replaced by 1")
+  expect has_words(screen, "↳ 2020 Mill Creek at Hopton no reading 40.0 no stand-in")
+  expect has_words(screen, "↳ 2010 Birch at Stonebridge 2.230 90.0 stands in for 2030")
+}
+
+test "a gauge in the list can be visited, and then the arrows follow the river again" {
+  size = each((80, 50), (160, 40))
+  expect has_words(screen_after([up, "\t", down, down, "\r"], size), "> │ ● 2010")
+  expect has_words(
+    screen_after([up + "\t" + down + down + "\r" + down], size),
+    "> │ ├─╯ Mill Creek",
+  )
+}
+
+test "the list keeps up when the day changes its length" {
+  expect has_words(screen_after([up + "\t" + down + down + down + "[\r"]), "> ● 1040")
+}
+
 test "a screen of any size can be drawn" (columns: u8, rows: u8) {
   _ = screen_after([], (Int(columns), Int(rows)))
 }

@@ -1,0 +1,56 @@
+// Puts a stop's place and its balance into words.
+import decimal
+import ./amount { area_text, flow_text }
+import ./balance { Balance }
+import ./network { Network, Stop }
+
+// Says which river a stop belongs to, in a way that tells it from others of the same name.
+pub fn whereabouts(net: Network, stop: Stop) -> Text {
+  mouth = stop.river else return "ends at an outlet"
+  river = net.stops[mouth]
+  if stop.kind is :mouth { return "joins {river.title()}" }
+  onward = if river.river is some(next) { "joins {net.stops[next].title()}" } else { "outlet" }
+  "on {river.title()} ({river.id}, {onward})"
+}
+
+pub fn flow(stop: Stop, totals: Balance) -> Text {
+  above = flow_text(totals.accounted)
+  if totals.flow is some(own) and totals.unmeasured is some(rest) {
+    return if rest < 0 and totals.has_counted() {
+      "{flow_text(own)} m³/s, which is {flow_text(-rest)} less than the {above} from gauges above"
+    } else {
+      "{flow_text(own)} m³/s = {above} from gauges above + {flow_text(rest)} unmeasured"
+    }
+  }
+
+  here = if stop.kind is :gauge { "no reading" } else { "not measured at the mouth" }
+  if totals.has_counted() { "{here}; {above} m³/s from gauges above" } else { here }
+}
+
+pub fn basin(stop: Stop, totals: Balance) -> Text {
+  whole = "{area_text(stop.area)} km²"
+  match balance.missed(stop.area, totals.counted_area) {
+    :no_area => whole
+    :areas_disagree =>
+      "{whole}, but gauges above drain {area_text(totals.counted_area)}, so check the areas"
+    :share(area, thousandths) =>
+      "{whole}; gauges above miss {percent(thousandths)} of it, or {area_text(area)} km²"
+  }
+}
+
+// Returns none if each of the nearest gauges has a reading.
+pub fn gaps(stop: Stop, totals: Balance) -> Text? {
+  silent = totals.sources.count(source => source.flow is none and source.stands_in_for is none)
+  if silent == 0 { return none }
+
+  stand_ins =
+    totals.sources.count(source => source.flow is not none and source.stands_in_for is not none)
+  var text = "{silent} with no reading, {stand_ins.with_noun("stand-in", "stand-ins")}"
+  if balance.missed(stop.area, totals.nearest_area) is :share(_, thousandths) {
+    text.add("; with no gaps they'd miss {percent(thousandths)}")
+  }
+
+  text
+}
+
+fn percent(thousandths: i128) -> Text { "{decimal.text(thousandths, 1)}%" }
