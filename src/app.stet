@@ -5,14 +5,19 @@ import ./diagram { Viewpoint }
 import ./flows { Flows }
 import ./moves { Move }
 import ./network { Network }
+import ./search { Index }
+
+pub data Search { typed: Text, found: List<Size>, day: Date?, chosen: Size = 0 }
 
 pub type App {
   pub readonly net: Network,
   pub readonly readings: Flows,
+  pub readonly index: Index,
   pub readonly viewpoint: Viewpoint,
   pub readonly day: Date,
   pub chosen_source: Size = 0,  // the selected row in the list of gauges above
-  pub notice: Text = "",        // why the last key did nothing
+  pub search: Search? = none,
+  pub notice: Text = "",  // why the last key did nothing
 }
 
 // Starts on the last day, at the gauge with the largest basin, or the largest river if there's
@@ -21,7 +26,8 @@ pub fn App.new(take net: Network, take readings: Flows) -> App {
   cursor = net.stops.find_max_by(stop => (stop.kind is :gauge, stop.area))
     else panic("a network has an outlet")
   day = readings.last_day
-  App { net, readings, viewpoint: Viewpoint { cursor }, day }
+  index = Index.new(net)
+  App { net, readings, index, viewpoint: Viewpoint { cursor }, day }
 }
 
 pub fn App.cursor(self) -> Size { @viewpoint.cursor }
@@ -46,10 +52,27 @@ pub fn App.toggle_ungauged(edit self) { @viewpoint.hides_ungauged = not @viewpoi
 pub fn App.step_days(edit self, days: Int) {
   (first, last) = (@readings.first_day.day_number(), @readings.last_day.day_number())
   day = Date.from_day_number((@day.day_number() + days).clamp(first, last))
-  if day == @day { @notice = @span_notice() }
+  if day == @day { @notice = span_text(@readings) }
   @day = day
 }
 
-fn App.span_notice(self) -> Text {
-  "The flows run from {@readings.first_day} to {@readings.last_day}."
+pub fn span_text(readings: Flows) -> Text {
+  "The flows run from {readings.first_day} to {readings.last_day}."
+}
+
+pub fn App.search_for(edit self, typed: Str) {
+  @search = Search { typed, found: @index.find(@net, typed), day: Date.parse(typed.trim()) }
+}
+
+// Goes to the chosen stop or the typed day. If there's neither, the search stays open.
+pub fn App.accept_search(edit self) {
+  current = @search else return
+  if current.day is some(day) {
+    if not @readings.covers(day) { return }
+    @day = day
+  } else {
+    @go_to(current.found.get(current.chosen) else return)
+  }
+
+  @search = none
 }

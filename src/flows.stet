@@ -19,6 +19,8 @@ pub fn Flows.on(self, stop: Size, day: Date) -> Flow? {
   if reading.day == day { reading.flow } else { none }
 }
 
+pub fn Flows.covers(self, day: Date) -> Bool { @first_day <= day and day <= @last_day }
+
 // `missing` has the file's own marks for a missing reading, such as -9999 or Ice.
 pub fn parse(text: Str, net: Network, missing: [Text] = []) -> Flows {
   var stops = Map<Text, Size>()

@@ -4,6 +4,7 @@ import extra/tui { Style }
 import ./app { App }
 import ./details_view
 import ./diagram_view
+import ./search_view
 import ./sources { Source }
 
 const long_step_days = 30
@@ -12,8 +13,9 @@ const long_step_days = 30
 const wide_screen = 150
 
 pub fn show(edit state: App) {
-  ui.intercept_keys(_ => {
+  ui.intercept_keys(event => {
     state.notice.clear()
+    if event is :key(:char('q'), :ctrl) { ui.quit() }  // even in a dialog
     false
   })
 
@@ -25,7 +27,21 @@ pub fn show(edit state: App) {
   if ui.is_pressed(:char('{')) { state.step_days(-long_step_days) }
   if ui.is_pressed(:char('}')) { state.step_days(long_step_days) }
   if ui.is_pressed(:char('*')) { state.toggle_ungauged() }
-  if ui.is_pressed(:char('q'), mods: :ctrl) { ui.quit() }
+
+  // Any other character starts a search.
+  ui.on_event(event => {
+    match event {
+      :key(:char('/'), :plain) => state.search_for("")
+      :key(:char(first), :plain) => state.search_for("{first}")
+      :paste(text) => state.search_for(text.words().list().join(" "))
+      else => return false
+    }
+
+    ui.focus("diagram")  // It takes effect when the search closes.
+    true
+  })
+
+  if state.search is not none { search_view.show(edit state) }
 }
 
 fn panels(edit state: App, columns: Size, rows: Size) {
@@ -61,9 +77,9 @@ fn status_line(state: App) {
   }
 
   keys = if ui.has_focus("sources") {
-    "↑↓ choose  Enter go there  Tab diagram  [ ] day  ^Q quit"
+    "type to find  ↑↓ choose  Enter go there  Tab diagram  [ ] day  ^Q quit"
   } else {
-    "↑↓ along  → tributary  ← out  Tab list  [ ] day  ^Q quit"
+    "type to find  ↑↓ along  → tributary  ← out  Tab list  [ ] day  ^Q quit"
   }
 
   ui.label(keys, style: Style { dim: true })

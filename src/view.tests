@@ -95,6 +95,44 @@ test "the list keeps up when the day changes its length" {
   expect has_words(screen_after([up + "\t" + down + down + down + "[\r"]), "> ● 1040")
 }
 
+test "typing lists each river of a name with what it joins, and Enter goes to one" {
+  screen = screen_after(["mill creek"], (80, 24))
+  expect has_words(screen, "M2 Mill Creek joins Alder River 75.0")
+  expect has_words(screen, "K1 Mill Creek joins Birch River 40.0")
+  expect has_words(screen, "S1 Mill Creek joins Cormorant River 15.0")
+
+  chosen = screen_after(["mill creek" + down + down + "\r"])
+  expect chosen.contains("Cormorant River basin") and has_words(chosen, "> ├─╴ Mill Creek")
+}
+
+test "after a search the arrows follow the river, wherever it began" {
+  expect has_words(screen_after([each("", "\t"), "1040\r", down]), "> ├─╯ Birch River")
+}
+
+test "a pasted name is searched for" {
+  expect has_words(screen_after(["\x1b[200~Old Dam\r\x1b[201~", "\r"]), "> │ ● 1020")
+}
+
+test "a search that finds nothing stays open until Esc, and changes nothing" {
+  expect screen_after(["zebra[*\r"]).contains("No river or station matches.")
+  expect screen_after(["zebra[*\r", "\x1b"]) == screen_after([])
+}
+
+test "typing a date goes to that day, if the flows cover it" {
+  expect screen_after(["2026-03-04\r"]).contains("2026-03-04 · Alder River basin")
+  expect screen_after(["2027-03-04\r"]).contains("The flows run from 2026-03-01 to 2026-03-07.")
+
+  // Many stations' ids have eight digits.
+  expect screen_after(["20260304"]).contains("No river or station matches.")
+}
+
+test "Ctrl-Q quits, even during a search" {
+  var state = sample_app(), session = ui.Session.new((80, 24))
+  session.send_keys(each("\x11", "q\x11"))
+  _ = render(edit session, edit state)
+  expect session.has_quit()
+}
+
 test "a screen of any size can be drawn" (columns: u8, rows: u8) {
   _ = screen_after([], (Int(columns), Int(rows)))
 }

@@ -1,0 +1,72 @@
+// The dialog that opens when the user types.
+import extra/term_ui as ui
+import extra/tui { Style }
+import ./amount
+import ./app { App }
+import ./network { Network, Stop }
+import ./summary
+
+// The id column is never cut short, since it may be all that tells two rivers apart.
+fn columns_for(state: App) -> [ui.TableColumn; 4] {
+  [
+    ui.TableColumn { title: "Id", width: :fixed(state.index.longest_id + 2) },
+    ui.TableColumn { title: "Name", width: :weighted(4) },
+    ui.TableColumn { title: "Where", width: :weighted(5) },
+    ui.TableColumn { title: "km²", width: :fixed(11), align: :right },
+  ]
+}
+
+pub fn show(edit state: App) {
+  ui.dialog(
+    "search",
+    "Find a river, a station or a day",
+    width: :percent(96),
+    height: :percent(80),
+    () => {
+      var typed: Text = copy (state.search?.typed else "")
+      is_submitted =
+        ui.text_input("query", edit typed, placeholder: "mill creek, 1030 or {state.day}")
+      if state.search?.typed != typed { state.search_for(typed) }
+
+      ui.separator()
+      results(edit state)
+      ui.label("↑↓ choose  Enter go there  Esc cancel", style: Style { dim: true })
+
+      if is_submitted { state.accept_search() }
+      if ui.is_pressed(:escape) { state.search = none }
+    },
+  )
+}
+
+fn results(edit state: App) {
+  columns = columns_for(state)
+  edit search = state.search else return
+  if search.day is some(day) {
+    ui.text(if state.readings.covers(day) { "Go to {day}." } else { app.span_text(state.readings) })
+    ui.spacer()
+  } else if search.found.is_empty() {
+    ui.text("No river or station matches.")
+    ui.spacer()
+  } else {
+    search.chosen = ui.table_list(
+      "results",
+      columns,
+      search.found.size,
+      search.chosen,
+      takes_focus: false,
+      cell: (row, column) => {
+        text = cell_text(state.net, state.net.stops[search.found[row]], column)
+        ui.label(text, align: columns[column].align)
+      },
+    )
+  }
+}
+
+fn cell_text(net: Network, stop: Stop, column: Size) -> Text {
+  match column {
+    0 => if stop.kind is :gauge { "● {stop.id}" } else { "~ {stop.id}" }
+    1 => stop.title()
+    2 => summary.whereabouts(net, stop)
+    else => amount.area_text(stop.area)
+  }
+}
