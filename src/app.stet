@@ -17,6 +17,7 @@ pub type App {
   pub readonly day: Date,
   pub chosen_source: Size = 0,  // the selected row in the list of gauges above
   pub search: Search? = none,
+  pub is_showing_help: Bool = false,
   pub notice: Text = "",  // why the last key did nothing
 }
 

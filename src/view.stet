@@ -4,6 +4,7 @@ import extra/tui { Style }
 import ./app { App }
 import ./details_view
 import ./diagram_view
+import ./help_view
 import ./search_view
 import ./sources { Source }
 
@@ -27,6 +28,7 @@ pub fn show(edit state: App) {
   if ui.is_pressed(:char('{')) { state.step_days(-long_step_days) }
   if ui.is_pressed(:char('}')) { state.step_days(long_step_days) }
   if ui.is_pressed(:char('*')) { state.toggle_ungauged() }
+  if ui.is_pressed(:char('?')) { state.is_showing_help = true }
 
   // Any other character starts a search.
   ui.on_event(event => {
@@ -42,6 +44,7 @@ pub fn show(edit state: App) {
   })
 
   if state.search is not none { search_view.show(edit state) }
+  if state.is_showing_help { help_view.show(edit state) }
 }
 
 fn panels(edit state: App, columns: Size, rows: Size) {
@@ -77,9 +80,9 @@ fn status_line(state: App) {
   }
 
   keys = if ui.has_focus("sources") {
-    "type to find  ↑↓ choose  Enter go there  Tab diagram  [ ] day  ^Q quit"
+    "type to find  ↑↓ choose  Enter go there  Tab diagram  [ ] day  ? help  ^Q quit"
   } else {
-    "type to find  ↑↓ along  → tributary  ← out  Tab list  [ ] day  ^Q quit"
+    "type to find  ↑↓ along  → tributary  ← out  Tab list  [ ] day  ? help  ^Q quit"
   }
 
   ui.label(keys, style: Style { dim: true })

@@ -133,6 +133,42 @@ test "Ctrl-Q quits, even during a search" {
   expect session.has_quit()
 }
 
+test "? lists the keys" {
+  expect has_words(screen_after(["?"], (80, 24)), "▼ the outlet")
+  expect screen_after(["?", each("?", "\x1b")]) == screen_after([])
+}
+
+test "whatever is pressed, the cursor is in view once the dialogs are closed" (choices: List<u8>) {
+  keys: [Str] = [
+    up,
+    up,
+    down,
+    left,
+    right,
+    page_up,
+    page_down,
+    "\t",
+    "\r",
+    "\x1b",
+    "\x7f",
+    "[",
+    "]",
+    "\{",
+    "*",
+    "?",
+    "/",
+    "m",
+    "0",
+  ]
+  var state = sample_app(), session = ui.Session.new((80, 24))
+  for choice in choices.first_items(25) {
+    session.send_keys(keys[choice % keys.size])
+    screen = render(edit session, edit state)
+    expect state.readings.covers(state.day)
+    expect state.search is not none or state.is_showing_help or screen.contains("│> ")
+  }
+}
+
 test "a screen of any size can be drawn" (columns: u8, rows: u8) {
-  _ = screen_after([], (Int(columns), Int(rows)))
+  _ = screen_after([up, "?", "?mill"], (Int(columns), Int(rows)))
 }
