@@ -1,0 +1,87 @@
+// Runs the built program, PROGRAM, on a terminal of its own, with large and awkward networks.
+import exec
+import io
+import settings
+import tasks
+import extra/tui
+
+const reach_header = "reach,river,flows_into,area_km2\n"
+const gauge_header = "gauge,name,reach\n"
+const flow_header = "gauge,date,flow_m3s\n"
+
+// Types each step's keys, waits for the screen to show its text, and then quits.
+fn play(steps: [(Str, Str)]) {
+  program = settings.program("PROGRAM") else panic("PROGRAM isn't set")
+  options = exec.Start {
+    input: :terminal,
+    output: :terminal,
+    rows: 30,
+    columns: 100,
+    input_permit: exec.any_input(),
+  }
+
+  :started(child) =
+    exec.start("{program} reaches.csv gauges.csv flows.csv", options) else panic("it didn't start")
+  terminal = Exec.stream(child, :input) else panic("it has no terminal")
+  var screen = tui.Pane.new(100, 30, 0)
+  for (keys, wanted) in steps {
+    terminal.add(keys.bytes)
+    while not screen.frame(0).text().contains(wanted) {
+      output = tasks.limit_waits(40s, () => terminal.next()) catch _ { none }
+      _ = screen.push(output else panic("no {wanted} in {screen.frame(0).text()}"))
+    }
+  }
+
+  terminal.add("\x11".bytes)
+  while tasks.limit_waits(40s, () => terminal.next()) is not none {}
+  if exec.wait_for_end(child) is not :exited(0) { panic("it didn't end cleanly") }
+}
+
+// One long river, with a gauged Mill Creek joining each of its reaches. Each creek gives 1 m³/s.
+fn wide_basin() {
+  count = 100_000
+  var reaches = copy reach_header, gauges = copy gauge_header, flows = copy flow_header
+  for at in 1..=count {
+    below = if at == count { "" } else { "main{at + 1}" }
+    reaches.add("main{at},Long River,{below},{2 * at}\ncreek{at},Mill Creek,main{at},1\n")
+    gauges.add("g{at},Creek gauge,creek{at}\n")
+    for day in 1..=5 { flows.add("g{at},2026-03-0{day},1\n") }
+  }
+
+  io.save("reaches.csv", reaches)
+  io.save("gauges.csv", gauges + "last,Estuary,main{count}\n")
+  io.save("flows.csv", flows + "last,2026-03-05,100000.5\n")
+  play([
+    ("", "100,000.500 m³/s = 100,000.000 from gauges above + 0.500 unmeasured"),
+    ("", "gauges above miss 50.0%"),
+    ("[", "no reading; 100,000.000 m³/s from gauges above"),
+    ("mill creek77777\r", "creek77777 Mill Creek ─"),
+    ("\x1b[C", "on Mill Creek (creek77777, joins Long River)"),
+  ])
+}
+
+// A chain in which every reach is a new river with a gauge, and only the top one has a reading.
+fn deep_basin() {
+  count = 100_000
+  var reaches = copy reach_header, gauges = copy gauge_header
+  for at in 1..=count {
+    below = if at == count { "" } else { "r{at + 1}" }
+    reaches.add("r{at},River {at},{below},{at}\n")
+    gauges.add("g{at},Gauge,r{at}\n")
+  }
+
+  io.save("reaches.csv", reaches)
+  io.save("gauges.csv", gauges)
+  io.save("flows.csv", flow_header + "g1,2026-03-01,7\n")
+  play([
+    ("", "no reading; 7.000 m³/s from gauges above"),
+    ("\t\x1b[F", "stands in for g99999"),
+    ("\r", "7.000 m³/s = 0.000 from gauges above"),
+    ("\x1b[6~\x1b[6~", "g3 Gauge ─"),
+  ])
+}
+
+fn main() {
+  wide_basin()
+  deep_basin()
+}
