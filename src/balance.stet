@@ -45,6 +45,11 @@ pub fn Balance.at(net: Network, readings: Flows, day: Date, stop: Size) -> Balan
 
 pub fn Balance.has_counted(self) -> Bool { @sources.any(source => source.flow is not none) }
 
+// Returns how many of the nearest gauges have no reading.
+pub fn Balance.gap_count(self) -> Int {
+  @sources.count(source => source.flow is none and source.stands_in_for is none)
+}
+
 pub spec fn area_if_counted(net: Network, source: Source) -> Int {
   if source.flow is not none and source.stop < net.stops.size {
     net.stops[source.stop].area

@@ -8,13 +8,13 @@ import ./diagram { Row }
 import ./sources { Source }
 
 const number_width = 12
-const role_width = 12
+const role_width = 11
 
 // `feeding` has the selected stop's sources.
 pub fn show(state: App, feeding: [Source]) {
   ui.canvas(draw: (edit frame) => {
     muted = Style { dim: true }
-    put_figures(edit frame, 0, "flow m³/s", "unmeasured", "", muted)
+    put_figures(edit frame, 0, "flow m³/s", "unmeasured ", "", muted)
 
     all = diagram.rows(state.net, state.viewpoint)
     shown = diagram.window(all, state.cursor(), max(frame.rows - 1, 0))
@@ -51,7 +51,7 @@ fn put_row(edit frame: Frame, line: Size, state: App, feeding: [Source], row: Ro
 // The figures are placed from the right, so that a long one moves the others and isn't cut.
 fn put_figures(edit frame: Frame, line: Size, flow: Str, rest: Str, role: Str, style: Style) {
   end = frame.columns - role_width
-  frame.put(end + 2, line, role, style)
+  frame.put(end + 1, line, role, style)
   if flow.is_empty() { return }
 
   text = " {flow} {rest.pad_start(number_width - 1)}"
@@ -74,8 +74,10 @@ fn label(state: App, row: Row) -> Text {
 fn figures(state: App, row: Row) -> (Text, Text) {
   if row.shape is not :gauge { return ("", "") }
   flow = state.readings.on(row.stop, state.day) else return ("no reading", "")
-  unmeasured = state.balance(row.stop).unmeasured else panic("it has a reading")
-  (amount.flow_text(flow), amount.flow_text(unmeasured))
+  totals = state.balance(row.stop)
+  unmeasured = totals.unmeasured else panic("it has a reading")
+  gap_mark = if totals.gap_count() > 0 { "†" } else { " " }
+  (amount.flow_text(flow), amount.flow_text(unmeasured) + gap_mark)
 }
 
 fn role_of(state: App, feeding: [Source], row: Row) -> (Text, tui.Color) {

@@ -20,6 +20,7 @@ const entries: [(Str, Str)] = [
   ("├─▸", "a tributary that's folded until you enter it"),
   ("├─╴", "a tributary with nothing more to show"),
   ("▼", "the outlet"),
+  ("†", "one of the nearest gauges above has no reading"),
 ]
 
 pub fn show(edit state: App) {

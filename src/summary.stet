@@ -16,7 +16,9 @@ pub fn whereabouts(net: Network, stop: Stop) -> Text {
 pub fn flow(stop: Stop, totals: Balance) -> Text {
   above = flow_text(totals.accounted)
   if totals.flow is some(own) and totals.unmeasured is some(rest) {
-    return if rest < 0 and totals.has_counted() {
+    return if not totals.has_counted() {
+      "{flow_text(own)} m³/s, none of it measured above"
+    } else if rest < 0 {
       "{flow_text(own)} m³/s, which is {flow_text(-rest)} less than the {above} from gauges above"
     } else {
       "{flow_text(own)} m³/s = {above} from gauges above + {flow_text(rest)} unmeasured"
@@ -40,7 +42,7 @@ pub fn basin(stop: Stop, totals: Balance) -> Text {
 
 // Returns none if each of the nearest gauges has a reading.
 pub fn gaps(stop: Stop, totals: Balance) -> Text? {
-  silent = totals.sources.count(source => source.flow is none and source.stands_in_for is none)
+  silent = totals.gap_count()
   if silent == 0 { return none }
 
   stand_ins =

@@ -26,7 +26,7 @@ test "a stop's river is told from others of its name" {
 
 test "a flow is split into what's accounted for and what isn't" {
   expect flow_at("1040", 1) == "5.920 m³/s = 3.670 from gauges above + 2.250 unmeasured"
-  expect flow_at("1010", 1) == "2.310 m³/s = 0.000 from gauges above + 2.310 unmeasured"
+  expect flow_at("1010", 1) == "2.310 m³/s, none of it measured above"
   expect flow_at("1040", 5) == "4.100 m³/s, which is 2.860 less than the 6.960 from gauges above"
 }
 

@@ -38,7 +38,7 @@ test "it opens on the last day at the largest gauge, with the diagram around it"
   screen = screen_after([])
   expect has_words(screen, "2026-03-07 · Alder River basin")
   expect has_words(screen, "> ● 1060 Alder at Kingsmill 14.470 0.350")
-  expect has_words(screen, "● 1050 Alder at Longmead 14.120 4.730 counted")
+  expect has_words(screen, "● 1050 Alder at Longmead 14.120 4.730† counted")
   expect has_words(screen, "│ ● 2030 Birch at Eastwick no reading")
   expect has_words(screen, "│ ├─▸ Tarn Beck (ungauged)")
 }

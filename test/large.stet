@@ -76,7 +76,7 @@ fn deep_basin() {
   play([
     ("", "no reading; 7.000 m³/s from gauges above"),
     ("\t\x1b[F", "stands in for g99999"),
-    ("\r", "7.000 m³/s = 0.000 from gauges above"),
+    ("\r", "7.000 m³/s, none of it measured above"),
     ("\x1b[6~\x1b[6~", "g3 Gauge ─"),
   ])
 }
