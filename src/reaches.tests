@@ -20,6 +20,10 @@ test "a spreadsheet's export is read, whatever its columns' order" {
     == [Reach { id: "007", river: "Ill, Upper", area: 3_000_000, into: none, line: 2 }]
 }
 
+test "rows of blank cells are skipped" {
+  expect parse(header + "a,A,,1\n,,,\n , ,,\n").all.size == 1
+}
+
 test "what isn't a river network is refused, with its line" {
   expect refusal(header) == "1: there are no reaches"
   expect refusal("reach,river,area_km2\n") == "1: the header has no column named flows_into"

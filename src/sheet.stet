@@ -41,7 +41,10 @@ pub fn each_row(text: Str, columns: [Str], optional: [Str] = [], handle: fn(Row)
       }
     }
 
-    while reader.next() { handle(Row { reader, positions, names: columns }) }
+    while reader.next() {
+      if reader.row.all(cell => cell.is_blank()) { continue }  // as a spreadsheet leaves at the end
+      handle(Row { reader, positions, names: columns })
+    }
   } catch csv.ParseError(e) {
     fail Mistake { line: e.line, message: "{e.kind.message()}" }
   }
