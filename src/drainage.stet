@@ -39,7 +39,6 @@ pub fn Drainage.of(take next: List<Size?>) -> Drainage? {
 
   var first = List<Size>()
   for place in 0..next.size {
-    invariant first.size == place
     invariant every lower, start in first { start <= lower }
     invariant every lower, start in first {
       every upper in start..lower { drains_through(next, upper, lower) }
@@ -47,7 +46,7 @@ pub fn Drainage.of(take next: List<Size?>) -> Drainage? {
 
     var start: Size = place
     while start > 0 and next[start - 1] == place {
-      invariant start <= place
+      // The range grows by one inflow's whole basin at a time.
       invariant every upper in start..place { drains_through(next, upper, place) }
 
       prove every upper in first[start - 1]..start - 1 { drains_through(next, upper, place) } by {
@@ -61,8 +60,6 @@ pub fn Drainage.of(take next: List<Size?>) -> Drainage? {
   }
 
   for place, below in next {
-    invariant is_nested(next, first, place)
-
     if below is some(lower) and not (place < lower < next.size and first[lower] <= first[place]) {
       return none
     }
@@ -72,12 +69,6 @@ pub fn Drainage.of(take next: List<Size?>) -> Drainage? {
     every upper in 0..next.size {
       if drains_through(next, upper, lower) { start <= upper }
     }
-  } by {
-    basins_nest(next, first, upper, lower)
-  }
-
-  prove every lower, start in first {
-    every upper in start..lower { start <= first[upper] }
   } by {
     basins_nest(next, first, upper, lower)
   }

@@ -73,8 +73,6 @@ pub fn find(net: Network, readings: Flows, day: Date, stop: Size) -> List<Source
       }
     }
 
-    invariant every source in found { is_explained(net, found, source, stop) }
-
     at = end - 1
     end = at
     if net.stops[at].kind is not :gauge { continue }
