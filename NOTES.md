@@ -3,7 +3,7 @@
 ## Open questions
 - SPEC.md gives no file format. The program reads three CSV files, in km² and m³/s.
 - Is a reach's drainage area all the land above it, or only its own? It's taken as all the land above the reach's lower end.
-- Is a negative flow a reading, or a mark for a missing one? It's taken as a reading, since tidal rivers do run backward.
+- Is a negative flow a reading, or a mark for a missing one? It's taken as a reading, since tidal rivers do run backward, unless `--missing` names it.
 
 ## Rules that must always hold
 1. Water is never counted twice: an upstream total never includes both a gauge and another that drains through it.
@@ -12,3 +12,18 @@
 4. The figures add up: the flow and the area accounted for are those of the counted gauges, and the rest is what's unmeasured and missed.
 5. Rivers that share a name are kept apart.
 6. Upstream is really upstream: the keys and the diagram follow the links in my files, and files that don't describe a river network are refused, with the reason.
+
+## Other rules
+- Reaches join at the top of the reach that they flow into, so they're above every gauge on it.
+- Gauges on one reach are ordered by area. Of two with the same area, or with none, the later in the file is downstream.
+- A river is an unbroken run of reaches with one name, ignoring case. Where two of its name flow in, the larger carries it on. A reach with another name or none, such as a lake, ends it.
+- A river is shown with the id of its last reach, which tells it from others of its name. Its mouth has a total for the gauges above, as a gauge does.
+- Totals compare the same day's readings, with no allowance for travel time.
+- A flow of 0 is a reading. If the gauges above give more than a gauge reads, the shortfall is shown as negative.
+- The share missed is by that day's counted gauges. If their areas add up to more than the basin's, the program says so and gives no share.
+- The files are refused, with the line, for a repeated id, an unknown reach or gauge, a loop, a cell that can't be read, two different flows for one gauge and day, or no reaches or flows at all. Ids are matched exactly, so 01 isn't 1.
+- Numbers are kept to a millionth. Flows are shown to three places and areas to one, unless that would show them as zero.
+- It opens on the last day in the flows, at the gauge with the largest basin. The day stays within the flows' first and last.
+- The diagram shows one basin at a time. A tributary that's ungauged or has more than 12 gauges and confluences is folded until the cursor enters it. While ungauged rivers are hidden, only its gauges count. Branches more than 10 deep share a lane.
+- At a river's top confluence, ↑ carries on into the tributary.
+- Search ignores case and accents, and lists exact matches first, and then by basin size among matches that are as good.
