@@ -16,7 +16,7 @@
 ## Other rules
 - Reaches join at the top of the reach that they flow into, so they're above every gauge on it.
 - Gauges on one reach are ordered by area. Of two with the same area, or with none, the later in the file is downstream.
-- A river is an unbroken run of reaches with one name, ignoring case. Where two of its name flow in, the larger carries it on. A reach with another name or none, such as a lake, ends it.
+- A river is an unbroken run of reaches with one name, ignoring case. Where two of its name flow in, the larger carries it on, or the earlier in the file if they're the same size. A reach with another name or none, such as a lake, ends it.
 - A river is shown with the id of its last reach, which tells it from others of its name. Its mouth has a total for the gauges above, as a gauge does.
 - Totals compare the same day's readings, with no allowance for travel time.
 - A flow of 0 is a reading. If the gauges above give more than a gauge reads, the shortfall is shown as negative.

@@ -1,4 +1,5 @@
-import ./fixtures { model_from, network_from, sample_network, stop_of }
+import ./fixtures { network_from, sample_network, stop_of }
+import ./model { model_from }
 
 fn drawn(net: Network, id: Str, hides_ungauged: Bool = false) -> Text {
   viewpoint = Viewpoint { cursor: stop_of(net, id), hides_ungauged }

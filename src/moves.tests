@@ -1,5 +1,6 @@
 import ./diagram
-import ./fixtures { model_from, network_from, sample_network, stop_of }
+import ./fixtures { network_from, sample_network, stop_of }
+import ./model { model_from }
 
 // Returns the stops that one move visits, if it's repeated for as long as it can be.
 fn trail(id: Str, move: Move, hides_ungauged: Bool = false) -> Text {

@@ -1,4 +1,5 @@
-import ./fixtures { model_from, network_from, sample_network, stop_of }
+import ./fixtures { network_from, sample_network, stop_of }
+import ./model { model_from }
 
 const reach_header = "reach,river,flows_into,area_km2\n"
 const gauge_header = "gauge,name,reach,area_km2\n"
@@ -38,19 +39,14 @@ test "gauges on one reach are ordered by area, and then as they're listed" {
   expect ids(net) == "top old new low end a"
 }
 
-test "a gauge is above just the stops that the files' links lead to" (seed: u64) {
+test "a stop is above just the stops that the files' links lead to" (seed: u64) {
   model = model_from(seed)
   net = model.network()
-  for upper, gauge in model.gauges {
-    from = stop_of(net, "g{upper}")
-    for lower in 0..model.gauges.size {
-      expect net.drainage.is_above(from, stop_of(net, "g{lower}"))
+  places = model.places()
+  for upper in places {
+    for lower in places {
+      expect net.drainage.is_above(model.stop(net, upper), model.stop(net, lower))
         == model.drains_through(upper, lower)
-    }
-
-    for reach in 0..model.reaches.size {
-      mouth = net.stops.find_where(stop => stop.id == "r{reach}") else continue
-      expect net.drainage.is_above(from, mouth) == model.leads_to(gauge.reach, reach)
     }
   }
 }
@@ -63,7 +59,26 @@ test "a gauge's river runs from it to the mouth under one name" (seed: u64) {
     var reach = gauge.reach
     while "r{reach}" != mouth {
       reach = model.reaches[reach].into else panic("{mouth} isn't downstream")
-      expect model.reaches[reach].name == model.reaches[gauge.reach].name
+      expect model.reaches[reach].name.equals_no_case_ascii(model.reaches[gauge.reach].name)
     }
   }
+}
+
+test "a river ends just where its name does, or where a larger one of its name joins" (seed: u64) {
+  model = model_from(seed)
+  net = model.network()
+  places = model.places()
+  expect net.stops.map(stop => stop.id).sorted() == places.map(place => model.id(place)).sorted()
+  for place in places {
+    expect net.stops[model.stop(net, place)].river
+      == model.river_of(place).map(mouth => model.stop(net, mouth))
+  }
+}
+
+test "a name's case doesn't break a river, but an accent or a lake does" {
+  net = network_from(
+    reach_header + "a,Rhône,b,1\nb,,c,2\nc,Rhône,d,3\nd,RHÔNE,e,4\ne,Rhone,,5",
+    gauge_header,
+  )
+  expect ids(net) == "a b d e"
 }

@@ -1,6 +1,7 @@
 import random
-import ./fixtures { march, model_from, sample_flows, sample_network, stop_of }
+import ./fixtures { march, sample_flows, sample_network, stop_of }
 import ./flows
+import ./model { model_from }
 
 // Lists the sources by id. One with no reading has a ?, and a stand-in says whom it replaces.
 fn listed(id: Str, day: Int) -> Text {
@@ -41,7 +42,7 @@ test "a stand-in that has no reading is replaced in turn" {
     == "2030, 1040?, 1030? for 1040, 1025 for 1040, 1020? for 1040, 1010 for 1040"
 }
 
-test "the sources are those that the files' links give" (seed: u64) {
+test "the sources of each gauge and mouth are those that the files' links give" (seed: u64) {
   model = model_from(seed)
   net = model.network()
   all = List.filled_by(model.gauges.size, at => at)
@@ -56,21 +57,21 @@ test "the sources are those that the files' links give" (seed: u64) {
   }
 
   readings = flows.parse(text, net)
-  for lower in all {
+  for lower in model.places() {
     var expected = List<Source>()
     for upper in all {
-      between =
-        all.filter(at => model.drains_through(upper, at) and model.drains_through(at, lower))
-      if not model.drains_through(upper, lower) or between.any(at => is_read[at]) { continue }
+      between = model.gauges_between(:gauge(upper), lower)
+      if not model.drains_through(:gauge(upper), lower) { continue }
+      if between.any(place => place is :gauge(at) and is_read[at]) { continue }
       nearest = between.first_where(a => not between.any(b => model.drains_through(a, b)))
       expected.push(Source {
         stop: stop_of(net, "g{upper}"),
         flow: if is_read[upper] { upper * 1_000_000 } else { none },
-        stands_in_for: nearest.map(at => stop_of(net, "g{at}")),
+        stands_in_for: nearest.map(place => model.stop(net, place)),
       })
     }
 
-    expect find(net, readings, march(1), stop_of(net, "g{lower}"))
+    expect find(net, readings, march(1), model.stop(net, lower))
       == expected.sorted_by(source => -source.stop)
   }
 }

@@ -1,0 +1,121 @@
+// Generated river systems, with a plain model of where their water goes. It's written from NOTES.md
+// and works on the files' own rows, so it shares nothing with the code that it checks.
+import random
+import ./fixtures { network_from, stop_of }
+import ./network { Network }
+
+pub data ModelReach { into: Size?, name: Text, area: Int }
+pub data ModelGauge { reach: Size, area: Int? }
+
+// Reach n has the id "rn", and gauge n has the id "gn".
+pub data Model { reaches: List<ModelReach>, gauges: List<ModelGauge> }
+
+// Somewhere that the cursor can be. A river's mouth is known by its last reach.
+pub type Place = gauge(Size) | mouth(Size)
+
+const river_names: [Str] = ["", "Mill Creek", "MILL CREEK", "Alder"]
+
+// Makes a small network with many shared names, tied areas and gauges that share a reach. Areas
+// needn't grow downstream, since they don't always in real files.
+pub fn model_from(seed: u64) -> Model {
+  var rng = random.new(seed)
+  size = 1 + rng.below(14)
+  var order = List.filled_by(size, at => at)
+  rng.shuffle(edit order)
+
+  var all = List.filled(size, ModelReach { into: none, name: "", area: 0 })
+  for rank, at in order {
+    into: Size? = if rank == 0 or rng.below(10) == 0 { none } else { order[rng.below(rank)] }
+    all[at] = ModelReach {
+      into,
+      name: river_names[rng.below(river_names.size)],
+      area: rng.below(5),
+    }
+  }
+
+  var stations = List<ModelGauge>()
+  for _ in 0..rng.below(14) {
+    area: Int? = if rng.below(2) == 0 { none } else { rng.below(3) }
+    stations.push(ModelGauge { reach: rng.below(size), area })
+  }
+
+  Model { reaches: all, gauges: stations }
+}
+
+pub fn Model.network(self) -> Network {
+  var reach_file = "reach,river,flows_into,area_km2\n", gauge_file = "gauge,name,reach,area_km2\n"
+  for at, reach in @reaches {
+    into = if reach.into is some(below) { "r{below}" } else { "" }
+    reach_file.add("r{at},{reach.name},{into},{reach.area}\n")
+  }
+
+  for at, gauge in @gauges {
+    area = if gauge.area is some(own) { "{own}" } else { "" }
+    gauge_file.add("g{at},,r{gauge.reach},{area}\n")
+  }
+
+  network_from(reach_file, gauge_file)
+}
+
+pub fn Model.id(self, place: Place) -> Text {
+  match place {
+    :gauge(at) => "g{at}"
+    :mouth(at) => "r{at}"
+  }
+}
+
+pub fn Model.stop(self, net: Network, place: Place) -> Size { stop_of(net, @id(place)) }
+
+pub fn Model.reach_of(self, place: Place) -> Size {
+  match place {
+    :gauge(at) => @gauges[at].reach
+    :mouth(at) => at
+  }
+}
+
+// Whether a reach's river goes on into the reach below it.
+fn Model.carries_on(self, at: Size) -> Bool {
+  below = @reaches[at].into else return false
+  name = @reaches[below].name.lower_ascii()
+  namesakes = List
+    .filled_by(@reaches.size, each => each)
+    .filter(each => @reaches[each].into == below and @reaches[each].name.lower_ascii() == name)
+  namesakes.max_by(each => (@reaches[each].area, -each)) == at
+}
+
+pub fn Model.gauge_places(self) -> List<Place> { List.filled_by(@gauges.size, at => :gauge(at)) }
+
+pub fn Model.places(self) -> List<Place> {
+  var places = @gauge_places()
+  for at in 0..@reaches.size {
+    if not @carries_on(at) { places.push(:mouth(at)) }
+  }
+
+  places
+}
+
+// Returns the mouth of the river that a gauge is on, or that a river joins.
+pub fn Model.river_of(self, place: Place) -> Place? {
+  var reach = @reach_of(place)
+  if place is :mouth(_) { reach = try @reaches[reach].into }
+  while @carries_on(reach) { reach = try @reaches[reach].into }
+  :mouth(reach)
+}
+
+// Whether water from one reach gets to another, which may be the same.
+pub fn Model.leads_to(self, upper: Size, lower: Size) -> Bool {
+  upper == lower or (@reaches[upper].into is some(below) and @leads_to(below, lower))
+}
+
+pub fn Model.drains_through(self, upper: Place, lower: Place) -> Bool {
+  (from, to) = (@reach_of(upper), @reach_of(lower))
+  if from != to { return @leads_to(from, to) }
+  :gauge(a) = upper else return false
+  :gauge(b) = lower else return true
+  (@gauges[a].area else Int.max_value(), a) < (@gauges[b].area else Int.max_value(), b)
+}
+
+// Returns the gauges that water passes on its way from one place to another.
+pub fn Model.gauges_between(self, upper: Place, lower: Place) -> List<Place> {
+  @gauge_places().filter(gauge => @drains_through(upper, gauge) and @drains_through(gauge, lower))
+}
