@@ -3,8 +3,8 @@ import extra/term_ui as ui
 import extra/tui { Frame, Style }
 import ./amount
 import ./app { App }
-import ./details_view
 import ./diagram { Row }
+import ./source_view
 import ./sources { Source }
 
 const number_width = 12
@@ -95,5 +95,5 @@ fn role_of(state: App, feeding: [Source], row: Row) -> (Text, tui.Color) {
     "stands in"
   }
 
-  (role, details_view.color_of(source))
+  (role, source_view.color_of(source))
 }

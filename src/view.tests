@@ -1,5 +1,6 @@
 // A Session runs the view with no terminal.
-import ./fixtures { sample_flows, sample_network }
+import ./fixtures { network_from, sample_flows, sample_network }
+import ./flows
 
 const up = "\x1b[A"
 const down = "\x1b[B"
@@ -19,7 +20,11 @@ fn render(edit session: ui.Session, edit state: App) -> Text {
 
 // Returns the screen after each group of keys is typed.
 fn screen_after(groups: [Str], size: (Int, Int) = (80, 50)) -> Text {
-  var state = sample_app(), session = ui.Session.new(size)
+  screen_of(sample_app(), groups, size)
+}
+
+fn screen_of(take start: App, groups: [Str], size: (Int, Int)) -> Text {
+  var state = start, session = ui.Session.new(size)
   var screen = render(edit session, edit state)
   for keys in groups {
     session.send_keys(keys)
@@ -80,6 +85,37 @@ test "a substitution is shown in full on a standard terminal" {
   expect has_words(screen, "2030 Birch at Eastwick no reading 240.0 replaced by 1")
   expect has_words(screen, "↳ 2020 Mill Creek at Hopton no reading 40.0 no stand-in")
   expect has_words(screen, "↳ 2010 Birch at Stonebridge 2.230 90.0 stands in for 2030")
+}
+
+// Three gauges down one river, of which the middle one has no reading. It opens at the lowest.
+fn substitution(stand_in: Str, silent: Str) -> App {
+  net = network_from(
+    "reach,river,flows_into,area_km2\na,Clackamas,,2500",
+    "gauge,name,reach,area_km2\n{stand_in},Oak Grove,a,140\n{silent},Oregon City,a,2400\nlow,,a,",
+  )
+  readings = flows.parse("gauge,date,flow_m3s\n{stand_in},2026-03-01,4", net) catch e {
+    panic("line {e.line}: {e.message}")
+  }
+
+  App.new(net, readings)
+}
+
+test "a stand-in names the gauge that it replaces in full" {
+  screen = screen_of(substitution("USGS-14209000", "USGS-14211010"), [], (each(80, 150, 240), 24))
+  expect has_words(screen, "stands in for USGS-14211010")
+  expect has_words(screen, "↳ USGS-14209000") and has_words(screen, "replaced by 1")
+}
+
+test "ids of up to 40 columns are never cut in the list, at any size of screen" {
+  size = each((80, 24), (149, 24), (150, 24), (240, 60))
+  letter = each("x", "川")
+  for count in 0..=39 / tui.display_width(letter) {
+    (stand_in, silent) = (letter.repeat(count) + "1", letter.repeat(count) + "2")
+    screen = screen_of(substitution(stand_in, silent), [], size)
+    expect has_words(screen, "↳ {stand_in} ")
+    expect has_words(screen, "stands in for {silent}")
+    expect has_words(screen, "│ {silent} ") and has_words(screen, "replaced by 1")
+  }
 }
 
 test "a gauge in the list can be visited, and then the arrows follow the river again" {

@@ -1,0 +1,79 @@
+// The list of the gauges that feed the selected stop, which says who stands in for whom.
+import extra/term_ui as ui
+import extra/tui { Style }
+import ./amount
+import ./app { App }
+import ./network { Network }
+import ./sources { Source }
+
+const figure_width = 11
+const least_name_width = 6
+const least_remark_width = 22
+const stand_in_indent = "↳ "
+const stand_in_words = "stands in for "
+
+pub fn show(edit state: App, feeding: [Source]) {
+  ui.with_size(children: (columns, _) => {
+    row_width = max(columns - 1, 0)  // This leaves room for a scrollbar.
+    beside = remark_width(state.net, feeding, row_width)
+    cells(["Nearest gauges above", "m³/s", "km²", ""], Style { bold: true }, row_width, beside)
+    state.chosen_source = ui.list("sources", feeding.size, state.chosen_source, item: at => {
+      source_row(state.net, feeding, feeding[at], row_width, beside)
+    })
+  })
+
+  if ui.is_pressed(:enter) {
+    state.go_to(feeding[state.chosen_source].stop)
+    ui.focus("diagram")
+  }
+
+  if ui.is_pressed(:escape) { ui.focus("diagram") }
+}
+
+// Returns none if a column of remarks would cut an id short. Each then goes below its gauge.
+fn remark_width(net: Network, feeding: [Source], row_width: Size) -> Size? {
+  id_width = feeding.map(source => tui.display_width(net.stops[source.stop].id)).max() else 0
+  gauge_width = tui.display_width(stand_in_indent) + id_width + least_name_width
+  width = max(stand_in_words.size + id_width, least_remark_width)
+  if gauge_width + 2 * (figure_width + 1) + 1 + width <= row_width { width } else { none }
+}
+
+fn source_row(net: Network, feeding: [Source], source: Source, row_width: Size, beside: Size?) {
+  gauge = net.stops[source.stop]
+  indent = if source.stands_in_for is none { "" } else { stand_in_indent }
+  name = "{indent}{gauge.id} {gauge.title()}"
+  flow = if source.flow is some(own) { amount.flow_text(own) } else { "no reading" }
+  note = remark(net, feeding, source)
+
+  style = Style { color: color_of(source) }
+  cells([name, flow, amount.area_text(gauge.area), note], style, row_width, beside)
+  if beside is none and not note.is_empty() {
+    ui.column(padding: (2, 0), () => ui.text(note, style: style))
+  }
+}
+
+fn cells(texts: [Str; 4], style: Style, row_width: Size, beside: Size?) {
+  [name, flow, area, note] = texts
+  ui.row(width: :fixed(row_width), gap: 1, style: style, () => {
+    ui.label(name, width: :fill)
+    ui.label(flow, align: :right, width: :fixed(figure_width))
+    ui.label(area, align: :right, width: :fixed(figure_width))
+    if beside is some(width) { ui.label(note, width: :fixed(width)) }
+  })
+}
+
+pub fn color_of(source: Source) -> tui.Color {
+  if source.flow is none { :red } else if source.stands_in_for is none { :green } else { :yellow }
+}
+
+fn remark(net: Network, feeding: [Source], source: Source) -> Text {
+  if source.flow is not none {
+    silent = source.stands_in_for else return ""
+    return stand_in_words + net.stops[silent].id
+  }
+
+  match sources.counted_above(net, feeding, source.stop) {
+    0 => "no stand-in"
+    count => "replaced by {count}"
+  }
+}
