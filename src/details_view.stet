@@ -1,25 +1,27 @@
 // The panel about the selected stop: its balance, and the gauges that make it up.
 import extra/term_ui as ui
-import extra/tui { Style }
+import extra/tui { Run, Style }
 import ./app { App }
 import ./balance { Balance }
 import ./moves { Move }
 import ./source_view
 import ./summary
 
+const name_width = 7
+const least_list_height = 4  // its header and three rows
+
+data Fact { name: Text, text: Text, color: tui.Color = :usual }
+
 pub fn show(edit state: App, totals: Balance, height: ui.Length) {
   stop = state.net.stops[state.cursor()]
   title = "{stop.id} {stop.title()}"
   ui.panel(title, width: :fill, height: height, padding: (1, 0), () => {
-    fact("River", summary.whereabouts(state.net, stop))
-    if Move.gauge_below.target(state.net, state.viewpoint) is some(below) {
-      fact("Feeds", "{state.net.stops[below].id} {state.net.stops[below].title()}")
+    for fact in facts(state, totals) {
+      ui.row(height: :fit, () => {
+        ui.label(fact.name, style: Style { dim: true }, width: :fixed(name_width))
+        ui.text(fact.text, style: Style { color: fact.color }, width: :fill)
+      })
     }
-
-    is_losing = totals.unmeasured is some(rest) and rest < 0
-    fact("Flow", summary.flow(stop, totals), if is_losing { :red } else { :usual })
-    fact("Basin", summary.basin(stop, totals))
-    if summary.gaps(stop, totals) is some(gaps) { fact("Gaps", gaps, :yellow) }
 
     if totals.sources.is_empty() {
       ui.label("There's no gauge upstream.", style: Style { dim: true })
@@ -29,9 +31,29 @@ pub fn show(edit state: App, totals: Balance, height: ui.Length) {
   })
 }
 
-fn fact(name: Str, text: Str, color: tui.Color = :usual) {
-  ui.row(height: :fit, () => {
-    ui.label(name, style: Style { dim: true }, width: :fixed(7))
-    ui.text(text, style: Style { color }, width: :fill)
-  })
+// Returns the height at which the list has room, however long names wrap in a panel this wide.
+pub fn least_height(state: App, totals: Balance, columns: Size) -> Size {
+  (border, padding) = (2, 2)
+  text_width = max(columns - border - padding - name_width, 1)
+  rows = facts(state, totals).sum(fact => tui.wrap([Run { text: fact.text }], text_width).size)
+  border + rows + if totals.sources.is_empty() { 1 } else { least_list_height }
+}
+
+fn facts(state: App, totals: Balance) -> List<Fact> {
+  net = state.net
+  stop = net.stops[state.cursor()]
+  var all: List<Fact> = [Fact { name: "River", text: summary.whereabouts(net, stop) }]
+  if Move.gauge_below.target(net, state.viewpoint) is some(below) {
+    all.push(Fact { name: "Feeds", text: "{net.stops[below].id} {net.stops[below].title()}" })
+  }
+
+  is_losing = totals.unmeasured is some(rest) and rest < 0
+  color: tui.Color = if is_losing { :red } else { :usual }
+  all.push(Fact { name: "Flow", text: summary.flow(stop, totals), color })
+  all.push(Fact { name: "Basin", text: summary.basin(stop, totals) })
+  if summary.gaps(stop, totals) is some(text) {
+    all.push(Fact { name: "Gaps", text, color: :yellow })
+  }
+
+  all
 }

@@ -1,14 +1,15 @@
 // Finds rivers and stations by what's typed, whatever its case and accents.
 import text_search
+import extra/tui
 import ./network { Network }
 
 data Entry { stop: Size, id: Text }
 
 // The ids and names are folded once, so that each key only has to compare them.
 pub type Index {
-  entries: List<Entry>,  // the largest basin first
-  names: List<Text>,     // by stop
-  pub readonly longest_id: Size,
+  entries: List<Entry>,           // the largest basin first
+  names: List<Text>,              // by stop
+  pub readonly longest_id: Size,  // in columns
 }
 
 pub fn Index.new(net: Network) -> Index {
@@ -16,7 +17,7 @@ pub fn Index.new(net: Network) -> Index {
   var order = List.filled_by(net.stops.size, at => at)
   order.sort_by_int(stop => -net.stops[stop].area)
   entries = order.map(stop => Entry { stop, id: text_search.fold(net.stops[stop].id) })
-  longest_id = net.stops.map(stop => stop.id.char_count()).max() else 0
+  longest_id = net.stops.map(stop => tui.display_width(stop.id)).max() else 0
   Index { entries, names, longest_id }
 }
 

@@ -13,6 +13,9 @@ const long_step_days = 30
 // From this width on, the two panels go side by side.
 const wide_screen = 150
 
+// The diagram's border and header, and three of its rows.
+const least_diagram_height = 6
+
 pub fn show(edit state: App) {
   ui.intercept_keys(event => {
     state.notice.clear()
@@ -56,7 +59,9 @@ fn panels(edit state: App, columns: Size, rows: Size) {
     })
   } else {
     diagram_panel(edit state, totals.sources)
-    details_view.show(edit state, totals, :fixed(max(min(rows / 2, 12), rows / 3)))
+    usual = max(min(rows / 2, 12), rows / 3)
+    needed = min(details_view.least_height(state, totals, columns), rows - least_diagram_height)
+    details_view.show(edit state, totals, :fixed(max(usual, needed)))
   }
 }
 

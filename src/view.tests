@@ -118,6 +118,32 @@ test "ids of up to 40 columns are never cut in the list, at any size of screen" 
   }
 }
 
+test "names that wrap don't crowd the stand-ins off a standard terminal" {
+  (river, trunk) =
+    ("North Fork of the Middle Fork Willamette River", "Middle Fork Willamette River")
+  station = "MIDDLE FORK WILLAMETTE RIVER BELOW NORTH FORK, NEAR OAKRIDGE, OR"
+  more = " (and more)".repeat(each(0, 6))
+  net = network_from(
+    "reach,river,flows_into,area_km2\n23751940,{river}{more},b,637\nb,{trunk}{more},,2400",
+    "gauge,name,reach\nUSGS-1,,23751940\nUSGS-2,,23751940\nUSGS-3,,23751940\n"
+      + "USGS-14148000,\"{station}{more}\",b",
+  )
+  readings = flows.parse("gauge,date,flow_m3s\nUSGS-1,2026-03-01,4\nUSGS-3,2026-03-01,5", net)
+  screen = screen_of(App.new(net, readings), [page_up], (80, 24))
+  expect has_words(screen, "stands in for USGS-2") and has_words(screen, "> │ ● USGS-3")
+  expect has_words(screen, "(23751940,") and has_words(screen, "with no gaps they'd miss 0.0%")
+}
+
+test "the search shows all of a river's id, even in wide letters" {
+  net = network_from(
+    "reach,river,flows_into,area_km2\n荒川水系一,Arakawa,,2\n荒川水系二,Arakawa,,1",
+    "gauge,name,reach\n1,,荒川水系一",
+  )
+  readings = flows.parse("gauge,date,flow_m3s\n1,2026-03-01,4", net)
+  screen = screen_of(App.new(net, readings), ["arakawa"], (80, 24))
+  expect has_words(screen, "~ 荒川水系一 Arakawa") and has_words(screen, "~ 荒川水系二 Arakawa")
+}
+
 test "a gauge in the list can be visited, and then the arrows follow the river again" {
   size = each((80, 50), (160, 40))
   expect has_words(screen_after([up, "\t", down, down, "\r"], size), "> │ ● 2010")
