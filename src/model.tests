@@ -1,11 +1,19 @@
 // Generated river systems, with a plain model of where their water goes. It's written from NOTES.md
 // and works on the files' own rows, so it shares nothing with the code that it checks.
 import random
-import ./fixtures { network_from, stop_of }
+import ./fixtures { march, network_from, stop_of }
+import ./flows { Flows }
 import ./network { Network }
 
 pub data ModelReach { into: Size?, name: Text, area: Int }
-pub data ModelGauge { reach: Size, area: Int? }
+
+pub data ModelGauge {
+  reach: Size,
+  area: Int?,
+  flows: List<Int?>,  // in litres a second, for each day from 1 March
+}
+
+pub const day_count = 2
 
 // Reach n has the id "rn", and gauge n has the id "gn".
 pub data Model { reaches: List<ModelReach>, gauges: List<ModelGauge> }
@@ -16,10 +24,10 @@ pub type Place = gauge(Size) | mouth(Size)
 const river_names: [Str] = ["", "Mill Creek", "MILL CREEK", "Alder"]
 
 // Makes a small network with many shared names, tied areas and gauges that share a reach. Areas
-// needn't grow downstream, since they don't always in real files.
-pub fn model_from(seed: u64) -> Model {
+// grow downstream in only half of them, since they don't always in real files.
+pub fn model_from(seed: u64, most: Size = 14) -> Model {
   var rng = random.new(seed)
-  size = 1 + rng.below(14)
+  size = 1 + rng.below(most)
   var order = List.filled_by(size, at => at)
   rng.shuffle(edit order)
 
@@ -33,13 +41,30 @@ pub fn model_from(seed: u64) -> Model {
     }
   }
 
+  if rng.below(2) == 0 {
+    for at in reverse order {
+      if all[at].into is some(below) { all[below].area += all[at].area }
+    }
+  }
+
   var stations = List<ModelGauge>()
-  for _ in 0..rng.below(14) {
+  for _ in 0..rng.below(most) {
     area: Int? = if rng.below(2) == 0 { none } else { rng.below(3) }
-    stations.push(ModelGauge { reach: rng.below(size), area })
+    daily = List.filled_by(day_count, _ => random_flow(edit rng))
+    stations.push(ModelGauge { reach: rng.below(size), area, flows: daily })
   }
 
   Model { reaches: all, gauges: stations }
+}
+
+// Gaps, dry rivers and backward flows are all common.
+fn random_flow(edit rng: random.Rng) -> Int? {
+  match rng.below(8) {
+    0..=2 => none
+    3 => 0
+    4 => -rng.below(2_000)
+    else => rng.below(900_000)
+  }
 }
 
 pub fn Model.network(self) -> Network {
@@ -55,6 +80,20 @@ pub fn Model.network(self) -> Network {
   }
 
   network_from(reach_file, gauge_file)
+}
+
+// The rows are shuffled. The first gauge's gaps are blank cells, and the others' are left out.
+pub fn Model.readings(self, net: Network, seed: u64) -> Flows {
+  var rows = List<Text>(), rng = random.new(seed)
+  for at, gauge in @gauges {
+    for day, flow in gauge.flows {
+      cell = if flow is some(litres) { "{litres}e-3" } else { "" }
+      if at == 0 or flow is not none { rows.push("g{at},{march(day + 1)},{cell}") }
+    }
+  }
+
+  rng.shuffle(edit rows)
+  flows.parse("gauge,date,flow_m3s\n" + rows.join("\n"), net) catch e { panic("{e.message}") }
 }
 
 pub fn Model.id(self, place: Place) -> Text {
@@ -118,4 +157,42 @@ pub fn Model.drains_through(self, upper: Place, lower: Place) -> Bool {
 // Returns the gauges that water passes on its way from one place to another.
 pub fn Model.gauges_between(self, upper: Place, lower: Place) -> List<Place> {
   @gauge_places().filter(gauge => @drains_through(upper, gauge) and @drains_through(gauge, lower))
+}
+
+pub fn Model.area(self, place: Place) -> Int {
+  if place is :gauge(at) and @gauges[at].area is some(own) { return own }
+  @reaches[@reach_of(place)].area
+}
+
+pub fn Model.flow(self, place: Place, day: Size) -> Int? {
+  if place is :gauge(at) { @gauges[at].flows[day] } else { none }
+}
+
+pub fn Model.nearest(self, place: Place) -> List<Place> {
+  @gauge_places()
+    .filter(gauge => @drains_through(gauge, place) and @gauges_between(gauge, place).is_empty())
+}
+
+// Returns the first gauge downstream.
+pub fn Model.gauge_below(self, place: Place) -> Place? {
+  @gauge_places().first_where(
+    gauge => @drains_through(place, gauge) and @gauges_between(place, gauge).is_empty()
+  )
+}
+
+// Returns the gauges above a place whose water gets there without being measured again.
+pub fn Model.listed(self, place: Place, day: Size) -> List<Place> {
+  @gauge_places().filter(gauge => {
+    @drains_through(gauge, place)
+      and @gauges_between(gauge, place).all(between => @flow(between, day) is none)
+  })
+}
+
+pub fn Model.counted(self, place: Place, day: Size) -> List<Place> {
+  @listed(place, day).filter(gauge => @flow(gauge, day) is not none)
+}
+
+// Returns the nearest gauge that `gauge` drains through on its way to `place`.
+pub fn Model.replaced_by(self, gauge: Place, place: Place) -> Place? {
+  @nearest(place).first_where(nearest => @drains_through(gauge, nearest))
 }

@@ -69,3 +69,39 @@ test "moves keep their direction, and the arrows reach every stop" (
     }
   }
 }
+
+test "PgUp leads to the largest nearest gauge, and PgDn to the first one below" (
+  seed: u64,
+  hides_ungauged: Bool,
+) {
+  model = model_from(seed)
+  net = model.network()
+  for place in model.places() {
+    viewpoint = Viewpoint { cursor: model.stop(net, place), hides_ungauged }
+    expect Move.gauge_below.target(net, viewpoint)
+      == model.gauge_below(place).map(gauge => model.stop(net, gauge))
+
+    // Of two as large, it's the one that's drawn lower.
+    largest = model.nearest(place).max_by(gauge => (model.area(gauge), model.stop(net, gauge)))
+    expect Move.gauge_above.target(net, viewpoint) == largest.map(gauge => model.stop(net, gauge))
+  }
+}
+
+test "the arrows go to the next stop on the river that the files give" (seed: u64) {
+  model = model_from(seed)
+  net = model.network()
+  places = model.places()
+  for place in places {
+    viewpoint = Viewpoint { cursor: model.stop(net, place) }
+    river = model.river_of(place)
+    expect Move.out_to_mouth.target(net, viewpoint) == river.map(mouth => model.stop(net, mouth))
+
+    // No key that leads down or up a river goes against the flow, or skips a gauge.
+    stop = Move.downstream.target(net, viewpoint) else continue
+    next = places.first_where(each => model.stop(net, each) == stop) else panic("it's no place")
+    expect next == river or model.river_of(next) == river
+    expect not model.drains_through(next, place)
+    expect model.gauge_below(place)
+      == if next is :gauge(_) { next } else { model.gauge_below(next) }
+  }
+}

@@ -1,7 +1,5 @@
-import random
 import ./fixtures { march, sample_flows, sample_network, stop_of }
-import ./flows
-import ./model { model_from }
+import ./model { day_count, model_from }
 
 // Lists the sources by id. One with no reading has a ?, and a stand-in says whom it replaces.
 fn listed(id: Str, day: Int) -> Text {
@@ -45,33 +43,19 @@ test "a stand-in that has no reading is replaced in turn" {
 test "the sources of each gauge and mouth are those that the files' links give" (seed: u64) {
   model = model_from(seed)
   net = model.network()
-  all = List.filled_by(model.gauges.size, at => at)
-  if all.is_empty() { return }
+  if model.gauges.is_empty() { return }
 
-  var rng = random.new(~seed), text = "gauge,date,flow_m3s\n", is_read = List<Bool>()
-  for gauge in all {
-    is_read.push(rng.below(2) == 0)
-    text.add(
-      if is_read[gauge] { "g{gauge},2026-03-01,{gauge}\n" } else { "g{gauge},2026-03-01,\n" }
-    )
-  }
-
-  readings = flows.parse(text, net)
-  for lower in model.places() {
-    var expected = List<Source>()
-    for upper in all {
-      between = model.gauges_between(:gauge(upper), lower)
-      if not model.drains_through(:gauge(upper), lower) { continue }
-      if between.any(place => place is :gauge(at) and is_read[at]) { continue }
-      nearest = between.first_where(a => not between.any(b => model.drains_through(a, b)))
-      expected.push(Source {
-        stop: stop_of(net, "g{upper}"),
-        flow: if is_read[upper] { upper * 1_000_000 } else { none },
-        stands_in_for: nearest.map(place => model.stop(net, place)),
+  readings = model.readings(net, seed)
+  for place in model.places() {
+    for day in 0..day_count {
+      expected = model.listed(place, day).map(gauge => Source {
+        stop: model.stop(net, gauge),
+        flow: model.flow(gauge, day).map(litres => litres * 1_000),
+        stands_in_for: model.replaced_by(gauge, place).map(silent => model.stop(net, silent)),
       })
-    }
 
-    expect find(net, readings, march(1), model.stop(net, lower))
-      == expected.sorted_by(source => -source.stop)
+      expect find(net, readings, march(day + 1), model.stop(net, place))
+        == expected.sorted_by(source => -source.stop)
+    }
   }
 }
