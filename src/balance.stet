@@ -3,7 +3,7 @@ import time { Date }
 import ./amount { Area, Flow }
 import ./flows { Flows }
 import ./network { Network }
-import ./sources { Source }
+import ./sources { Source, is_nearest }
 
 pub data Balance {
   sources: List<Source>,
@@ -27,6 +27,25 @@ pub fn Balance.at(net: Network, readings: Flows, day: Date, stop: Size) -> Balan
     none => result.unmeasured is none
   }
 
+  // The area "with no gaps" is that of all the nearest gauges, whatever the day. On a day with no
+  // gaps it's the area that's counted, and nothing stands in.
+  claim result.nearest_area
+    == range_list(0, net.stops.size).sum(gauge => area_if_nearest(net, gauge, stop))
+  claim if not result.has_gap() {
+    result.nearest_area == result.counted_area and result.stand_in_count() == 0
+  }
+
+  // A gap is a nearest gauge with no reading, and a stand-in is any other that's counted.
+  claim result.has_gap() == any gauge in 0..net.stops.size {
+    is_nearest(net, gauge, stop) and readings.on(gauge, day) is none
+  }
+
+  claim result.gap_count()
+    == result.sources.count(source => source.flow is none and is_nearest(net, source.stop, stop))
+  claim result.stand_in_count() == result.sources.count(source => {
+    source.flow is not none and not is_nearest(net, source.stop, stop)
+  })
+
   found = sources.find(net, readings, day, stop)
   var accounted: i128 = 0, counted_area: i128 = 0, nearest_area: i128 = 0
   for source in found {
@@ -36,6 +55,12 @@ pub fn Balance.at(net: Network, readings: Flows, day: Date, stop: Size) -> Balan
       accounted += flow
       counted_area += area
     }
+  }
+
+  prove nearest_area == found.sum(source => area_if_nearest(net, source.stop, stop))
+  proof sum_of_listed(found, net.stops.size, gauge => area_if_nearest(net, gauge, stop))
+  prove if found.all(source => source.flow is not none or source.stands_in_for is not none) {
+    found.all(source => source.flow is not none and source.stands_in_for is none)
   }
 
   flow = readings.on(stop, day)
@@ -50,11 +75,44 @@ pub fn Balance.gap_count(self) -> Int {
   @sources.count(source => source.flow is none and source.stands_in_for is none)
 }
 
+pub fn Balance.has_gap(self) -> Bool { @gap_count() > 0 }
+
+pub fn Balance.stand_in_count(self) -> Int {
+  @sources.count(source => source.flow is not none and source.stands_in_for is not none)
+}
+
+pub spec fn area_if_nearest(net: Network, gauge: Int, stop: Int) -> Int {
+  if is_nearest(net, gauge, stop) { net.stops[gauge].area } else { 0 }
+}
+
 pub spec fn area_if_counted(net: Network, source: Source) -> Int {
   if source.flow is not none and source.stop < net.stops.size {
     net.stops[source.stop].area
   } else {
     0
+  }
+}
+
+// A sum over a list of gauges is the sum over all stops, if none is repeated and the rest add
+// nothing.
+proof fn sum_of_listed(found: [Source], size: Int, amount_at: fn(Int) -> Int) {
+  require size >= 0
+  require every i, a in found {
+    a.stop < size and every j, b in found { i == j or a.stop != b.stop }
+  }
+
+  require every at in 0..size {
+    amount_at(at) == 0 or any source in found { source.stop == at }
+  }
+
+  claim found.sum(source => amount_at(source.stop)) == range_list(0, size).sum(amount_at)
+  decreases size
+
+  if size == 0 { return }
+  if found.find_where(source => source.stop == size - 1) is some(at) {
+    sum_of_listed(found.without(at), size - 1, amount_at)
+  } else {
+    sum_of_listed(found, size - 1, amount_at)
   }
 }
 

@@ -72,11 +72,15 @@ fn label(state: App, row: Row) -> Text {
 
 // Returns the texts for a row's flow and for the part of it that's unmeasured.
 fn figures(state: App, row: Row) -> (Text, Text) {
+  claim if row.shape is :gauge and state.readings.on(row.stop, state.day) is not none {
+    result.1.ends_with("†") == state.balance(row.stop).has_gap()
+  }
+
   if row.shape is not :gauge { return ("", "") }
   flow = state.readings.on(row.stop, state.day) else return ("no reading", "")
   totals = state.balance(row.stop)
   unmeasured = totals.unmeasured else panic("it has a reading")
-  gap_mark = if totals.gap_count() > 0 { "†" } else { " " }
+  gap_mark = if totals.has_gap() { "†" } else { " " }
   (amount.flow_text(flow), amount.flow_text(unmeasured) + gap_mark)
 }
 

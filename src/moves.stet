@@ -2,6 +2,7 @@
 // along a river passes its gauges and its confluences. Each returns none if there's no way on.
 import ./diagram { Viewpoint }
 import ./network { Network }
+import ./sources { is_above, is_gauge, is_nearest, is_straight_above }
 
 // Returns the lowest stop that's shown on the river that ends at `mouth`, among those before `end`.
 fn lowest_before(net: Network, viewpoint: Viewpoint, mouth: Size, end: Size) -> Size? {
@@ -56,7 +57,31 @@ fn into_tributary(net: Network, viewpoint: Viewpoint) -> Size? {
 
 fn out_to_mouth(net: Network, viewpoint: Viewpoint) -> Size? { net.stops[viewpoint.cursor].river }
 
+// Whether `found` is the first gauge that water from `stop` passes, or none if it passes none.
+pub spec fn is_first_below(net: Network, stop: Int, found: Size?) -> Bool {
+  match found {
+    some(gauge) => is_gauge(net, gauge) and is_straight_above(net, stop, gauge)
+    none => every lower in 0..net.stops.size {
+      not (is_gauge(net, lower) and is_above(net, stop, lower))
+    }
+  }
+}
+
+// Whether `found` is the largest of the stop's nearest gauges, or none if no gauge is above it.
+pub spec fn is_largest_nearest(net: Network, stop: Int, found: Size?) -> Bool {
+  match found {
+    some(gauge) => is_nearest(net, gauge, stop) and every other in 0..net.stops.size {
+      if is_nearest(net, other, stop) { net.stops[other].area <= net.stops[gauge].area }
+    }
+    none => every upper in 0..net.stops.size {
+      not (is_gauge(net, upper) and is_above(net, upper, stop))
+    }
+  }
+}
+
 fn gauge_below(net: Network, viewpoint: Viewpoint) -> Size? {
+  claim is_first_below(net, viewpoint.cursor, result)
+
   var at = try net.drainage.next[viewpoint.cursor]
   while net.stops[at].kind is not :gauge { at = try net.drainage.next[at] }
   at
@@ -64,8 +89,22 @@ fn gauge_below(net: Network, viewpoint: Viewpoint) -> Size? {
 
 // Returns the largest of the nearest gauges upstream.
 fn gauge_above(net: Network, viewpoint: Viewpoint) -> Size? {
+  claim is_largest_nearest(net, viewpoint.cursor, result)
+
   var nearest = List<Size>(), end = viewpoint.cursor
   while end > net.drainage.first[viewpoint.cursor] {
+    invariant end <= viewpoint.cursor
+    invariant every gauge in nearest { is_nearest(net, gauge, viewpoint.cursor) }
+
+    // Each gauge that's been passed is a nearest one or is above one, and has no more basin to
+    // come.
+    invariant every passed in end..viewpoint.cursor {
+      if is_gauge(net, passed) {
+        end <= net.drainage.first[passed]
+          and any gauge in nearest { gauge == passed or is_above(net, passed, gauge) }
+      }
+    }
+
     end -= 1
     if net.stops[end].kind is :gauge {
       nearest.push(end)
@@ -86,6 +125,10 @@ pub table Move   | dead_end: Str {
 }
 
 pub fn Move.target(self, net: Network, viewpoint: Viewpoint) -> Size? {
+  require viewpoint.cursor < net.stops.size
+  claim if self is :gauge_above { is_largest_nearest(net, viewpoint.cursor, result) }
+  claim if self is :gauge_below { is_first_below(net, viewpoint.cursor, result) }
+
   match self {
     :upstream => upstream(net, viewpoint)
     :downstream => downstream(net, viewpoint)

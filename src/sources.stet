@@ -20,6 +20,17 @@ pub spec fn is_gauge(net: Network, stop: Int) -> Bool {
   0 <= stop < net.stops.size and net.stops[stop].kind is :gauge
 }
 
+// Whether water from `upper` gets to `lower` without passing a gauge on the way.
+pub spec fn is_straight_above(net: Network, upper: Int, lower: Int) -> Bool {
+  is_above(net, upper, lower) and every between in 0..net.stops.size {
+    not (is_gauge(net, between) and is_above(net, upper, between) and is_above(net, between, lower))
+  }
+}
+
+pub spec fn is_nearest(net: Network, gauge: Int, stop: Int) -> Bool {
+  is_gauge(net, gauge) and is_straight_above(net, gauge, stop)
+}
+
 // Returns the nearest gauges above `stop`. Each that has no reading is followed by the gauges above
 // it, as far up each branch as the first that has one.
 pub fn find(net: Network, readings: Flows, day: Date, stop: Size) -> List<Source> {
@@ -47,6 +58,17 @@ pub fn find(net: Network, readings: Flows, day: Date, stop: Size) -> List<Source
   // A gauge is a stand-in just if there's another between it and the stop. It then names the
   // nearest gauge that it drains through, which is listed as having no reading.
   claim every source in result { is_explained(net, result, source, stop) }
+
+  // Every nearest gauge is listed, and they're just the ones that stand in for none.
+  claim every gauge in 0..net.stops.size {
+    if is_nearest(net, gauge, stop) {
+      any source in result { source.stop == gauge }
+    }
+  }
+
+  claim every source in result {
+    (source.stands_in_for is none) == is_nearest(net, source.stop, stop)
+  }
 
   first = net.drainage.first
   var found = List<Source>(), silent: Size? = none, end = stop
@@ -92,7 +114,41 @@ pub fn find(net: Network, readings: Flows, day: Date, stop: Size) -> List<Source
 
 // Returns how many of these sources are counted and drain through `stop`.
 pub fn counted_above(net: Network, found: [Source], stop: Size) -> Int {
+  claim result == count_above(net, found, stop)
+
   found.count(source => source.flow is not none and net.drainage.is_above(source.stop, stop))
+}
+
+// What the list says of a gauge that has no reading.
+pub proof fn replacements(net: Network, readings: Flows, day: Date, stop: Size) {
+  require stop < net.stops.size
+
+  // It has "no stand-in" just if no gauge above it has a reading.
+  claim if find(net, readings, day, stop) returns found {
+    every silent in found {
+      if silent.flow is none {
+        (count_above(net, found, silent.stop) == 0) == every upper in 0..net.stops.size {
+          if is_gauge(net, upper) and is_above(net, upper, silent.stop) {
+            readings.on(upper, day) is none
+          }
+        }
+      }
+    }
+  }
+
+  // A nearest gauge is "replaced by" as many as say that they stand in for it.
+  claim if find(net, readings, day, stop) returns found {
+    every silent in found {
+      if silent.stands_in_for is none {
+        count_above(net, found, silent.stop)
+          == found.count(source => source.flow is not none and source.stands_in_for == silent.stop)
+      }
+    }
+  }
+}
+
+pub spec fn count_above(net: Network, found: [Source], stop: Int) -> Int {
+  found.count(source => source.flow is not none and is_above(net, source.stop, stop))
 }
 
 pub spec fn is_covered(net: Network, found: [Source], gauge: Int) -> Bool {
@@ -105,10 +161,6 @@ pub spec fn is_explained(net: Network, found: [Source], source: Source, stop: In
   match source.stands_in_for {
     some(silent) => is_above(net, source.stop, silent)
       and found.has(Source { stop: silent, flow: none, stands_in_for: none })
-    none => every between in 0..net.stops.size {
-      not (is_gauge(net, between)
-        and is_above(net, source.stop, between)
-        and is_above(net, between, stop))
-    }
+    none => is_straight_above(net, source.stop, stop)
   }
 }

@@ -42,11 +42,10 @@ pub fn basin(stop: Stop, totals: Balance) -> Text {
 
 // Returns none if each of the nearest gauges has a reading.
 pub fn gaps(stop: Stop, totals: Balance) -> Text? {
-  silent = totals.gap_count()
-  if silent == 0 { return none }
+  claim (result is not none) == totals.has_gap()
 
-  stand_ins =
-    totals.sources.count(source => source.flow is not none and source.stands_in_for is not none)
+  if not totals.has_gap() { return none }
+  (silent, stand_ins) = (totals.gap_count(), totals.stand_in_count())
   var text = "{silent} with no reading, {stand_ins.with_noun("stand-in", "stand-ins")}"
   if balance.missed(stop.area, totals.nearest_area) is :share(_, thousandths) {
     text.add("; with no gaps they'd miss {percent(thousandths)}")
