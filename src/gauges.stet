@@ -10,9 +10,22 @@ pub data Gauge {
   area: Area?,  // none if it's at the reach's lower end
 }
 
+pub spec fn has_unique_ids(all: [Gauge]) -> Bool {
+  every i, a in all {
+    every j, b in all { i == j or a.id != b.id }
+  }
+}
+
 pub fn parse(text: Str, known: Reaches) -> List<Gauge> {
+  claim if succeeds {
+    has_unique_ids(result) and every gauge in result { gauge.reach < known.all.size }
+  }
+
   var all = List<Gauge>(), lines = Map<Text, Size>()
   sheet.each_row(text, ["gauge", "name", "reach", "area_km2"], optional: ["area_km2"], row => {
+    invariant has_unique_ids(all)
+    invariant every gauge in all { lines.has(gauge.id) and gauge.reach < known.all.size }
+
     id = row.filled_cell(0)
     if lines.get(id) is some(line) { fail row.mistake("gauge {id} is already on line {line}") }
     lines[id] = row.line()

@@ -41,3 +41,27 @@ test "a loop is refused, and a reach that's in it is named" {
   expect refusal(header + "sea,A,,1\nfeeder,A,b,1\nb,A,c,1\nc,A,b,1")
     == "4: reach b flows back into itself"
 }
+
+test "a file is refused just if it has a loop, and then by a reach that's in one" (
+  draws: List<u8>,
+) {
+  if draws.is_empty() { return }
+  links = draws.map(draw => Int(draw) % (draws.size + 1))  // The last number is the sea.
+  var text = copy header, looped = List<Text>()
+  for at, link in links {
+    text.add(if link == links.size { "r{at},,,1\n" } else { "r{at},,r{link},1\n" })
+
+    var reached = link
+    for _ in links {
+      if reached != at and reached != links.size { reached = links[reached] }
+    }
+
+    if reached == at { looped.push("{at + 2}: reach r{at} flows back into itself") }
+  }
+
+  if looped.is_empty() {
+    expect parse(text).all.map(reach => reach.into else links.size) == links
+  } else {
+    expect looped.has(refusal(text))
+  }
+}
