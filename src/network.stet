@@ -2,11 +2,11 @@
 //
 // A river is an unbroken run of reaches with one name. It's known by its mouth, and never by that
 // name, which others may share.
-import unicode
 import ./amount { Area }
 import ./drainage { Drainage }
 import ./gauges { Gauge }
-import ./reaches { Reach, Reaches }
+import ./layout { Layout, Spot }
+import ./reaches { Reaches }
 
 pub type Kind = gauge | mouth
 
@@ -47,53 +47,35 @@ pub fn Network.outlet(self, stop: Size) -> Size {
   at
 }
 
-// A reach that's still to be visited, on the way upstream.
-data Visit { reach: Size, next: Size?, river: Size? }
-
 pub fn Network.new(listed: Reaches, stations: [Gauge]) -> Network {
-  all = listed.all
-  inflows = inflows_by_reach(all)
-  stems = List.filled_by(all.size, at => main_stem(all, at, inflows[at]))
-  on_reach = gauges_by_reach(all.size, stations)
-  count = stations.size + all.size - stems.count(stem => stem is not none)
-
-  var waiting = List<Visit>()
-  for reach, each in all {
-    if each.into is none { waiting.push(Visit { reach, next: none, river: none }) }
-  }
-
-  // This works up from the outlets, so the stops are numbered from the last to the first.
-  var stops = List<Stop>(), links = List<Size?>()
-  while waiting.pop() is some(visit) {
-    reach = all[visit.reach]
-    var next = visit.next, river = visit.river
-    if not (reach.into is some(below) and stems[below] == visit.reach) {
-      stops.push(Stop { kind: :mouth, id: reach.id, name: reach.river, area: reach.area, river })
-      links.push(next)
-      next = count - stops.size
-      river = next
-    }
-
-    for at in reverse on_reach[visit.reach] {
-      gauge = stations[at]
-      area = gauge.area else reach.area
-      stops.push(Stop { kind: :gauge, id: gauge.id, name: gauge.name, area, river })
-      links.push(next)
-      next = count - stops.size
-    }
-
-    // The main stem is visited last, so that it's drawn above the tributaries.
-    if stems[visit.reach] is some(stem) { waiting.push(Visit { reach: stem, next, river }) }
-    for inflow in inflows[visit.reach] {
-      if stems[visit.reach] != inflow { waiting.push(Visit { reach: inflow, next, river }) }
-    }
-  }
-
-  stops.reverse()
-  links.reverse()
-  drainage = Drainage.of(links) else panic("the stops are listed basin by basin")
+  Layout { spots, next } = take Layout.new(listed, stations)
+  drainage = Drainage.of(next) else panic("the stops are listed basin by basin")
+  mouths = first_mouths(spots, drainage)
+  stops = List.filled_by(spots.size, at => stop_at(listed, stations, spots[at], mouths[at]))
   gauges_before = running_gauge_counts(stops)
   Network { stops, drainage, gauges_before }
+}
+
+fn stop_at(listed: Reaches, stations: [Gauge], spot: Spot, river: Size?) -> Stop {
+  reach = listed.all[spot.reach]
+  match spot.gauge {
+    some(at) => {
+      gauge = stations[at]
+      Stop { kind: :gauge, id: gauge.id, name: gauge.name, area: gauge.area else reach.area, river }
+    }
+    none => Stop { kind: :mouth, id: reach.id, name: reach.river, area: reach.area, river }
+  }
+}
+
+// Returns the first mouth downstream of each spot.
+fn first_mouths(spots: [Spot], flow: Drainage) -> List<Size?> {
+  var mouths = List<Size?>.filled(spots.size, none)
+  for at in reverse 0..spots.size {
+    below = flow.next[at] else continue
+    mouths[at] = if spots[below].gauge is none { below } else { mouths[below] }
+  }
+
+  mouths
 }
 
 fn running_gauge_counts(stops: [Stop]) -> List<Int> {
@@ -103,34 +85,4 @@ fn running_gauge_counts(stops: [Stop]) -> List<Int> {
   }
 
   counts
-}
-
-// Returns the reaches that flow into each reach, the largest first.
-fn inflows_by_reach(all: [Reach]) -> List<List<Size>> {
-  var inflows = List.filled(all.size, List<Size>())
-  for at, reach in all {
-    if reach.into is some(below) { inflows[below].push(at) }
-  }
-
-  for edit list in inflows { list.sort_by(at => -all[at].area) }
-  inflows
-}
-
-// Returns the inflow by which a reach's river carries on upstream: the largest with the same name.
-fn main_stem(all: [Reach], reach: Size, inflows: [Size]) -> Size? {
-  inflows.first_where(inflow => is_same_name(all[inflow].river, all[reach].river))
-}
-
-fn is_same_name(a: Str, b: Str) -> Bool { a == b or unicode.name_key(a) == unicode.name_key(b) }
-
-// Returns the gauges on each reach, going downstream. Ties keep the file's order, so that even of
-// two gauges at one spot, one drains through the other.
-fn gauges_by_reach(reach_count: Size, stations: [Gauge]) -> List<List<Size>> {
-  var on_reach = List.filled(reach_count, List<Size>())
-  for at, gauge in stations { on_reach[gauge.reach].push(at) }
-  for edit list in on_reach {
-    list.sort_by(at => (stations[at].area is none, stations[at].area else 0))
-  }
-
-  on_reach
 }

@@ -50,6 +50,14 @@ pub fn Reaches.find(self, id: Str) -> Size? {
   @positions.get(id)
 }
 
+// Whether water from one reach gets to another, which may be the same, by following the links.
+pub spec fn Reaches.leads_to(self, upper: Int, lower: Int) -> Bool {
+  decreases @heights.of.get(upper) else 0
+
+  0 <= upper < @all.size
+    and (upper == lower or (@all[upper].into is some(below) and @leads_to(below, lower)))
+}
+
 pub fn parse(text: Str) -> Reaches {
   var all = List<Reach>(), positions = Map<Text, Size>(), targets = List<Text>()
   sheet.each_row(text, ["reach", "river", "flows_into", "area_km2"], handle: row => {
@@ -153,4 +161,27 @@ fn refuse_loops(all: [Reach]) -> ProofOnly<Heights> {
   }
 
   proof_only(Heights { of: heights })
+}
+
+pub proof fn never_climbs(listed: Reaches, upper: Int, lower: Int) {
+  claim if listed.leads_to(upper, lower) {
+    0 <= lower < listed.all.size
+      and (upper == lower or listed.heights.of[lower] < listed.heights.of[upper])
+  }
+
+  decreases listed.heights.of.get(upper) else 0
+
+  if listed.leads_to(upper, lower) and listed.all[upper].into is some(below) {
+    never_climbs(listed, below, lower)
+  }
+}
+
+pub proof fn leads_on(listed: Reaches, upper: Int, middle: Int, lower: Int) {
+  require listed.leads_to(upper, middle), listed.leads_to(middle, lower)
+  claim listed.leads_to(upper, lower)
+  decreases listed.heights.of[upper]
+
+  if upper != middle and listed.all[upper].into is some(below) {
+    leads_on(listed, below, middle, lower)
+  }
 }
