@@ -3,9 +3,9 @@
 // A river is an unbroken run of reaches with one name. It's known by its mouth, and never by that
 // name, which others may share.
 import ./amount { Area }
-import ./drainage { Drainage }
+import ./drainage { Drainage, drains_through }
 import ./gauges { Gauge }
-import ./layout { Layout, Spot }
+import ./layout { Layout, Spot, flows_past, lists_spots }
 import ./reaches { Reaches }
 
 pub type Kind = gauge | mouth
@@ -23,9 +23,11 @@ pub data Stop {
 pub type Network {
   pub readonly stops: List<Stop>,
   pub readonly drainage: Drainage,
-  gauges_before: List<Int>,  // for each stop, and then for the end
+  pub readonly spots: ProofOnly<List<Spot>>,  // where each stop is in the files
+  gauges_before: List<Int>,                   // for each stop, and then for the end
 }
   claim @stops.size == @drainage.next.size
+  claim counts_gauges(@stops, @gauges_before)
 
 pub fn Stop.title(self) -> Str {
   if not @name.is_empty() { return @name }
@@ -37,6 +39,9 @@ pub fn Stop.title(self) -> Str {
 
 // Returns how many gauges are in a stop's basin, including the stop itself.
 pub fn Network.gauge_count(self, stop: Size) -> Int {
+  require stop < @stops.size
+  claim result == @stops[@drainage.first[stop]..stop + 1].count(each => each.kind is :gauge)
+
   @gauges_before[stop + 1] - @gauges_before[@drainage.first[stop]]
 }
 
@@ -48,12 +53,66 @@ pub fn Network.outlet(self, stop: Size) -> Size {
 }
 
 pub fn Network.new(listed: Reaches, stations: [Gauge]) -> Network {
+  // There's a stop for each gauge, and for each reach that ends a river, with its row's details.
+  claim lists_spots(listed, stations, result.spots) and result.spots.size == result.stops.size
+  claim every at, stop in result.stops { is_stop_for(listed, stations, result.spots[at], stop) }
+
+  // One stop is above another just if the files' links lead from it to the other.
+  claim every i, upper in result.spots {
+    every j, lower in result.spots {
+      drains_through(result.drainage.next, i, j) == flows_past(listed, stations, upper, lower)
+    }
+  }
+
+  // A stop's river is the first whose mouth its water reaches, whatever others share that name.
+  claim every at, stop in result.stops {
+    is_first_mouth(result.spots, result.drainage, at, stop.river)
+  }
+
+  claim if gauges.has_unique_ids(stations) { result.has_unique_gauge_ids() }
+
   Layout { spots, next } = take Layout.new(listed, stations)
   drainage = Drainage.of(next) else panic("the stops are listed basin by basin")
   mouths = first_mouths(spots, drainage)
   stops = List.filled_by(spots.size, at => stop_at(listed, stations, spots[at], mouths[at]))
   gauges_before = running_gauge_counts(stops)
-  Network { stops, drainage, gauges_before }
+  Network { stops, drainage, spots: proof_only(spots), gauges_before }
+}
+
+pub spec fn is_stop_for(listed: Reaches, stations: [Gauge], spot: Spot, stop: Stop) -> Bool {
+  if not layout.is_spot(listed, stations, spot) { return false }
+  reach = listed.all[spot.reach]
+  if spot.gauge is some(at) {
+    gauge = stations[at]
+    stop.kind is :gauge
+      and stop.id == gauge.id
+      and stop.name == gauge.name
+      and stop.area == (gauge.area else reach.area)
+  } else {
+    stop.kind is :mouth
+      and stop.id == reach.id
+      and stop.name == reach.river
+      and stop.area == reach.area
+  }
+}
+
+pub spec fn is_first_mouth(spots: [Spot], flow: Drainage, at: Int, found: Size?) -> Bool {
+  (if found is some(mouth) {
+    mouth < spots.size and spots[mouth].gauge is none and drains_through(flow.next, at, mouth)
+  })
+    and every other, spot in spots {
+      if spot.gauge is none and drains_through(flow.next, at, other) {
+        found is some(mouth) and (mouth == other or drains_through(flow.next, mouth, other))
+      }
+    }
+}
+
+pub spec fn Network.has_unique_gauge_ids(self) -> Bool {
+  every i, a in @stops {
+    every j, b in @stops {
+      i == j or a.kind is :mouth or b.kind is :mouth or a.id != b.id
+    }
+  }
 }
 
 fn stop_at(listed: Reaches, stations: [Gauge], spot: Spot, river: Size?) -> Stop {
@@ -69,8 +128,15 @@ fn stop_at(listed: Reaches, stations: [Gauge], spot: Spot, river: Size?) -> Stop
 
 // Returns the first mouth downstream of each spot.
 fn first_mouths(spots: [Spot], flow: Drainage) -> List<Size?> {
+  require spots.size == flow.next.size
+  claim result.size == spots.size
+    and every at, mouth in result { is_first_mouth(spots, flow, at, mouth) }
+
   var mouths = List<Size?>.filled(spots.size, none)
   for at in reverse 0..spots.size {
+    invariant mouths.size == spots.size and every each in 0..at { mouths[each] is none }
+    invariant every each in at..spots.size { is_first_mouth(spots, flow, each, mouths[each]) }
+
     below = flow.next[at] else continue
     mouths[at] = if spots[below].gauge is none { below } else { mouths[below] }
   }
@@ -78,7 +144,14 @@ fn first_mouths(spots: [Spot], flow: Drainage) -> List<Size?> {
   mouths
 }
 
+spec fn counts_gauges(stops: [Stop], counts: [Int]) -> Bool {
+  counts.size == stops.size + 1
+    and every end, count in counts { count == stops[..end].count(stop => stop.kind is :gauge) }
+}
+
 fn running_gauge_counts(stops: [Stop]) -> List<Int> {
+  claim counts_gauges(stops, result)
+
   var counts: List<Int> = [0]
   for at, stop in stops {
     counts.push(counts[at] + if stop.kind is :gauge { 1 } else { 0 })

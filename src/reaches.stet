@@ -185,3 +185,13 @@ pub proof fn leads_on(listed: Reaches, upper: Int, middle: Int, lower: Int) {
     leads_on(listed, below, middle, lower)
   }
 }
+
+pub proof fn never_forks(listed: Reaches, upper: Int, a: Int, b: Int) {
+  require listed.leads_to(upper, a), listed.leads_to(upper, b)
+  claim listed.leads_to(a, b) or listed.leads_to(b, a)
+  decreases listed.heights.of[upper]
+
+  if upper != a and upper != b and listed.all[upper].into is some(below) {
+    never_forks(listed, below, a, b)
+  }
+}
