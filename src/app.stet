@@ -41,7 +41,9 @@ pub fn App.go_to(edit self, stop: Size) {
 }
 
 pub fn App.move(edit self, move: Move) {
-  claim @cursor() == (move.target(@net, old @viewpoint) else old @viewpoint.cursor)
+  claim if move.target(@net, old @viewpoint) returns target {
+    @cursor() == (target else old @viewpoint.cursor)
+  }
 
   match move.target(@net, @viewpoint) {
     some(stop) => @go_to(stop)

@@ -73,7 +73,7 @@ fn label(state: App, row: Row) -> Text {
 // Returns the texts for a row's flow and for the part of it that's unmeasured.
 fn figures(state: App, row: Row) -> (Text, Text) {
   claim if row.shape is :gauge and state.readings.on(row.stop, state.day) is not none {
-    result.1.ends_with("†") == state.balance(row.stop).has_gap()
+    if state.balance(row.stop) returns totals { result.1.ends_with("†") == totals.has_gap() }
   }
 
   if row.shape is not :gauge { return ("", "") }

@@ -4,53 +4,176 @@ import ./amount { Flow }
 import ./network { Network }
 import ./sheet { Mistake, Row }
 
+// What a row of the file says.
+pub data Entry { gauge: Text, day: Date, flow: Flow? }
+
 data Reading { day: Date, flow: Flow, line: Size }
 
 pub type Flows {
-  by_stop: Map<Size, List<Reading>>,  // each in order of day
+  by_stop: Map<Size, List<Reading>>,
   pub readonly first_day: Date,
   pub readonly last_day: Date,
+  pub readonly entries: ProofOnly<List<Entry>>,
 }
+  claim every _, readings in @by_stop { is_by_day(readings) and has_no_conflict(readings) }
+  claim every entry in @entries { @first_day <= entry.day and entry.day <= @last_day }
 
 // Returns none if the stop has no reading that day. A dry river's 0 is a reading.
 pub fn Flows.on(self, stop: Size, day: Date) -> Flow? {
+  claim every flow: Flow { (result == flow) == is_kept(@by_stop, stop, day, flow) }
+
   readings = try @by_stop.get(stop)
+  prove every reading in readings {
+    (reading.day < day) == (reading.day.day_number() < day.day_number())
+  } by {
+    time.epoch_day_is_monotonic(reading.day, day)
+    time.epoch_day_is_monotonic(day, reading.day)
+  }
+
   reading = try readings.get(readings.partition_point(each => each.day < day))
   if reading.day == day { reading.flow } else { none }
+}
+
+// Whether a row gives this flow for that day, with the id of the gauge at `stop`.
+pub spec fn is_entered(net: Network, entries: [Entry], stop: Int, day: Date, flow: Flow) -> Bool {
+  0 <= stop < net.stops.size and net.stops[stop].kind is :gauge and any entry in entries {
+    entry.gauge == net.stops[stop].id and entry.day == day and entry.flow == flow
+  }
+}
+
+spec fn is_kept(by_stop: Map<Size, List<Reading>>, stop: Size, day: Date, flow: Flow) -> Bool {
+  by_stop.get(stop) is some(readings)
+    and any reading in readings { reading.day == day and reading.flow == flow }
+}
+
+spec fn is_by_day(readings: [Reading]) -> Bool {
+  readings.sorted((a, b) => a.day.day_number() < b.day.day_number())
+}
+
+spec fn has_no_conflict(readings: [Reading]) -> Bool {
+  every a in readings {
+    every b in readings { a.day != b.day or a.flow == b.flow }
+  }
 }
 
 pub fn Flows.covers(self, day: Date) -> Bool { @first_day <= day and day <= @last_day }
 
 // `missing` has the file's own marks for a missing reading, such as -9999 or Ice.
 pub fn parse(text: Str, net: Network, missing: [Text] = []) -> Flows {
-  var stops = Map<Text, Size>()
-  for at, stop in net.stops {
-    if stop.kind is :gauge { stops[stop.id] = at }
+  proved require net.has_unique_gauge_ids()
+
+  // A stop's reading for a day is the flow in its row. With no such row, it has no reading.
+  claim if succeeds {
+    every stop: Size {
+      every day: Date {
+        every flow: Flow {
+          (result.on(stop, day) == flow) == is_entered(net, result.entries, stop, day, flow)
+        }
+      }
+    }
   }
 
+  // No row is for a gauge that's unknown, where it would be lost.
+  claim if succeeds {
+    every entry in result.entries {
+      any stop in net.stops { stop.kind is :gauge and stop.id == entry.gauge }
+    }
+  }
+
+  stops = gauge_stops(net)
   var by_stop = Map<Size, List<Reading>>(), span: (Date, Date)? = none
+  var entries: ProofOnly<List<Entry>> = proof_only([])
   sheet.each_row(text, ["gauge", "date", "flow_m3s"], handle: row => {
+    invariant every entry in entries {
+      stops.has(entry.gauge)
+        and span is some((first, last))
+        and first <= entry.day
+        and entry.day <= last
+    }
+
+    invariant every stop: Size {
+      every day: Date {
+        every flow: Flow {
+          is_kept(by_stop, stop, day, flow) == is_entered(net, entries, stop, day, flow)
+        }
+      }
+    }
+
     id = row.filled_cell(0)
     stop = stops.get(id) else fail row.mistake("gauge {id} isn't among the gauges")
     date = row.filled_cell(1)
     day = Date.parse(date) else fail row.mistake("\"{date}\" isn't a date such as 2026-03-31")
+    given = read_flow(row, missing)
+    entries = with_entry(entries, id, day, given)
+
     (first, last) = span else (day, day)
     span = (if day < first { day } else { first }, if day > last { day } else { last })
-    if read_flow(row, missing) is some(flow) {
+    if given is some(flow) {
       by_stop.get_or_insert(stop, []).push(Reading { day, flow, line: row.line() })
     }
   })
 
   (first_day, last_day) = span else fail Mistake { line: 1, message: "there are no flows" }
+  sort_by_day(net, edit by_stop)
+  Flows { by_stop, first_day, last_day, entries }
+}
+
+fn with_entry(
+  entries: ProofOnly<List<Entry>>,
+  gauge: Str,
+  day: Date,
+  flow: Flow?,
+) -> ProofOnly<List<Entry>> {
+  proof_only(entries + [Entry { gauge, day, flow }])
+}
+
+fn gauge_stops(net: Network) -> Map<Text, Size> {
+  proved require net.has_unique_gauge_ids()
+  claim every id, at in result {
+    at < net.stops.size and net.stops[at].kind is :gauge and net.stops[at].id == id
+  }
+
+  claim every at, stop in net.stops {
+    if stop.kind is :gauge { result.get(stop.id) == at }
+  }
+
+  var stops = Map<Text, Size>()
+  for at, stop in net.stops {
+    if stop.kind is :gauge { stops[stop.id] = at }
+  }
+
+  stops
+}
+
+fn sort_by_day(net: Network, edit by_stop: Map<Size, List<Reading>>) {
+  claim if succeeds {
+    every _, readings in by_stop { is_by_day(readings) and has_no_conflict(readings) }
+  }
+
+  claim if succeeds {
+    every stop: Size {
+      every day: Date {
+        every flow: Flow {
+          is_kept(by_stop, stop, day, flow) == is_kept(old by_stop, stop, day, flow)
+        }
+      }
+    }
+  }
+
   for stop, edit readings in by_stop {
     readings.sort_by_int(reading => reading.day.day_number())
     refuse_conflicts(net.stops[stop].id, readings)
   }
-
-  Flows { by_stop, first_day, last_day }
 }
 
 fn read_flow(row: Row, missing: [Text]) -> Flow? {
+  // A flow is the number in its cell, so neither a blank nor a mark is ever taken for zero.
+  claim if row.cell(2) returns cell {
+    if succeeds and result is some(flow) {
+      amount.read(cell) == flow and not cell.is_empty() and every mark in missing { mark != cell }
+    }
+  }
+
   text = row.cell(2)
   if text.is_empty() or text.equals_no_case_ascii("NA") or text.equals_no_case_ascii("NaN") {
     return none
@@ -67,7 +190,12 @@ fn read_flow(row: Row, missing: [Text]) -> Flow? {
 
 // A reading may be repeated, as where two downloads overlap, but only with the same flow.
 fn refuse_conflicts(id: Str, readings: [Reading]) {
+  proved require is_by_day(readings)
+  claim succeeds == has_no_conflict(readings)
+
   for at in 1..readings.size {
+    invariant has_no_conflict(readings[..min(at, readings.size)])
+
     (earlier, later) = (readings[at - 1], readings[at])
     if earlier.day == later.day and earlier.flow != later.flow {
       fail Mistake {
