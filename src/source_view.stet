@@ -32,7 +32,10 @@ pub fn show(edit state: App, feeding: [Source]) {
 
 // Returns none if a column of remarks would cut an id short. Each then goes below its gauge.
 fn remark_width(net: Network, feeding: [Source], row_width: Size) -> Size? {
-  id_width = feeding.map(source => tui.display_width(net.stops[source.stop].id)).max() else 0
+  // A letter has at least as many bytes as columns, and bytes are much quicker to count.
+  var id_width: Size = 0
+  for source in feeding { id_width = max(id_width, net.stops[source.stop].id.size) }
+
   gauge_width = tui.display_width(stand_in_indent) + id_width + least_name_width
   width = max(stand_in_words.size + id_width, least_remark_width)
   if gauge_width + 2 * (figure_width + 1) + 1 + width <= row_width { width } else { none }
