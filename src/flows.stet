@@ -167,17 +167,28 @@ fn sort_by_day(net: Network, edit by_stop: Map<Size, List<Reading>>) {
 }
 
 fn read_flow(row: Row, missing: [Text]) -> Flow? {
+  text = row.cell(2)
+  flow_in(text, missing) catch _ {
+    fail row.mistake("\"{text}\" isn't a flow (if it means no reading, use --missing)")
+  }
+}
+
+type NotAFlow {}
+
+fn flow_in(text: Str, missing: [Text]) -> Flow? {
   // A flow is the number in its cell, so neither a blank nor a mark is ever taken for zero.
-  claim if row.cell(2) returns cell {
-    if succeeds and result is some(flow) {
-      amount.read(cell) == flow and not cell.is_empty() and every mark in missing { mark != cell }
+  claim if succeeds and result is some(flow) {
+    amount.read(text) == flow and not text.is_empty() and every mark in missing { mark != text }
+  }
+
+  // No number is dropped, unless it's been named as a mark.
+  claim if not is_usual_gap(text) and amount.read(text) is some(flow) {
+    if every mark in missing { mark != text and amount.read(mark) != flow } {
+      succeeds and result == flow
     }
   }
 
-  text = row.cell(2)
-  if text.is_empty() or text.equals_no_case_ascii("NA") or text.equals_no_case_ascii("NaN") {
-    return none
-  }
+  if is_usual_gap(text) { return none }
 
   // A mark that's a number matches however it's written, so -9999 covers -9999.0 too.
   flow = amount.read(text)
@@ -185,7 +196,11 @@ fn read_flow(row: Row, missing: [Text]) -> Flow? {
     return none
   }
 
-  flow else fail row.mistake("\"{text}\" isn't a flow (if it means no reading, use --missing)")
+  flow else fail NotAFlow {}
+}
+
+fn is_usual_gap(text: Str) -> Bool {
+  text.is_empty() or text.equals_no_case_ascii("NA") or text.equals_no_case_ascii("NaN")
 }
 
 // A reading may be repeated, as where two downloads overlap, but only with the same flow.
