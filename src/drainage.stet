@@ -40,6 +40,8 @@ pub fn Drainage.of(take next: List<Size?>) -> Drainage? {
   var first = List<Size>()
   for place in 0..next.size {
     invariant every lower, start in first { start <= lower }
+
+    // All that's in a finished range drains through its place.
     invariant every lower, start in first {
       every upper in start..lower { drains_through(next, upper, lower) }
     }

@@ -23,13 +23,6 @@ pub fn Flows.on(self, stop: Size, day: Date) -> Flow? {
   claim every flow: Flow { (result == flow) == is_kept(@by_stop, stop, day, flow) }
 
   readings = try @by_stop.get(stop)
-  prove every reading in readings {
-    (reading.day < day) == (reading.day.day_number() < day.day_number())
-  } by {
-    time.epoch_day_is_monotonic(reading.day, day)
-    time.epoch_day_is_monotonic(day, reading.day)
-  }
-
   reading = try readings.get(readings.partition_point(each => each.day < day))
   if reading.day == day { reading.flow } else { none }
 }
@@ -209,8 +202,6 @@ fn refuse_conflicts(id: Str, readings: [Reading]) {
   claim succeeds == has_no_conflict(readings)
 
   for at in 1..readings.size {
-    invariant has_no_conflict(readings[..min(at, readings.size)])
-
     (earlier, later) = (readings[at - 1], readings[at])
     if earlier.day == later.day and earlier.flow != later.flow {
       fail Mistake {

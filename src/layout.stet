@@ -98,8 +98,6 @@ fn list_spots(listed: Reaches, stations: [Gauge], joins: Rivers, order: [Size]) 
           and any i in step..order.size { order[i] == spot.reach })
     }
 
-    invariant goes_downstream(listed, spots) and goes_down_each_reach(listed, stations, spots)
-
     prove every spot in spots {
       not listed.leads_to(reach, spot.reach) and spot.reach != reach
     }
@@ -110,14 +108,6 @@ fn list_spots(listed: Reaches, stations: [Gauge], joins: Rivers, order: [Size]) 
       invariant every i in 0..before.size { spots[i] == before[i] }
       invariant every i in before.size..spots.size {
         spots[i] == Spot { reach, gauge: on_reach[reach][i - before.size] }
-      }
-
-      invariant every spot: Spot {
-        spots.has(spot)
-          == (before.has(spot)
-            or (spot.reach == reach
-              and spot.gauge is some(each)
-              and on_reach[reach][..at].has(each)))
       }
 
       spots.push(Spot { reach, gauge })
@@ -150,7 +140,6 @@ fn gauges_by_reach(reach_count: Size, stations: [Gauge]) -> List<List<Size>> {
 
   var on_reach = List.filled(reach_count, List<Size>())
   for at, gauge in stations {
-    invariant on_reach.size == reach_count
     invariant every reach, list in on_reach { lists_gauges(stations[..at], reach, list) }
 
     on_reach[gauge.reach].push(at)
@@ -201,7 +190,6 @@ fn link(listed: Reaches, order: [Size], spots: [Spot]) -> List<Size?> {
   // `tops` has the first spot that water passes once it enters each reach.
   var next = List<Size?>.filled(spots.size, none), tops = List<Size?>.filled(listed.all.size, none)
   for at, spot in reverse spots {
-    invariant next.size == spots.size and tops.size == listed.all.size
     invariant every reach, top in tops { is_first_on(spots, reach, at, top) }
     invariant every i in at..spots.size { is_first_on(spots, spots[i].reach, i + 1, next[i]) }
 
@@ -209,8 +197,8 @@ fn link(listed: Reaches, order: [Size], spots: [Spot]) -> List<Size?> {
     tops[spot.reach] = at
   }
 
+  // A reach with no spots passes its water on, and the one below it has been done already.
   for step, reach in order {
-    invariant tops.size == listed.all.size
     invariant every i in 0..step { is_first_from(listed, spots, order[i], 0, tops[order[i]]) }
     invariant every i in step..order.size { is_first_on(spots, order[i], 0, tops[order[i]]) }
 
@@ -221,23 +209,15 @@ fn link(listed: Reaches, order: [Size], spots: [Spot]) -> List<Size?> {
     }
 
     if tops[reach] is none and listed.all[reach].into is some(below) { tops[reach] = tops[below] }
-    prove is_first_from(listed, spots, reach, 0, tops[reach])
   }
 
-  prove every reach, top in tops { is_first_from(listed, spots, reach, 0, top) }
+  // The lowest spot on a reach leads to the first one past the reach's end.
   for at, spot in spots {
-    invariant next.size == spots.size
     invariant every i in 0..at { is_first_from(listed, spots, spots[i].reach, i + 1, next[i]) }
-    invariant every i in at..spots.size { is_first_on(spots, spots[i].reach, i + 1, next[i]) }
 
-    prove if listed.all[spot.reach].into is some(below) {
-      not listed.leads_to(below, spot.reach)
-    } by {
-      reaches.never_climbs(listed, listed.all[spot.reach].into else 0, spot.reach)
-    }
+    prove if listed.all[spot.reach].into is some(below) { not listed.leads_to(below, spot.reach) }
 
     if next[at] is none and listed.all[spot.reach].into is some(below) { next[at] = tops[below] }
-    prove is_first_from(listed, spots, spot.reach, at + 1, next[at])
   }
 
   next

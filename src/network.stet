@@ -134,9 +134,6 @@ fn first_mouths(spots: [Spot], flow: Drainage) -> List<Size?> {
 
   var mouths = List<Size?>.filled(spots.size, none)
   for at in reverse 0..spots.size {
-    invariant mouths.size == spots.size and every each in 0..at { mouths[each] is none }
-    invariant every each in at..spots.size { is_first_mouth(spots, flow, each, mouths[each]) }
-
     below = flow.next[at] else continue
     mouths[at] = if spots[below].gauge is none { below } else { mouths[below] }
   }

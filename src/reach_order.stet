@@ -86,12 +86,6 @@ proof fn opens_basin(listed: Reaches, before: [Size], after: [Size]) {
   kept = before.size - 1
   opened = before[kept]
   inflows = after[kept..]
-  prove every i in 0..kept { after[i] == before[i] }
-  prove every i in kept..after.size {
-    after[i] == inflows[i - kept]
-      and after[i] < listed.all.size
-      and listed.all[after[i]].into == opened
-  }
 
   prove every i in kept..after.size { not listed.leads_to(opened, after[i]) } by {
     reaches.never_climbs(listed, opened, after[i])

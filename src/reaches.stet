@@ -110,11 +110,7 @@ fn refuse_loops(all: [Reach]) -> ProofOnly<Heights> {
   var walked_from = List<Size?>.filled(all.size, none)
   spec var heights = range_list(0, all.size), highest = all.size
   for start in 0..all.size {
-    invariant heights.size == all.size and every height in heights { 0 <= height <= highest }
-    invariant every at, mark in walked_from {
-      if mark is some(walk) { walk < start } else { start <= at }
-    }
-
+    // Each reach that's been walked is higher than the one that it flows into.
     invariant every at, mark in walked_from {
       if mark is not none and all[at].into is some(below) {
         walked_from[below] is not none and heights[below] < heights[at]

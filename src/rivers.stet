@@ -77,10 +77,7 @@ pub fn Rivers.push_inflows(self, edit waiting: List<Size>, reach: Size) {
 
   stem = @stems[reach]
   if stem is some(at) { waiting.push(at) }
-  spec start = waiting
-  for done, inflow in @inflows[reach] {
-    invariant waiting == start + @inflows[reach][..done].filter(each => stem != each)
-
+  for inflow in @inflows[reach] {
     if stem != inflow { waiting.push(inflow) }
   }
 }

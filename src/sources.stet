@@ -77,6 +77,7 @@ pub fn find(net: Network, readings: Flows, day: Date, stop: Size) -> List<Source
       end <= source.stop and (source.flow is none or end <= first[source.stop])
     }
 
+    // So far, no gauge is repeated or is in the basin of one that's counted.
     invariant every i, a in found {
       every j, b in found {
         (i == j or a.stop != b.stop)
