@@ -19,6 +19,7 @@
 - A river is an unbroken run of reaches with one name, ignoring case. Where two of its name flow in, the larger carries it on, or the earlier in the file if they're the same size. A reach with another name or none, such as a lake, ends it.
 - A river is shown with the id of its last reach, which tells it from others of its name. Its mouth has a total for the gauges above, as a gauge does.
 - Totals compare the same day's readings, with no allowance for travel time.
+- If one row gives a gauge's flow for a day and another is blank or marked as missing, the flow is taken.
 - A flow of 0 is a reading. If the gauges above give more than a gauge reads, the shortfall is shown as negative.
 - The share missed is by that day's counted gauges. If their areas add up to more than the basin's, the program says so and gives no share.
 - The files are refused, with the line, for a repeated id, an unknown reach or gauge, a loop, a cell that can't be read, two different flows for one gauge and day, or no reaches or flows at all. Ids are matched exactly, so 01 isn't 1.

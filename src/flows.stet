@@ -171,17 +171,21 @@ type NotAFlow {}
 fn flow_in(text: Str, missing: [Text]) -> Flow? {
   // A flow is the number in its cell, so neither a blank nor a mark is ever taken for zero.
   claim if succeeds and result is some(flow) {
-    amount.read(text) == flow and not text.is_empty() and every mark in missing { mark != text }
+    amount.read(text) == flow
+      and not text.is_empty()
+      and every mark in missing { mark != text and amount.read(mark) != flow }
   }
 
   // No number is dropped, unless it's been named as a mark.
-  claim if not is_usual_gap(text) and amount.read(text) is some(flow) {
+  claim if not is_gap_word(text) and amount.read(text) is some(flow) {
     if every mark in missing { mark != text and amount.read(mark) != flow } {
       succeeds and result == flow
     }
   }
 
-  if is_usual_gap(text) { return none }
+  if text.is_empty() or text.equals_no_case_ascii("NA") or text.equals_no_case_ascii("NaN") {
+    return none
+  }
 
   // A mark that's a number matches however it's written, so -9999 covers -9999.0 too.
   flow = amount.read(text)
@@ -192,7 +196,7 @@ fn flow_in(text: Str, missing: [Text]) -> Flow? {
   flow else fail NotAFlow {}
 }
 
-fn is_usual_gap(text: Str) -> Bool {
+spec fn is_gap_word(text: Str) -> Bool {
   text.is_empty() or text.equals_no_case_ascii("NA") or text.equals_no_case_ascii("NaN")
 }
 
