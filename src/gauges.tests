@@ -19,6 +19,11 @@ test "a gauge's own area is optional" {
     == [none, 4_000_000]
 }
 
+test "a space that can't be seen in the header doesn't hide the gauges' areas" {
+  space = each(" ", "\u{a0}", "\u{3000}", "\u{200b}")
+  expect parse_on_reach_a("gauge,name,reach,{space}area_km2{space}\n1,,a,4")[0].area == 4_000_000
+}
+
 test "a gauge that can't be placed is refused" {
   expect refusal("1,,a,\n1,,a,") == "3: gauge 1 is already on line 2"
   expect refusal("1,,z,") == "2: gauge 1 is on reach z, which isn't among the reaches"

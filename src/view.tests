@@ -188,6 +188,10 @@ test "typing a date goes to that day, if the flows cover it" {
   expect screen_after(["20260304"]).contains("No river or station matches.")
 }
 
+test "a date that's pasted with a no-break space is still a date" {
+  expect screen_after(["\x1b[200~2026-03-04\u{a0}\x1b[201~", "\r"]).contains("2026-03-04 · Alder")
+}
+
 test "Ctrl-Q quits, even during a search" {
   var state = sample_app(), session = ui.Session.new((80, 24))
   session.send_keys(each("\x11", "q\x11"))
