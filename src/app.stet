@@ -1,5 +1,6 @@
 // The state of the interface, and what the user can do to it.
 import time { Date }
+import unicode
 import ./balance { Balance }
 import ./diagram { Viewpoint }
 import ./flows { Flows }
@@ -66,7 +67,7 @@ pub fn span_text(readings: Flows) -> Text {
 }
 
 pub fn App.search_for(edit self, typed: Str) {
-  @search = Search { typed, found: @index.find(@net, typed), day: Date.parse(typed.trim()) }
+  @search = Search { typed, found: @index.find(@net, typed), day: Date.parse(unicode.trim(typed)) }
 }
 
 // Goes to the chosen stop or the typed day. If there's neither, the search stays open.

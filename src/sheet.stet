@@ -29,11 +29,16 @@ pub fn Row.area(self, column: Size) -> Area {
   amount.read_area(text) else fail @mistake("\"{text}\" isn't a drainage area")
 }
 
+// A heading is known by what can be seen of it, so that an optional column isn't missed.
+fn column_name(heading: Str) -> Text {
+  unicode.trim_where(heading, c => c.is_space() or unicode.is_default_ignorable(c)).lower_ascii()
+}
+
 // Calls `handle` for each row below the header. The file's other columns are ignored.
 pub fn each_row(text: Str, columns: [Str], optional: [Str] = [], handle: fn(Row) fails Mistake) {
   {
     var reader = csv.named_reader(text, ',')
-    reader.rename_columns(name => name.trim().lower_ascii())
+    reader.rename_columns(column_name)
     positions = columns.map(column => reader.names.find_where(name => name == column))
     for at, column in columns {
       if positions[at] is none and not optional.has(column) {
