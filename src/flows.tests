@@ -25,6 +25,12 @@ test "a file's own marks for a missing reading can be named" {
   expect reading("Eqp", ["Ice"]) fails Mistake { line: 2, .. }
 }
 
+test "columns that aren't needed are ignored, even if they share a name" {
+  net = sample_network()
+  flows = parse("gauge,date,flow_m3s,flag,stage_m,flag\n1010,2026-03-01,2,A,1.5,P", net)
+  expect flows.on(stop_of(net, "1010"), march(1)) == 2_000_000
+}
+
 test "a flow that can't be trusted is refused" {
   expect refusal("") == "1: there are no flows"
   expect refusal("A5,2026-03-01,1") == "2: gauge A5 isn't among the gauges"

@@ -24,6 +24,15 @@ test "rows of blank cells are skipped" {
   expect parse(header + "a,A,,1\n,,,\n , ,,\n").all.size == 1
 }
 
+test "a blank row is skipped even if it's short, or above the header" {
+  expect refusal(each(header + "a,A,,1\n \n", header + ",\na,A,,1", ",,,\n{header}a,A,,1"))
+    == "accepted"
+}
+
+test "a mistake in a header that isn't on line 1 is given its own line" {
+  expect refusal("\n\nreach,river,area_km2\n") == "3: the header has no column named flows_into"
+}
+
 test "what isn't a river network is refused, with its line" {
   expect refusal(header) == "1: there are no reaches"
   expect refusal("reach,river,area_km2\n") == "1: the header has no column named flows_into"
