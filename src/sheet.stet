@@ -36,21 +36,36 @@ fn column_name(heading: Str) -> Text {
 
 // Calls `handle` for each row below the header. The file's other columns are ignored.
 pub fn each_row(text: Str, columns: [Str], optional: [Str] = [], handle: fn(Row) fails Mistake) {
-  {
-    var reader = csv.named_reader(text, ',')
-    reader.rename_columns(column_name)
-    positions = columns.map(column => reader.names.find_where(name => name == column))
-    for at, column in columns {
-      if positions[at] is none and not optional.has(column) {
-        fail Mistake { line: 1, message: "the header has no column named {column}" }
-      }
+  var reader = csv.reader(text, ',')
+  header: List<Text> = if next_row(edit reader) { reader.row.map(column_name) } else { [] }
+  positions = columns.map(column => header.find_where(name => name == column))
+  line = if header.is_empty() { 1 } else { reader.line }
+  for column in columns {
+    count = header.count(name => name == column)
+    if count > 1 {
+      fail Mistake { line, message: "the header has {count} columns named {column}" }
     }
 
-    while reader.next() {
-      if reader.row.all(cell => cell.is_blank()) { continue }  // as a spreadsheet leaves at the end
-      handle(Row { reader, positions, names: columns })
+    if count == 0 and not optional.has(column) {
+      fail Mistake { line, message: "the header has no column named {column}" }
     }
-  } catch csv.ParseError(e) {
-    fail Mistake { line: e.line, message: "{e.kind.message()}" }
   }
+
+  while next_row(edit reader) {
+    row = Row { reader, positions, names: columns }
+    if reader.row.size != header.size {
+      fail row.mistake("a row has a different number of cells than the header")
+    }
+
+    handle(row)
+  }
+}
+
+// Skips blank rows, such as a spreadsheet leaves. Returns false at the end of the file.
+fn next_row(edit reader: csv.Reader) -> Bool {
+  while (reader.next() catch e { fail Mistake { line: e.line, message: "{e.kind.message()}" } }) {
+    if not reader.row.all(cell => cell.is_blank()) { return true }
+  }
+
+  false
 }

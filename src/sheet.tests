@@ -71,7 +71,8 @@ test "each row is read with its own cells and line, whatever else is in the file
 }
 
 test "a file is refused if it isn't clear which cell to take" {
-  expect refusal(each("gauge,name,Name\n1,a,b", "gauge,name,area_km2,area_km2")).starts_with("1: ")
+  expect refusal("gauge,name,Name\n1,a,b") == "1: the header has 2 columns named name"
+  expect refusal("gauge,name,area_km2,area_km2") == "1: the header has 2 columns named area_km2"
   expect refusal("gauge,name,flag\n1,a,\n" + each("2,b", "2,Ill, Upper,"))
     == "3: a row has a different number of cells than the header"
   expect refusal(each("", " \n,,\n")) == "1: the header has no column named gauge"
