@@ -134,6 +134,40 @@ test "names that wrap don't crowd the stand-ins off a standard terminal" {
   expect has_words(screen, "(23751940,") and has_words(screen, "with no gaps they'd miss 0.0%")
 }
 
+fn app_from(reach_rows: Str, gauge_rows: Str, flow_rows: Str) -> App {
+  net = network_from(
+    "reach,river,flows_into,area_km2\n{reach_rows}",
+    "gauge,name,reach,area_km2\n{gauge_rows}",
+  )
+  readings = flows.parse("gauge,date,flow_m3s\n{flow_rows}", net) catch e {
+    panic("line {e.line}: {e.message}")
+  }
+
+  App.new(net, readings)
+}
+
+// A gauge below a folded tributary, which has `count` creeks with a reading each.
+fn many_counted(count: Int) -> App {
+  var reach_rows = "main,Main,,90000\nside,Side,main,20000\n", gauge_rows = "low,,main,\n"
+  var flow_rows = ""
+  for at in 0..count {
+    reach_rows.add("c{at},Creek,side,1\n")
+    gauge_rows.add("g{at},,c{at},\n")
+    flow_rows.add("g{at},2026-03-01,1\n")
+  }
+
+  app_from(reach_rows, gauge_rows, flow_rows)
+}
+
+test "a folded tributary's count isn't cut short" {
+  expect has_words(screen_of(many_counted(120), [], (80, 24)), "Side (120 gauges) 120 counted")
+}
+
+test "a flow of -999999, which some agencies give for a gap, isn't cut short in the list" {
+  state = app_from("a,Alder,,100", "1,Up,a,40\n2,Low,a,", "1,2026-03-01,-999999")
+  expect has_words(screen_of(state, [], (80, 24)), "│ 1 Up -999,999.000 40.0")
+}
+
 test "the search shows all of a river's id, even in wide letters" {
   net = network_from(
     "reach,river,flows_into,area_km2\n荒川水系一,Arakawa,,2\n荒川水系二,Arakawa,,1",
