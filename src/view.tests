@@ -168,6 +168,29 @@ test "a flow of -999999, which some agencies give for a gap, isn't cut short in 
   expect has_words(screen_of(state, [], (80, 24)), "│ 1 Up -999,999.000 40.0")
 }
 
+test "every figure is shown whole, whatever its size, and it's the name that gives way" {
+  (size, sign, zeros) = (each((80, 24), (150, 24)), each("", "-"), each(0..=12))
+  number = 9 * 10.pow(zeros)
+  name = "Alder below the old mill ".repeat(4)
+  state = app_from(
+    "a,Alder,,{number}",
+    "1,{name},a,{number}\n2,Low,a,",
+    "1,2026-03-01,{sign}{number}\n2,2026-03-01,0",
+  )
+
+  (flow, area) = ("{sign}{number.with_commas()}.000", "{number.with_commas()}.0")
+  screen = screen_of(state, [page_down], size)
+  expect has_words(screen, "… {flow} {flow} counted")  // in the diagram
+  expect has_words(screen, "… {flow} {area} ")         // in the list
+  results = screen_of(state, ["/"], size).lines().filter(line => line.contains("~ a "))
+  expect has_words(results.join("\n"), " {area} ")  // in the search
+}
+
+test "a count of any size is shown whole" {
+  count = each(99, 100, 1_000, 10_000)
+  expect has_words(screen_of(many_counted(count), [], (80, 24)), " {count} counted")
+}
+
 test "the search shows all of a river's id, even in wide letters" {
   net = network_from(
     "reach,river,flows_into,area_km2\n荒川水系一,Arakawa,,2\n荒川水系二,Arakawa,,1",
