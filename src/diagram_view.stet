@@ -7,14 +7,14 @@ import ./diagram { Row }
 import ./source_view
 import ./sources { Source }
 
-const number_width = 12
-const role_width = 11
+const number_width = 11
+const role_width = 10
 
 // `feeding` has the selected stop's sources.
 pub fn show(state: App, feeding: [Source]) {
   ui.canvas(draw: (edit frame) => {
     muted = Style { dim: true }
-    put_figures(edit frame, 0, "flow m³/s", "unmeasured ", "", muted)
+    _ = put_figures(edit frame, 0, "flow m³/s", "unmeasured ", "", muted)
 
     all = diagram.rows(state.net, state.viewpoint)
     shown = diagram.window(all, state.cursor(), max(frame.rows - 1, 0))
@@ -40,22 +40,31 @@ fn put_row(edit frame: Frame, line: Size, state: App, feeding: [Source], row: Ro
 
   start = 3 + tui.display_width(branches)
   frame.put(start, line, " ".repeat(frame.columns), style)
-  figures_width = if row.shape is :gauge { 2 * number_width } else { 0 }
-  room = max(frame.columns - start - figures_width - role_width, 0)
-  frame.put(start, line, tui.truncate(label(state, row), room), style)
-
   (flow, unmeasured) = figures(state, row)
-  put_figures(edit frame, line, flow, unmeasured, role, style)
+  end = put_figures(edit frame, line, flow, unmeasured, role, style)
+  frame.put(start, line, tui.truncate(label(state, row), max(end - start, 0)), style)
 }
 
-// The figures are placed from the right, so that a long one moves the others and isn't cut.
-fn put_figures(edit frame: Frame, line: Size, flow: Str, rest: Str, role: Str, style: Style) {
-  end = frame.columns - role_width
-  frame.put(end + 1, line, role, style)
-  if flow.is_empty() { return }
+// The figures are placed from the right, so that a long one moves the others and isn't cut. Returns
+// the column where they begin.
+fn put_figures(
+  edit frame: Frame,
+  line: Size,
+  flow: Str,
+  rest: Str,
+  role: Str,
+  style: Style,
+) -> Int {
+  var text = ""
+  if not flow.is_empty() {
+    text = " {flow.pad_start(number_width)} {rest.pad_start(number_width)}"
+  }
 
-  text = " {flow} {rest.pad_start(number_width - 1)}"
-  frame.put(end - tui.display_width(text), line, text, style)
+  text.add(" {role.pad_end(role_width)}")
+
+  start = frame.columns - tui.display_width(text)
+  frame.put(start, line, text, style)
+  start
 }
 
 fn label(state: App, row: Row) -> Text {

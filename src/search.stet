@@ -1,6 +1,7 @@
 // Finds rivers and stations by what's typed, whatever its case and accents.
 import text_search
 import extra/tui
+import ./amount { Area }
 import ./network { Network }
 
 data Entry { stop: Size, id: Text }
@@ -10,6 +11,7 @@ pub type Index {
   entries: List<Entry>,           // the largest basin first
   names: List<Text>,              // by stop
   pub readonly longest_id: Size,  // in columns
+  pub readonly largest_area: Area,
 }
 
 pub fn Index.new(net: Network) -> Index {
@@ -18,7 +20,8 @@ pub fn Index.new(net: Network) -> Index {
   order.sort_by_int(stop => -net.stops[stop].area)
   entries = order.map(stop => Entry { stop, id: text_search.fold(net.stops[stop].id) })
   longest_id = net.stops.map(stop => tui.display_width(stop.id)).max() else 0
-  Index { entries, names, longest_id }
+  largest_area = net.stops.map(stop => stop.area).max() else 0
+  Index { entries, names, longest_id, largest_area }
 }
 
 // The best kind of match is first.

@@ -8,11 +8,12 @@ import ./summary
 
 // The id column is never cut short, since it may be all that tells two rivers apart.
 fn columns_for(state: App) -> [ui.TableColumn; 4] {
+  area_width = max(amount.area_text(state.index.largest_area).size, 11)
   [
     ui.TableColumn { title: "Id", width: :fixed(state.index.longest_id + 2) },
     ui.TableColumn { title: "Name", width: :weighted(4) },
     ui.TableColumn { title: "Where", width: :weighted(5) },
-    ui.TableColumn { title: "km²", width: :fixed(11), align: :right },
+    ui.TableColumn { title: "km²", width: :fixed(area_width), align: :right },
   ]
 }
 

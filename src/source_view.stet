@@ -55,12 +55,13 @@ fn source_row(net: Network, feeding: [Source], source: Source, row_width: Size, 
   }
 }
 
+// A long figure takes its room from the name.
 fn cells(texts: [Str; 4], style: Style, row_width: Size, beside: Size?) {
   [name, flow, area, note] = texts
   ui.row(width: :fixed(row_width), gap: 1, style: style, () => {
     ui.label(name, width: :fill)
-    ui.label(flow, align: :right, width: :fixed(figure_width))
-    ui.label(area, align: :right, width: :fixed(figure_width))
+    ui.label(flow.pad_start(figure_width), width: :fit)
+    ui.label(area.pad_start(figure_width), width: :fit)
     if beside is some(width) { ui.label(note, width: :fixed(width)) }
   })
 }
