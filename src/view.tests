@@ -201,6 +201,23 @@ test "the search shows all of a river's id, even in wide letters" {
   expect has_words(screen, "~ 荒川水系一 Arakawa") and has_words(screen, "~ 荒川水系二 Arakawa")
 }
 
+test "one long id doesn't take the names out of every search" {
+  address = "http://hydrology.example/id/stations/052d0819-2a32-47df-9b99-c243c9c8235b"
+  state = app_from("a,Alder,,9\nm,Mill Creek,a,3", "{address},Weir,a,", "{address},2026-03-01,1")
+  expect has_words(screen_of(state, ["mill"], (80, 24)), "~ m Mill Creek joins Alder 3.0")
+}
+
+test "stations whose names begin alike can be told apart in the search" {
+  river = "MIDDLE FORK WILLAMETTE RIVER"
+  state = app_from(
+    "a,{river},,3500",
+    "1,{river} NEAR OAKRIDGE,a,600\n2,{river} NEAR DEXTER,a,2500\n3,Springfield,a,",
+    "1,2026-03-01,1",
+  )
+  expect has_words(screen_of(state, ["near"], (80, 24)), "{river} NEAR DEXTER")
+  expect has_words(screen_of(state, ["near", down], (80, 24)), "{river} NEAR OAKRIDGE")
+}
+
 test "a gauge in the list can be visited, and then the arrows follow the river again" {
   size = each((80, 50), (160, 40))
   expect has_words(screen_after([up, "\t", down, down, "\r"], size), "> │ ● 2010")
