@@ -218,6 +218,35 @@ test "stations whose names begin alike can be told apart in the search" {
   expect has_words(screen_of(state, ["near", down], (80, 24)), "{river} NEAR OAKRIDGE")
 }
 
+// Returns what's inside the search's dialog, with no spaces, so that it's the same however it
+// wraps.
+fn dialog_letters(screen: Str) -> Text {
+  screen.lines().filter_map(line => line.split_text("│").get(2)).join(" ").words().list().join("")
+}
+
+test "the search's choice can be read in full, however long the ids and names" {
+  size = each((80, 24), (150, 24))
+  (id, more) = ("x".repeat(each(1, 20, 39, 80)), " and more".repeat(each(0, 3, 6)))
+  state = app_from(
+    "{id}0,Alder{more},,9\n{id}1,Mill{more},{id}0,3",
+    "{id}2,Weir{more},{id}1,2\nlow,,{id}0,",
+    "low,2026-03-01,1",
+  )
+
+  mill = ["{id}1", "Mill{more}", "joins Alder{more}"]
+  weir = ["{id}2", "Weir{more}", "on Mill{more} ({id}1, joins Alder{more})"]
+  (keys, parts) = each(("/{down}{down}", mill), ("weir", weir))
+  screen = screen_of(state, [keys], size)
+  for part in parts {
+    expect dialog_letters(screen).contains(part.replace(" ", ""))
+  }
+
+  // Its row is still in the list, with the start of its name.
+  expect screen.lines().any(line => {
+    (line.contains("~ x") or line.contains("● x")) and line.contains(parts[1].first_bytes(4))
+  })
+}
+
 test "a gauge in the list can be visited, and then the arrows follow the river again" {
   size = each((80, 50), (160, 40))
   expect has_words(screen_after([up, "\t", down, down, "\r"], size), "> │ ● 2010")
