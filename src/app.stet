@@ -8,7 +8,7 @@ import ./moves { Move }
 import ./network { Network }
 import ./search { Index }
 
-pub data Search { typed: Text, found: List<Size>, day: Date?, chosen: Size = 0 }
+pub data Search { typed: Text, found: List<Size>, longest_id: Size, day: Date?, chosen: Size = 0 }
 
 pub type App {
   pub readonly net: Network,
@@ -67,7 +67,9 @@ pub fn span_text(readings: Flows) -> Text {
 }
 
 pub fn App.search_for(edit self, typed: Str) {
-  @search = Search { typed, found: @index.find(@net, typed), day: Date.parse(unicode.trim(typed)) }
+  found = @index.find(@net, typed)
+  longest_id = @index.longest_id(found)
+  @search = Search { typed, found, longest_id, day: Date.parse(unicode.trim(typed)) }
 }
 
 // Goes to the chosen stop or the typed day. If there's neither, the search stays open.

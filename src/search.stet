@@ -8,9 +8,9 @@ data Entry { stop: Size, id: Text }
 
 // The ids and names are folded once, so that each key only has to compare them.
 pub type Index {
-  entries: List<Entry>,           // the largest basin first
-  names: List<Text>,              // by stop
-  pub readonly longest_id: Size,  // in columns
+  entries: List<Entry>,   // the largest basin first
+  names: List<Text>,      // by stop
+  id_widths: List<Size>,  // by stop, in columns
   pub readonly largest_area: Area,
 }
 
@@ -19,9 +19,14 @@ pub fn Index.new(net: Network) -> Index {
   var order = List.filled_by(net.stops.size, at => at)
   order.sort_by_int(stop => -net.stops[stop].area)
   entries = order.map(stop => Entry { stop, id: text_search.fold(net.stops[stop].id) })
-  longest_id = net.stops.map(stop => tui.display_width(stop.id)).max() else 0
+  id_widths = net.stops.map(stop => tui.display_width(stop.id))
   largest_area = net.stops.map(stop => stop.area).max() else 0
-  Index { entries, names, longest_id, largest_area }
+  Index { entries, names, id_widths, largest_area }
+}
+
+// Returns how many columns the longest of these stops' ids takes.
+pub fn Index.longest_id(self, stops: [Size]) -> Size {
+  stops.map(stop => @id_widths[stop]).max() else 0
 }
 
 // The best kind of match is first.

@@ -6,11 +6,14 @@ import ./app { App }
 import ./network { Network, Stop }
 import ./summary
 
-// The id column is never cut short, since it may be all that tells two rivers apart.
+// An id may be all that tells two rivers apart, so it's only cut where it would leave no name.
+const max_id_width = 40
+
 fn columns_for(state: App) -> [ui.TableColumn; 4] {
+  id_width = min(state.search?.longest_id else 0, max_id_width)
   area_width = max(amount.area_text(state.index.largest_area).size, 11)
   [
-    ui.TableColumn { title: "Id", width: :fixed(state.index.longest_id + 2) },
+    ui.TableColumn { title: "Id", width: :fixed(id_width + 2) },
     ui.TableColumn { title: "Name", width: :weighted(4) },
     ui.TableColumn { title: "Where", width: :weighted(5) },
     ui.TableColumn { title: "km²", width: :fixed(area_width), align: :right },
@@ -60,6 +63,11 @@ fn results(edit state: App) {
         ui.label(text, align: columns[column].align)
       },
     )
+
+    // The columns may cut the chosen row short, so here it is in full.
+    stop = state.net.stops[search.found[search.chosen]]
+    ui.separator()
+    ui.text("{stop.id} {stop.title()}, {summary.whereabouts(state.net, stop)}")
   }
 }
 
