@@ -146,6 +146,21 @@ fn app_from(reach_rows: Str, gauge_rows: Str, flow_rows: Str) -> App {
   App.new(net, readings)
 }
 
+// The same as `substitution`, but seen from a gauge that feeds another, which takes one more row.
+fn screen_above_a_gauge(stand_in: Str, silent: Str, size: (Int, Int)) -> Text {
+  state = app_from(
+    "a,Clackamas,,2500",
+    "{stand_in},Oak Grove,a,140\n{silent},Oregon City,a,2400\nlow,,a,2450\nlowest,,a,",
+    "{stand_in},2026-03-01,4",
+  )
+  screen_of(state, [page_up], size)
+}
+
+test "a remark on the next row is in view at a gauge that feeds another" {
+  screen = screen_above_a_gauge("USGS-394220106431500", "USGS-394220106431501", (80, 24))
+  expect has_words(screen, "stands in for USGS-394220106431501")
+}
+
 // A gauge below a folded tributary, which has `count` creeks with a reading each.
 fn many_counted(count: Int) -> App {
   var reach_rows = "main,Main,,90000\nside,Side,main,20000\n", gauge_rows = "low,,main,\n"
