@@ -161,6 +161,21 @@ test "a remark on the next row is in view at a gauge that feeds another" {
   expect has_words(screen, "stands in for USGS-394220106431501")
 }
 
+test "three gauges are in view with their remarks, whatever else takes up rows" {
+  size = each((80, 24), (149, 24), (150, 24))
+  (id, river) = ("x".repeat(each(0, 13, 14, 39)), "Clackamas" + " and more".repeat(each(0, 8)))
+  state = app_from(
+    "a,{river},,90\nb,Side,a,10",
+    "{id}1,,b,5\n{id}2,,b,7\n{id}3,,a,50\nlow,,a,60" + each("", "\nlowest,,a,"),
+    "{id}1,2026-03-01,4",
+  )
+
+  screen = screen_of(state, ["low\r"], size)
+  expect has_words(screen, "│ {id}3 ") and screen.count("replaced by 1") == 2
+  expect has_words(screen, "↳ {id}2 ") and has_words(screen, "↳ {id}1 ")
+  expect has_words(screen, "stands in for {id}3") and has_words(screen, "> ● low")
+}
+
 // A gauge below a folded tributary, which has `count` creeks with a reading each.
 fn many_counted(count: Int) -> App {
   var reach_rows = "main,Main,,90000\nside,Side,main,20000\n", gauge_rows = "low,,main,\n"
