@@ -26,6 +26,6 @@
 - Numbers are kept to a millionth. Flows are shown to three places and areas to one, unless that would show them as zero.
 - It opens on the last day in the flows, at the gauge with the largest basin. The day stays within the flows' first and last.
 - The diagram shows one basin at a time. A tributary that's ungauged or has more than 12 gauges and confluences is folded until the cursor enters it. While ungauged rivers are hidden, only its gauges count. Branches more than 10 deep share a lane.
-- In the list of gauges above, ids of up to 40 columns are never cut short. If a remark such as "stands in for" doesn't fit beside its gauge, it goes on the next row. If long names wrap, the diagram gives up rows so that the list keeps three.
+- In the list of gauges above, ids of up to 40 columns are never cut short. If a remark such as "stands in for" doesn't fit beside its gauge, it goes on the next row. The diagram gives up rows so that the list shows three gauges with their remarks, and the rest are scrolled to.
 - At a river's top confluence, ↑ carries on into the tributary. Of two nearest gauges of the same size, PgUp goes to the one that's drawn lower.
 - Search ignores case and accents, and lists exact matches first, and then by basin size among matches that are as good. Its list cuts ids of over 40 columns and long names, and the chosen row is given in full below it.

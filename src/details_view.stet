@@ -8,7 +8,6 @@ import ./source_view
 import ./summary
 
 const name_width = 7
-const least_list_height = 4  // its header and three rows
 
 data Fact { name: Text, text: Text, color: tui.Color = :usual }
 
@@ -34,9 +33,11 @@ pub fn show(edit state: App, totals: Balance, height: ui.Length) {
 // Returns the height at which the list has room, however long names wrap in a panel this wide.
 pub fn least_height(state: App, totals: Balance, columns: Size) -> Size {
   (border, padding) = (2, 2)
-  text_width = max(columns - border - padding - name_width, 1)
+  inside = max(columns - border - padding, 0)
+  text_width = max(inside - name_width, 1)
   rows = facts(state, totals).sum(fact => tui.wrap([Run { text: fact.text }], text_width).size)
-  border + rows + if totals.sources.is_empty() { 1 } else { least_list_height }
+  if totals.sources.is_empty() { return border + rows + 1 }
+  border + rows + source_view.least_height(state.net, totals.sources, inside)
 }
 
 fn facts(state: App, totals: Balance) -> List<Fact> {

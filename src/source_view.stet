@@ -9,12 +9,14 @@ import ./sources { Source }
 const figure_width = 11
 const least_name_width = 6
 const least_remark_width = 22
+const least_gauges_shown = 3
+const scrollbar_width = 1
 const stand_in_indent = "↳ "
 const stand_in_words = "stands in for "
 
 pub fn show(edit state: App, feeding: [Source]) {
   ui.with_size(children: (columns, _) => {
-    row_width = max(columns - 1, 0)  // This leaves room for a scrollbar.
+    row_width = max(columns - scrollbar_width, 0)
     beside = remark_width(state.net, feeding, row_width)
     cells(["Nearest gauges above", "m³/s", "km²", ""], Style { bold: true }, row_width, beside)
     state.chosen_source = ui.list("sources", feeding.size, state.chosen_source, item: at => {
@@ -28,6 +30,13 @@ pub fn show(edit state: App, feeding: [Source]) {
   }
 
   if ui.is_pressed(:escape) { ui.focus("diagram") }
+}
+
+// Returns the height of the header and a few gauges with their remarks, in a list this wide.
+pub fn least_height(net: Network, feeding: [Source], columns: Size) -> Size {
+  has_remarks = feeding.any(source => source.flow is none)
+  is_below = has_remarks and remark_width(net, feeding, max(columns - scrollbar_width, 0)) is none
+  1 + least_gauges_shown * if is_below { 2 } else { 1 }
 }
 
 // Returns none if a column of remarks would cut an id short. Each then goes below its gauge.
