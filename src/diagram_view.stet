@@ -82,7 +82,9 @@ fn label(state: App, row: Row) -> Text {
 // Returns the texts for a row's flow and for the part of it that's unmeasured.
 fn figures(state: App, row: Row) -> (Text, Text) {
   claim if row.shape is :gauge and state.readings.on(row.stop, state.day) is not none {
-    if state.balance(row.stop) returns totals { result.1.ends_with("†") == totals.has_gap() }
+    result.1.ends_with("†") == any gauge in 0..state.net.stops.size {
+      sources.is_nearest(state.net, gauge, row.stop) and state.readings.on(gauge, state.day) is none
+    }
   }
 
   if row.shape is not :gauge { return ("", "") }
