@@ -2,8 +2,12 @@
 
 ## Open questions
 - SPEC.md gives no file format. The program reads three CSV files, in km² and m³/s.
-- Is a reach's drainage area all the land above it, or only its own? It's taken as all the land above the reach's lower end.
-- Is a negative flow a reading, or a mark for a missing one? It's taken as a reading, since tidal rivers do run backward, unless `--missing` names it.
+- Is a reach's drainage area all the land above it, or only its own? It's taken as all the land above the reach's lower end. A file of reaches' own areas loads without a warning, and can give a wrong share. Should it warn of a reach that's smaller than those that flow into it?
+- Is a negative flow a reading, or a mark for a missing one? It's taken as a reading, since tidal rivers do run backward, unless `--missing` names it. So an unnamed -9999 is counted, and nothing stands in for it. Should a flow that far below zero be refused?
+- Should the figures add up as they're shown? Each is rounded by itself, so the screen can read 1.001 = 0.501 + 0.501. The alternative is to show the unmeasured flow as the difference of the other two, which can be 0.001 out.
+- Is `Mill  Creek` with two spaces or a no-break one the same name as `Mill Creek`, or `KIZILIRMAK` the same as `Kızılırmak`? They're taken as different, which splits the river in the diagram but changes no gauge's total.
+- Should it warn if the gauges have no `area_km2` column, and several share a reach? A heading such as `area` is ignored like any other, so the file's order then decides which is upstream.
+- Should gauges with no reading come first in the list? They're in the river's order, so on a small screen a substitution may have to be scrolled to. The Gaps line always says that there is one.
 
 ## Rules that must always hold
 1. Water is never counted twice: an upstream total never includes both a gauge and another that drains through it.
@@ -15,7 +19,7 @@
 
 ## Other rules
 - Reaches join at the top of the reach that they flow into, so they're above every gauge on it.
-- Gauges on one reach are ordered by area. Of two with the same area, or with none, the later in the file is downstream.
+- Gauges on one reach are ordered by area, and those with none are below all that have one. Of two with the same area, or both with none, the later in the file is downstream.
 - A river is an unbroken run of reaches with one name, ignoring case. Where two of its name flow in, the larger carries it on, or the earlier in the file if they're the same size. A reach with another name or none, such as a lake, ends it.
 - A river is shown with the id of its last reach, which tells it from others of its name. Its mouth has a total for the gauges above, as a gauge does.
 - Totals compare the same day's readings, with no allowance for travel time.
@@ -23,7 +27,7 @@
 - A flow of 0 is a reading. If the gauges above give more than a gauge reads, the shortfall is shown as negative.
 - The share missed is by that day's counted gauges. If their areas add up to more than the basin's, the program says so and gives no share.
 - The files are refused, with the line, for a repeated id, an unknown reach or gauge, a loop, a cell that can't be read, a row with more or fewer cells than the header, two columns with a name that's read, two different flows for one gauge and day, or no reaches or flows at all. Ids are matched exactly, so 01 isn't 1. Blank rows are skipped, and headings are matched whatever their case.
-- Numbers are kept to a millionth. Flows are shown to three places and areas to one, unless that would show them as zero.
+- Numbers are kept to a millionth. Flows are shown to three places and areas to one, unless that would show them as zero. A long figure takes its room from the name beside it.
 - It opens on the last day in the flows, at the gauge with the largest basin. The day stays within the flows' first and last.
 - The diagram shows one basin at a time. A tributary that's ungauged or has more than 12 gauges and confluences is folded until the cursor enters it. While ungauged rivers are hidden, only its gauges count. Branches more than 10 deep share a lane.
 - In the list of gauges above, ids of up to 40 columns are never cut short. If a remark such as "stands in for" doesn't fit beside its gauge, it goes on the next row. The diagram gives up rows so that the list shows three gauges with their remarks, and the rest are scrolled to.
