@@ -1,6 +1,6 @@
-// A Session runs the view with no terminal.
 import ./fixtures { network_from, sample_flows, sample_network }
 import ./flows
+import ./playing { has_words, render, screen_of }
 
 const up = "\x1b[A"
 const down = "\x1b[B"
@@ -14,29 +14,8 @@ fn sample_app() -> App {
   App.new(net, sample_flows(net))
 }
 
-fn render(edit session: ui.Session, edit state: App) -> Text {
-  session.render((edit provider) => with ui.View = edit provider { show(edit state) }).text()
-}
-
-// Returns the screen after each group of keys is typed.
 fn screen_after(groups: [Str], size: (Int, Int) = (80, 50)) -> Text {
   screen_of(sample_app(), groups, size)
-}
-
-fn screen_of(take start: App, groups: [Str], size: (Int, Int)) -> Text {
-  var state = start, session = ui.Session.new(size)
-  var screen = render(edit session, edit state)
-  for keys in groups {
-    session.send_keys(keys)
-    screen = render(edit session, edit state)
-  }
-
-  screen
-}
-
-// Whether one line has these words, however they're spaced.
-fn has_words(screen: Str, words: Str) -> Bool {
-  screen.lines().any(line => line.words().list().join(" ").contains(words))
 }
 
 test "it opens on the last day at the largest gauge, with the diagram around it" {

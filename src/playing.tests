@@ -1,0 +1,25 @@
+// Types keys and reads the screen, for the tests. A Session runs the view with no terminal.
+import extra/term_ui as ui
+import ./app { App }
+import ./view
+
+pub fn render(edit session: ui.Session, edit state: App) -> Text {
+  session.render((edit provider) => with ui.View = edit provider { view.show(edit state) }).text()
+}
+
+// Returns the screen after each group of keys is typed.
+pub fn screen_of(take start: App, groups: [Str], size: (Int, Int)) -> Text {
+  var state = start, session = ui.Session.new(size)
+  var screen = render(edit session, edit state)
+  for keys in groups {
+    session.send_keys(keys)
+    screen = render(edit session, edit state)
+  }
+
+  screen
+}
+
+// Whether one line has these words, however they're spaced.
+pub fn has_words(screen: Str, words: Str) -> Bool {
+  screen.lines().any(line => line.words().list().join(" ").contains(words))
+}
