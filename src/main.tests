@@ -2,6 +2,8 @@
 import sockets { FakeSignals }
 import system { FakeDisk, FakeEnv, FakeLog, FakeStdin, FakeStdout }
 import unix { FakeTerminal }
+import ./fixtures { sample_days, sample_gauges, sample_reaches }
+import ./playing { has_words, screen_of }
 
 const quit = "\x11"
 
@@ -62,4 +64,69 @@ test "a mistake is reported with its file and line" {
 test "a file that's missing is named" {
   _ = Fs.files.swap_remove("reaches.csv")
   expect main() == 1 and Log.lines == ["upstream: reaches.csv: no such file or folder"]
+}
+
+fn use_sample() {
+  Fs.files["reaches.csv"] = copy sample_reaches
+  Fs.files["gauges.csv"] = copy sample_gauges
+  Fs.files["flows.csv"] = copy sample_days
+}
+
+fn edit_file(name: Str, before: Str, after: Str) {
+  expect Fs.files[name].contains(before)
+  Fs.files[name] = Fs.files[name].replace(before, after)
+}
+
+fn name_mark(mark: Str) { Env.arguments.extend(["--missing", mark]) }
+
+// Loads the files as main does, and returns a standard screen after each group of keys is typed.
+fn screen_after(groups: [Str]) -> Text {
+  screen_of(load(cli.read<Options>("upstream")), groups, (80, 24))
+}
+
+// Fills in line 28 of the sample's flows.
+fn use_sample_with_flow(cell: Str) {
+  use_sample()
+  edit_file("flows.csv", "1030,2026-03-06,\n", "1030,2026-03-06,{cell}\n")
+}
+
+fn is_refused_as_mark(cell: Str) -> Bool {
+  Stdin.after(1s, quit)
+  main() == 1
+    and Log.lines == [
+      "upstream: flows.csv, line 28: \"{cell}\" is a mark for no reading, so use --missing {cell}",
+    ]
+}
+
+test "a mark for no reading is refused if it isn't named" {
+  run_as_written()
+  cell = each("-9999", "-999.000")
+  use_sample_with_flow(cell)
+  expect is_refused_as_mark(cell)
+}
+
+test "naming one mark doesn't let another in" {
+  run_as_written()
+  use_sample_with_flow("-999.000")
+  name_mark("-9999")
+  expect is_refused_as_mark("-999.000")
+}
+
+test "once a mark is named, the gauges above stand in" {
+  (cell, mark) = each(("-9999", "-9999"), ("-999.000", "-999"), ("-9.99e2", "-9.99e2"))
+  use_sample_with_flow(cell)
+  name_mark(mark)
+  expect has_words(
+    screen_after(["1040\r["]),
+    "8.320 m³/s = 4.520 from gauges above + 3.800 unmeasured",
+  )
+}
+
+test "any other negative flow is counted" {
+  (cell, figures) = each(
+    ("-99", "-95.760 from gauges above + 104.080"),
+    ("-999.5", "-996.260 from gauges above + 1,004.580"),
+  )
+  use_sample_with_flow(cell)
+  expect has_words(screen_after(["1040\r["]), "8.320 m³/s = {figures} unmeasured")
 }
