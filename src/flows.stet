@@ -18,9 +18,22 @@ pub type Flows {
   claim every _, readings in @by_stop { is_by_day(readings) and has_no_conflict(readings) }
   claim every entry in @entries { @first_day <= entry.day and entry.day <= @last_day }
 
+  // No reading is one of the usual marks for a missing one, whatever --missing names.
+  claim every _, readings in @by_stop {
+    every reading in readings { not is_usual_mark(reading.flow) }
+  }
+
+spec fn is_usual_mark(flow: Int) -> Bool {
+  flow == -999_000_000
+    or flow == -9_999_000_000
+    or flow == -99_999_000_000
+    or flow == -999_999_000_000
+}
+
 // Returns none if the stop has no reading that day. A dry river's 0 is a reading.
 pub fn Flows.on(self, stop: Size, day: Date) -> Flow? {
   claim every flow: Flow { (result == flow) == is_kept(@by_stop, stop, day, flow) }
+  claim if result is some(flow) { not is_usual_mark(flow) }
 
   readings = try @by_stop.get(stop)
   reading = try readings.get(readings.partition_point(each => each.day < day))

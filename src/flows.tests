@@ -25,6 +25,32 @@ test "a file's own marks for a missing reading can be named" {
   expect reading("Eqp", ["Ice"]) fails Mistake { line: 2, .. }
 }
 
+test "a usual mark is refused however it's written, unless it's named" {
+  nines = "9".repeat(each(3..=6))
+  cell = each(
+    "-{nines}",
+    "-{nines}.",
+    "-{nines}.000",
+    "-{nines}.0000000000000000000000",
+    "-00{nines}",
+    " -{nines}\u{a0}",
+    "\"-{nines}\"",
+    "-{nines}0e-1",
+    "-.{nines}E+0{nines.size}",
+    "-{nines}.0000001",  // Numbers are kept to a millionth.
+  )
+
+  expect reading(cell) fails Mistake { line: 2, .. }
+  expect reading(cell, ["Ice", nines, "-{nines}9"]) fails Mistake { line: 2, .. }
+  expect reading(cell, ["Ice", each("-{nines}", "-{nines}.00")]) is none
+}
+
+test "a number that's only like a mark is a reading" {
+  whole = each(-999, -9_999, -99_999, -999_999) * 1_000_000
+  flow = each(-whole, whole - 1, whole + 1, whole / 10, -99_000_000, -9_999_999_000_000)
+  expect reading("{flow}e-6") == flow
+}
+
 test "columns that aren't needed are ignored, even if they share a name" {
   net = sample_network()
   flows = parse("gauge,date,flow_m3s,flag,stage_m,flag\n1010,2026-03-01,2,A,1.5,P", net)
