@@ -3,7 +3,6 @@
 ## Open questions
 - SPEC.md gives no file format. The program reads three CSV files, in km² and m³/s.
 - Is a reach's drainage area all the land above it, or only its own? It's taken as all the land above the reach's lower end. A file of reaches' own areas loads without a warning, and can give a wrong share. Should it warn of a reach that's smaller than those that flow into it?
-- Is a negative flow a reading, or a mark for a missing one? It's taken as a reading, since tidal rivers do run backward, unless `--missing` names it. So an unnamed -9999 is counted, and nothing stands in for it. Should a flow that far below zero be refused?
 - Should the figures add up as they're shown? Each is rounded by itself, so the screen can read 1.001 = 0.501 + 0.501. The alternative is to show the unmeasured flow as the difference of the other two, which can be 0.001 out.
 - Is `Mill  Creek` with two spaces or a no-break one the same name as `Mill Creek`, or `KIZILIRMAK` the same as `Kızılırmak`? They're taken as different, which splits the river in the diagram but changes no gauge's total.
 - Should it warn if the gauges have no `area_km2` column, and several share a reach? A heading such as `area` is ignored like any other, so the file's order then decides which is upstream.
@@ -16,6 +15,7 @@
 4. The figures add up: the flow and the area accounted for are those of the counted gauges, and the rest is what's unmeasured and missed.
 5. Rivers that share a name are kept apart.
 6. Upstream is really upstream: the keys and the diagram follow the links in my files, and files that don't describe a river network are refused, with the reason.
+7. None of the marks -999, -9999, -99999 and -999999 is ever counted as a flow.
 
 ## Other rules
 - Reaches join at the top of the reach that they flow into, so they're above every gauge on it.
@@ -27,7 +27,7 @@
 - A flow of 0 is a reading. If the gauges above give more than a gauge reads, the shortfall is shown as negative.
 - The share missed is by that day's counted gauges. If their areas add up to more than the basin's, the program says so and gives no share.
 - The files are refused, with the line, for a repeated id, an unknown reach or gauge, a loop, a cell that can't be read, a row with more or fewer cells than the header, two columns with a name that's read, two different flows for one gauge and day, or no reaches or flows at all. Ids are matched exactly, so 01 isn't 1. Blank rows are skipped, and headings are matched whatever their case.
-- Numbers are kept to a millionth. Flows are shown to three places and areas to one, unless that would show them as zero. A long figure takes its room from the name beside it.
+- Numbers are kept to a millionth, so -999.0000001 is the mark -999. Flows are shown to three places and areas to one, unless that would show them as zero. A long figure takes its room from the name beside it.
 - It opens on the last day in the flows, at the gauge with the largest basin. The day stays within the flows' first and last.
 - The diagram shows one basin at a time. A tributary that's ungauged or has more than 12 gauges and confluences is folded until the cursor enters it. While ungauged rivers are hidden, only its gauges count. Branches more than 10 deep share a lane.
 - In the list of gauges above, ids of up to 40 columns are never cut short. If a remark such as "stands in for" doesn't fit beside its gauge, it goes on the next row. The diagram gives up rows so that the list shows three gauges with their remarks, and the rest are scrolled to.

@@ -7,7 +7,16 @@ import ./sheet { Mistake, Row }
 // What a row of the file says.
 pub data Entry { gauge: Text, day: Date, flow: Flow? }
 
-data Reading { day: Date, flow: Flow, line: Size }
+type Reading { day: Date, flow: Flow, line: Size }
+  // No reading is one of the usual marks for a missing one, whatever --missing names.
+  claim not is_usual_mark(@flow)
+
+spec fn is_usual_mark(flow: Int) -> Bool {
+  flow == -999_000_000
+    or flow == -9_999_000_000
+    or flow == -99_999_000_000
+    or flow == -999_999_000_000
+}
 
 pub type Flows {
   by_stop: Map<Size, List<Reading>>,
@@ -17,18 +26,6 @@ pub type Flows {
 }
   claim every _, readings in @by_stop { is_by_day(readings) and has_no_conflict(readings) }
   claim every entry in @entries { @first_day <= entry.day and entry.day <= @last_day }
-
-  // No reading is one of the usual marks for a missing one, whatever --missing names.
-  claim every _, readings in @by_stop {
-    every reading in readings { not is_usual_mark(reading.flow) }
-  }
-
-spec fn is_usual_mark(flow: Int) -> Bool {
-  flow == -999_000_000
-    or flow == -9_999_000_000
-    or flow == -99_999_000_000
-    or flow == -999_999_000_000
-}
 
 // Returns none if the stop has no reading that day. A dry river's 0 is a reading.
 pub fn Flows.on(self, stop: Size, day: Date) -> Flow? {
@@ -174,25 +171,32 @@ fn sort_by_day(net: Network, edit by_stop: Map<Size, List<Reading>>) {
 
 fn read_flow(row: Row, missing: [Text]) -> Flow? {
   text = row.cell(2)
-  flow_in(text, missing) catch _ {
-    fail row.mistake("\"{text}\" isn't a flow (if it means no reading, use --missing)")
+  flow_in(text, missing) catch e {
+    fail row.mistake(match e {
+      :not_a_number => "\"{text}\" isn't a flow (if it means no reading, use --missing)"
+      :unnamed_mark => "\"{text}\" is a mark for no reading, so use --missing {text}"
+    })
   }
 }
 
-type NotAFlow {}
+type NotAFlow = not_a_number | unnamed_mark
+
+// What agencies often put for a missing reading.
+const usual_marks: [Flow; 4] = [-999_000_000, -9_999_000_000, -99_999_000_000, -999_999_000_000]
 
 fn flow_in(text: Str, missing: [Text]) -> Flow? {
   // A flow is the number in its cell, so neither a blank nor a mark is ever taken for zero.
   claim if succeeds and result is some(flow) {
     amount.read(text) == flow
       and not text.is_empty()
+      and not is_usual_mark(flow)
       and every mark in missing { mark != text and amount.read(mark) != flow }
   }
 
-  // No number is dropped, unless it's been named as a mark.
+  // No number is dropped, unless it's been named as a mark. Only a usual mark is refused.
   claim if not is_gap_word(text) and amount.read(text) is some(flow) {
     if every mark in missing { mark != text and amount.read(mark) != flow } {
-      succeeds and result == flow
+      if is_usual_mark(flow) { fails } else { succeeds and result == flow }
     }
   }
 
@@ -206,7 +210,9 @@ fn flow_in(text: Str, missing: [Text]) -> Flow? {
     return none
   }
 
-  flow else fail NotAFlow {}
+  number = flow else fail NotAFlow.not_a_number
+  if usual_marks.has(number) { fail NotAFlow.unnamed_mark }
+  number
 }
 
 spec fn is_gap_word(text: Str) -> Bool {

@@ -11,7 +11,7 @@ fn disk_with_files() -> FakeDisk {
   var disk = FakeDisk.new()
   disk.files["reaches.csv"] = copy "reach,river,flows_into,area_km2\na,Alder,,10\n".bytes
   disk.files["gauges.csv"] = copy "gauge,name,reach\n1,Weir,a\n".bytes
-  disk.files["flows.csv"] = copy "gauge,date,flow_m3s\n1,2026-03-01,-9999\n".bytes
+  disk.files["flows.csv"] = copy "gauge,date,flow_m3s\n1,2026-03-01,-8888\n".bytes
   disk
 }
 
@@ -32,7 +32,7 @@ test "the files are shown until Ctrl-Q, and the terminal is put back" {
 
 test "--missing names a mark for no reading" {
   run_as_written()
-  Env.arguments = ["reaches.csv", "gauges.csv", "flows.csv", "--missing", "-9999"]
+  Env.arguments = ["reaches.csv", "gauges.csv", "flows.csv", "--missing", "-8888"]
   Stdin.after(1s, quit)
   expect main() == 0 and Stdout.out.contains("no reading")
 }

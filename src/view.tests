@@ -172,9 +172,9 @@ test "a folded tributary's count isn't cut short" {
   expect has_words(screen_of(many_counted(120), [], (80, 24)), "Side (120 gauges) 120 counted")
 }
 
-test "a flow of -999999, which some agencies give for a gap, isn't cut short in the list" {
-  state = app_from("a,Alder,,100", "1,Up,a,40\n2,Low,a,", "1,2026-03-01,-999999")
-  expect has_words(screen_of(state, [], (80, 24)), "│ 1 Up -999,999.000 40.0")
+test "a flow of -888888, which may be a mark for a gap, isn't cut short in the list" {
+  state = app_from("a,Alder,,100", "1,Up,a,40\n2,Low,a,", "1,2026-03-01,-888888")
+  expect has_words(screen_of(state, [], (80, 24)), "│ 1 Up -888,888.000 40.0")
 }
 
 test "every figure is shown whole, whatever its size, and it's the name that gives way" {
