@@ -130,3 +130,63 @@ test "any other negative flow is counted" {
   use_sample_with_flow(cell)
   expect has_words(screen_after(["1040\r["]), "8.320 m³/s = {figures} unmeasured")
 }
+
+// Returns the words in the notice about doubtful areas, or none if it isn't open.
+fn notice_on(screen: Str) -> Text? {
+  (_, rest) = screen.cut_text("Check the areas")
+  (inside, _) = (try rest).cut_text("╰")
+  inside.lines().filter_map(line => line.split_text("│").get(2)).join(" ").words().list().join(" ")
+}
+
+const closing_words = "Enter or Esc closes this"
+
+fn small_reach_words(count: Int, reach: Str, inflow: Str) -> Text {
+  (counted, them) = if count == 1 { ("1 reach is", "it") } else { ("{count} reaches are", "them") }
+  "{counted} smaller than a reach that flows into {them}. "
+    + "First {reach} km² Inflow {inflow} km² "
+    + "An area must be all the land above the reach's lower end. "
+}
+
+fn tie_words(count: Int, reach: Str, earlier: Str, later: Str) -> Text {
+  "{count.with_noun("reach has", "reaches have")} gauges with the same area, or with none, so the "
+    + "file's order decides which is upstream. Reach {reach} Gauges {earlier} and {later} "
+    + "Giving each its own area_km2 in the gauges' file settles it. "
+}
+
+fn set_c2_area(area: Str) {
+  edit_file("reaches.csv", "C2,Cormorant River,,95", "C2,Cormorant River,,{area}")
+}
+
+fn set_1060_area(area: Str) {
+  edit_file("gauges.csv", "Kingsmill,A4,", "Kingsmill,A4,{area}")
+}
+
+test "a notice names a reach that's smaller than one that flows into it" {
+  use_sample()
+  set_c2_area("20")
+  expect notice_on(screen_after([])) == small_reach_words(1, "C2, 20.0", "C1, 60.0") + closing_words
+}
+
+test "a notice names gauges whose order is left to the file" {
+  use_sample()
+  if each(true, false) { edit_file("gauges.csv", "area_km2", "area") } else { set_1060_area("600") }
+  expect notice_on(screen_after([])) == tie_words(1, "A4", "1060", "1050") + closing_words
+}
+
+test "one notice gives both doubts" {
+  use_sample()
+  set_c2_area("20")
+  edit_file("gauges.csv", "area_km2", "area")
+  expect notice_on(screen_after([]))
+    == small_reach_words(1, "C2, 20.0", "C1, 60.0")
+      + tie_words(1, "A4", "1060", "1050")
+      + closing_words
+}
+
+test "there's no notice without a doubt, even if a reach is smaller than its inflows together" {
+  use_sample()
+  set_c2_area(each("95", "60", "70"))
+  set_1060_area(each("", "620"))
+  screen = screen_after([])
+  expect notice_on(screen) is none and has_words(screen, "> ● 1060")
+}
