@@ -3,6 +3,7 @@ import sockets { FakeSignals }
 import system { FakeDisk, FakeEnv, FakeLog, FakeStdin, FakeStdout }
 import unix { FakeTerminal }
 import ./fixtures { sample_days, sample_gauges, sample_reaches }
+import ./model { model_from }
 import ./playing { has_words, screen_of }
 
 const quit = "\x11"
@@ -189,4 +190,33 @@ test "there's no notice without a doubt, even if a reach is smaller than its inf
   set_1060_area(each("", "620"))
   screen = screen_after([])
   expect notice_on(screen) is none and has_words(screen, "> ● 1060")
+}
+
+fn use_files(reach_file: Str, gauge_file: Str, gauge: Str) {
+  Fs.files["reaches.csv"] = copy reach_file.bytes
+  Fs.files["gauges.csv"] = copy gauge_file.bytes
+  Fs.files["flows.csv"] = copy "gauge,date,flow_m3s\n{gauge},2026-03-01,1".bytes
+}
+
+test "the notice gives just the doubts that the files have" (seed: u64) {
+  run_as_written()
+  model = model_from(seed)
+  if model.gauges.is_empty() { return }
+  (reach_file, gauge_file) = model.files()
+  use_files(reach_file, gauge_file, "g0")
+
+  var words = ""
+  (small, tied) = (model.small_reaches(), model.tied_gauges())
+  if small.first() is some((reach, inflow)) {
+    (area, larger) = (model.reaches[reach].area, model.reaches[inflow].area)
+    words.add(small_reach_words(small.size, "r{reach}, {area}.0", "r{inflow}, {larger}.0"))
+  }
+
+  if tied.first() is some((earlier, later)) {
+    count = Set.of(tied.map(pair => model.gauges[pair.0].reach)).size
+    words.add(tie_words(count, "r{model.gauges[earlier].reach}", "g{earlier}", "g{later}"))
+  }
+
+  expected: Text? = if words.is_empty() { none } else { words + closing_words }
+  expect notice_on(screen_after([])) == expected
 }

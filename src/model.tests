@@ -67,7 +67,8 @@ fn random_flow(edit rng: random.Rng) -> Int? {
   }
 }
 
-pub fn Model.network(self) -> Network {
+// Returns the reaches' file and the gauges'.
+pub fn Model.files(self) -> (Text, Text) {
   var reach_file = "reach,river,flows_into,area_km2\n", gauge_file = "gauge,name,reach,area_km2\n"
   for at, reach in @reaches {
     into = if reach.into is some(below) { "r{below}" } else { "" }
@@ -79,6 +80,11 @@ pub fn Model.network(self) -> Network {
     gauge_file.add("g{at},,r{gauge.reach},{area}\n")
   }
 
+  (reach_file, gauge_file)
+}
+
+pub fn Model.network(self) -> Network {
+  (reach_file, gauge_file) = @files()
   network_from(reach_file, gauge_file)
 }
 
@@ -195,4 +201,35 @@ pub fn Model.counted(self, place: Place, day: Size) -> List<Place> {
 // Returns the nearest gauge that `gauge` drains through on its way to `place`.
 pub fn Model.replaced_by(self, gauge: Place, place: Place) -> Place? {
   @nearest(place).first_where(nearest => @drains_through(gauge, nearest))
+}
+
+// Returns each reach that's smaller than one that flows into it, with its largest inflow.
+pub fn Model.small_reaches(self) -> List<(Size, Size)> {
+  var found = List<(Size, Size)>()
+  for at, reach in @reaches {
+    inflows = List.filled_by(@reaches.size, each => each).filter(each => @reaches[each].into == at)
+    largest = inflows.max_by(each => (@reaches[each].area, -each)) else continue
+    if reach.area < @reaches[largest].area { found.push((at, largest)) }
+  }
+
+  found
+}
+
+// Returns each pair of gauges that would change places on the river if their rows did.
+pub fn Model.tied_gauges(self) -> List<(Size, Size)> {
+  var found = List<(Size, Size)>()
+  for later in 0..@gauges.size {
+    for earlier in 0..later {
+      var swapped = copy self
+      swapped.gauges.swap(earlier, later)
+      (first, second) = (Place.gauge(earlier), Place.gauge(later))
+      if @gauges[earlier].reach == @gauges[later].reach
+          and @drains_through(first, second)
+          and swapped.drains_through(first, second) {
+        found.push((earlier, later))
+      }
+    }
+  }
+
+  found
 }
