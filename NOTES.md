@@ -2,10 +2,8 @@
 
 ## Open questions
 - SPEC.md gives no file format. The program reads three CSV files, in km² and m³/s.
-- Is a reach's drainage area all the land above it, or only its own? It's taken as all the land above the reach's lower end. A file of reaches' own areas loads without a warning, and can give a wrong share. Should it warn of a reach that's smaller than those that flow into it?
 - Should the figures add up as they're shown? Each is rounded by itself, so the screen can read 1.001 = 0.501 + 0.501. The alternative is to show the unmeasured flow as the difference of the other two, which can be 0.001 out.
 - Is `Mill  Creek` with two spaces or a no-break one the same name as `Mill Creek`, or `KIZILIRMAK` the same as `Kızılırmak`? They're taken as different, which splits the river in the diagram but changes no gauge's total.
-- Should it warn if the gauges have no `area_km2` column, and several share a reach? A heading such as `area` is ignored like any other, so the file's order then decides which is upstream.
 - Should gauges with no reading come first in the list? They're in the river's order, so on a small screen a substitution may have to be scrolled to. The Gaps line always says that there is one.
 
 ## Rules that must always hold
@@ -16,10 +14,12 @@
 5. Rivers that share a name are kept apart.
 6. Upstream is really upstream: the keys and the diagram follow the links in my files, and files that don't describe a river network are refused, with the reason.
 7. None of the marks -999, -9999, -99999 and -999999 is ever counted as a flow.
+8. I'm told of a doubt about the areas just when my files have one.
 
 ## Other rules
 - Reaches join at the top of the reach that they flow into, so they're above every gauge on it.
 - Gauges on one reach are ordered by area, and those with none are below all that have one. Of two with the same area, or both with none, the later in the file is downstream.
+- The notice of doubts counts reaches. Of those that are too small, it names the first in the file and its largest inflow, the earlier of equals, with their areas in full if they'd look the same when rounded. Of tied gauges, it names the first that ties with an earlier one, and the earliest of those. A gauge with no area doesn't tie with one that has its reach's area. No key reaches the screen behind the notice.
 - A river is an unbroken run of reaches with one name, ignoring case. Where two of its name flow in, the larger carries it on, or the earlier in the file if they're the same size. A reach with another name or none, such as a lake, ends it.
 - A river is shown with the id of its last reach, which tells it from others of its name. Its mouth has a total for the gauges above, as a gauge does.
 - Totals compare the same day's readings, with no allowance for travel time.

@@ -27,18 +27,21 @@ fn rounded(millionths: i128, shown: decimal.Places) -> Text {
   decimal.text((millionths + half) / step, shown).with_commas()
 }
 
+fn in_full(millionths: i128) -> Text { rounded(millionths, places).without_trailing_zeros() }
+
 // An amount that would round to nothing is given in full, so that only zero looks like zero.
 fn text(millionths: i128, shown: decimal.Places) -> Text {
   short = rounded(millionths, shown)
-  if millionths != 0 and short == rounded(0, shown) {
-    rounded(millionths, places).without_trailing_zeros()
-  } else {
-    short
-  }
+  if millionths != 0 and short == rounded(0, shown) { in_full(millionths) } else { short }
 }
 
 pub fn flow_text(flow: i128) -> Text { text(flow, 3) }
 pub fn area_text(area: i128) -> Text { text(area, 1) }
+
+// Gives two different areas in full, if they'd otherwise look the same.
+pub fn distinct_area_texts(a: Area, b: Area) -> (Text, Text) {
+  if area_text(a) == area_text(b) { (in_full(a), in_full(b)) } else { (area_text(a), area_text(b)) }
+}
 
 expect read("12.5") == 12_500_000 and read("-1.25e1") == -12_500_000
 expect read("0.30000000000000004") == 300_000 and read("0.0000006") == 1
@@ -47,3 +50,4 @@ expect read_area("0") == 0 and read_area("-1") is none
 expect flow_text(1_234_567_500) == "1,234.568" and flow_text(-1_500) == "-0.002"
 expect flow_text(0) == "0.000" and flow_text(400) == "0.0004" and flow_text(-1) == "-0.000001"
 expect area_text(99_950_000) == "100.0"
+expect distinct_area_texts(19_960_000, 20_040_000) == ("19.96", "20.04")

@@ -3,6 +3,7 @@ import time { Date }
 import unicode
 import ./balance { Balance }
 import ./diagram { Viewpoint }
+import ./doubts { Doubts }
 import ./flows { Flows }
 import ./moves { Move }
 import ./network { Network }
@@ -17,6 +18,7 @@ pub type App {
   pub readonly viewpoint: Viewpoint,
   pub readonly day: Date,
   pub chosen_source: Size = 0,  // the selected row in the list of gauges above
+  pub doubts: Doubts?,          // none once their notice is closed
   pub search: Search? = none,
   pub is_showing_help: Bool = false,
   pub notice: Text = "",  // why the last key did nothing
@@ -24,12 +26,12 @@ pub type App {
 
 // Starts on the last day, at the gauge with the largest basin, or the largest river if there's
 // none.
-pub fn App.new(take net: Network, take readings: Flows) -> App {
+pub fn App.new(take net: Network, take readings: Flows, take doubts: Doubts? = none) -> App {
   cursor = net.stops.find_max_by(stop => (stop.kind is :gauge, stop.area))
     else panic("a network has an outlet")
   day = readings.last_day
   index = Index.new(net)
-  App { net, readings, index, viewpoint: Viewpoint { cursor }, day }
+  App { net, readings, index, viewpoint: Viewpoint { cursor }, day, doubts }
 }
 
 pub fn App.cursor(self) -> Size { @viewpoint.cursor }

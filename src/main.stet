@@ -8,6 +8,7 @@ import system
 import terminal
 import extra/term_ui as ui
 import ./app { App }
+import ./doubts
 import ./flows
 import ./gauges
 import ./network { Network }
@@ -42,9 +43,11 @@ fn read_file<T: Owned>(file: cli.File, parse: fn(Str) -> T fails Mistake) -> T {
 
 fn load(options: Options) -> App {
   listed = read_file(options.reaches, text => reaches.parse(text))
-  net = Network.new(listed, read_file(options.gauges, text => gauges.parse(text, listed)))
+  stations = read_file(options.gauges, text => gauges.parse(text, listed))
+  net = Network.new(listed, stations)
+  doubted = doubts.find(listed.all, stations)
   readings = read_file(options.flows, text => flows.parse(text, net, options.missing))
-  App.new(net, readings)
+  App.new(net, readings, doubted)
 }
 
 fn browse(take loaded: App) -> ui.Ending {

@@ -2,6 +2,7 @@
 import sockets { FakeSignals }
 import system { FakeDisk, FakeEnv, FakeLog, FakeStdin, FakeStdout }
 import unix { FakeTerminal }
+import extra/tui
 import ./fixtures { sample_days, sample_gauges, sample_reaches }
 import ./model { model_from }
 import ./playing { has_words, screen_of }
@@ -134,9 +135,17 @@ test "any other negative flow is counted" {
 
 // Returns the words in the notice about doubtful areas, or none if it isn't open.
 fn notice_on(screen: Str) -> Text? {
-  (_, rest) = screen.cut_text("Check the areas")
-  (inside, _) = (try rest).cut_text("╰")
-  inside.lines().filter_map(line => line.split_text("│").get(2)).join(" ").words().list().join(" ")
+  lines = screen.lines()
+  top = try lines.find_where(line => line.contains("Check the areas"))
+  var words = List<Text>()
+  for line in lines[top + 1..] {
+    // The first two columns belong to the panels behind the notice.
+    inside = line.char_list()[2..].map(c => "{c}").join("")
+    if inside.starts_with("╰") { return words.join(" ") }
+    words.extend((inside.split_text("│").get(1) else "").words().map(word => "{word}"))
+  }
+
+  panic("the notice runs off the screen")
 }
 
 const closing_words = "Enter or Esc closes this"
@@ -219,4 +228,49 @@ test "the notice gives just the doubts that the files have" (seed: u64) {
 
   expected: Text? = if words.is_empty() { none } else { words + closing_words }
   expect notice_on(screen_after([])) == expected
+}
+
+test "Enter or Esc closes the notice, and leaves the screen that opens without one" {
+  use_sample()
+  next = each("", "\x1b[A", "\t\r", "[")
+  usual = screen_after([next])
+  set_c2_area("20")
+  expect screen_after([each("\r", "\x1b"), next]) == usual
+}
+
+test "no other key closes the notice, or does anything behind it" {
+  use_sample()
+  usual = screen_after([])
+  set_c2_area("20")
+  click = "\x1b[<0;10;22M\x1b[<0;10;22m"
+  keys = each("m", "/", "?", "[", "*", " ", "\t", "\x1b[A", "\x1b[5~", "\x1b[200~a\x1b[201~", click)
+  expect screen_after([keys]) == screen_after([])
+  expect screen_after([keys, "\r"]) == usual
+}
+
+test "Ctrl-Q quits from the notice" {
+  run_as_written()
+  use_sample()
+  set_c2_area("20")
+  Stdin.after(1s, quit)
+  expect main() == 0 and Stdout.out.contains("Inflow")
+}
+
+test "the notice can be read whole, with ids of 40 columns and the longest areas" {
+  part = each("x", "川", "a- ")
+  stem = part.repeat(39 / tui.display_width(part))
+  (low, high, side, one, two) = ("{stem}1", "{stem}2", "{stem}3", "{stem}4", "{stem}5")
+  (area, larger) = ("9000000000000.000001", "9000000000000.000002")
+  use_files(
+    "reach,river,flows_into,area_km2\n{low},,,{area}\n{high},,{low},{larger}\n{side},,,1",
+    "gauge,name,reach\n{one},,{side}\n{two},,{side}",
+    one,
+  )
+
+  screen = screen_after([])
+  expect [low, high, side, one, two].all(id => screen.contains(id))
+  expect notice_on(screen)
+    == small_reach_words(1, "{low}, 9,000,000,000,000.000001", "{high}, 9,000,000,000,000.000002")
+      + tie_words(1, side, one, two)
+      + closing_words
 }

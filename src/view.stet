@@ -4,6 +4,7 @@ import extra/tui { Style }
 import ./app { App }
 import ./details_view
 import ./diagram_view
+import ./doubts_view
 import ./help_view
 import ./search_view
 import ./sources { Source }
@@ -48,6 +49,7 @@ pub fn show(edit state: App) {
 
   if state.search is not none { search_view.show(edit state) }
   if state.is_showing_help { help_view.show(edit state) }
+  if state.doubts is not none { doubts_view.show(edit state) }
 }
 
 fn panels(edit state: App, columns: Size, rows: Size) {

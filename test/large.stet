@@ -81,7 +81,28 @@ fn deep_basin() {
   ])
 }
 
+// A chain that shrinks all the way down, with two gauges at the end of each reach.
+fn doubtful_basin() {
+  count = 100_000
+  var reaches = copy reach_header, gauges = copy gauge_header
+  for at in 1..=count {
+    below = if at == count { "" } else { "r{at + 1}" }
+    reaches.add("r{at},River,{below},{count - at}\n")
+    gauges.add("g{at},Old gauge,r{at}\nh{at},New gauge,r{at}\n")
+  }
+
+  io.save("reaches.csv", reaches)
+  io.save("gauges.csv", gauges)
+  io.save("flows.csv", flow_header + "g1,2026-03-01,7\n")
+  play([
+    ("", "99,999 reaches are smaller"),
+    ("", "100,000 reaches have gauges with the same area"),
+    ("\rh100000\r", "no reading; 7.000 m³/s from gauges above"),
+  ])
+}
+
 fn main() {
   wide_basin()
   deep_basin()
+  doubtful_basin()
 }
