@@ -155,6 +155,66 @@ test "three gauges are in view with their remarks, whatever else takes up rows" 
   expect has_words(screen, "stands in for {id}3") and has_words(screen, "> ● low")
 }
 
+// Returns the rows that are in view in the list of gauges above, with single spaces between words.
+fn listed_rows(screen: Str) -> List<Text> {
+  (_, below) = screen.cut_text("Nearest gauges above")
+  (below else "").lines()
+    .filter_map(line => line.split_text("│").get(1))
+    .map(row => row.words().filter(word => word != "┃").join(" "))
+    .filter(row => not row.is_empty())
+}
+
+// Returns the list's ids from top to bottom, scrolling to each.
+fn listed_ids(take start: App, keys: Str) -> Text {
+  var state = start, session = ui.Session.new((80, 24)), ids = List<Text>()
+  session.send_keys(keys + "\t")
+  for _ in 0..10 {
+    for row in listed_rows(render(edit session, edit state)) {
+      ids.push_unique(row.trim_prefix("↳ ").cut(' ').0)
+    }
+
+    session.send_keys(down)
+  }
+
+  ids.join(" ")
+}
+
+// Five creeks that meet. The largest gauge has no reading on 2 March, and the next none on the 1st.
+fn five_creeks() -> App {
+  app_from(
+    "a,Ash,m,10\nb,Beech,m,40\nc,Cedar,m,20\nd,Damson,m,50\ne,Elm,m,60\nm,Main,,200",
+    "A,a,a,\nB,b,b,\nC,c,c,\nD,d,d,\nE,e,e,\nM,m,m,\nE0,e0,e,25",
+    "M,2026-03-02,20\nA,2026-03-02,1\nB,2026-03-02,4\nC,2026-03-02,2\nD,2026-03-02,5\n"
+      + "E0,2026-03-02,2.5\nM,2026-03-01,20\nA,2026-03-01,1\nB,2026-03-01,4\nC,2026-03-01,2\n"
+      + "E,2026-03-01,6\nE0,2026-03-01,2.5",
+  )
+}
+
+test "a substitution is in view, however many gauges have readings" {
+  screen = screen_of(five_creeks(), [], (80, 24))
+  expect listed_rows(screen).first_items(3).join("; ")
+    == "E e no reading 60.0 replaced by 1; ↳ E0 e0 2.500 25.0 stands in for E; D d 5.000 50.0"
+  expect has_words(screen, "20.000 m³/s = 14.500 from gauges above + 5.500 unmeasured")
+  expect listed_ids(five_creeks(), "") == "E E0 D B C A"
+}
+
+test "a gauge with no reading and no stand-in comes before a larger one with a reading" {
+  expect listed_rows(screen_of(five_creeks(), ["["], (80, 24)))[0]
+    == "D d no reading 50.0 no stand-in"
+  expect listed_ids(five_creeks(), "[") == "D E B C A"
+}
+
+test "the list has the gaps first, with the gauges above them, and then the largest basins" {
+  expect listed_ids(sample_app(), up + "[[") == "1040 2030"
+  expect listed_ids(sample_app(), up) == "2030 2020 2010 1040"
+  expect listed_ids(sample_app(), up + "[[[") == "1040 1030 1025 1020 1010 2030"
+}
+
+test "Enter goes to the gauge that's shown in the chosen row" {
+  expect has_words(screen_after([up + "[[["], (80, 24)), "no reading 300.0 replaced by 2")
+  expect has_words(screen_after([up + "[[[", "\t", "\r"], (80, 24)), "> ● 1040")
+}
+
 // A gauge below a folded tributary, which has `count` creeks with a reading each.
 fn many_counted(count: Int) -> App {
   var reach_rows = "main,Main,,90000\nside,Side,main,20000\n", gauge_rows = "low,,main,\n"
