@@ -4,7 +4,6 @@
 - SPEC.md gives no file format. The program reads three CSV files, in km² and m³/s.
 - Should the figures add up as they're shown? Each is rounded by itself, so the screen can read 1.001 = 0.501 + 0.501. The alternative is to show the unmeasured flow as the difference of the other two, which can be 0.001 out.
 - Is `Mill  Creek` with two spaces or a no-break one the same name as `Mill Creek`, or `KIZILIRMAK` the same as `Kızılırmak`? They're taken as different, which splits the river in the diagram but changes no gauge's total.
-- Should gauges with no reading come first in the list? They're in the river's order, so on a small screen a substitution may have to be scrolled to. The Gaps line always says that there is one.
 
 ## Rules that must always hold
 1. Water is never counted twice: an upstream total never includes both a gauge and another that drains through it.
@@ -15,6 +14,7 @@
 6. Upstream is really upstream: the keys and the diagram follow the links in my files, and files that don't describe a river network are refused, with the reason.
 7. None of the marks -999, -9999, -99999 and -999999 is ever counted as a flow.
 8. I'm told of a doubt about the areas just when my files have one.
+9. The list's order never changes which gauges it has, or their figures or remarks.
 
 ## Other rules
 - Reaches join at the top of the reach that they flow into, so they're above every gauge on it.
@@ -30,6 +30,7 @@
 - Numbers are kept to a millionth, so -999.0000001 is the mark -999. Flows are shown to three places and areas to one, unless that would show them as zero. A long figure takes its room from the name beside it.
 - It opens on the last day in the flows, at the gauge with the largest basin. The day stays within the flows' first and last.
 - The diagram shows one basin at a time. A tributary that's ungauged or has more than 12 gauges and confluences is folded until the cursor enters it. While ungauged rivers are hidden, only its gauges count. Branches more than 10 deep share a lane.
+- In the list of gauges above, nearest gauges of the same size, and the gauges under one with no reading, go from the diagram's bottom up. When the day changes, the choice stays on its row, or the last one, and doesn't follow its gauge.
 - In the list of gauges above, ids of up to 40 columns are never cut short. If a remark such as "stands in for" doesn't fit beside its gauge, it goes on the next row. The diagram gives up rows so that the list shows three gauges with their remarks, and the rest are scrolled to.
 - At a river's top confluence, ↑ carries on into the tributary. Of two nearest gauges of the same size, PgUp goes to the one that's drawn lower.
 - Search ignores case and accents, and lists exact matches first, and then by basin size among matches that are as good. Its list cuts ids of over 40 columns and long names, and the chosen row is given in full below it.

@@ -5,6 +5,7 @@ import ./app { App }
 import ./balance { Balance }
 import ./moves { Move }
 import ./source_view
+import ./sources
 import ./summary
 
 const name_width = 7
@@ -25,7 +26,7 @@ pub fn show(edit state: App, totals: Balance, height: ui.Length) {
     if totals.sources.is_empty() {
       ui.label("There's no gauge upstream.", style: Style { dim: true })
     } else {
-      source_view.show(edit state, totals.sources)
+      source_view.show(edit state, sources.gaps_first(state.net, totals.sources))
     }
   })
 }

@@ -113,6 +113,40 @@ pub fn find(net: Network, readings: Flows, day: Date, stop: Size) -> List<Source
   found
 }
 
+// Puts what `find` returned in the list's order: the nearest gauges with no reading and then those
+// with one, each from the largest basin down. The sort is stable, and the gauges above one with no
+// reading share its key, so they stay directly under it.
+pub fn gaps_first(net: Network, found: [Source]) -> List<Source> {
+  require every source in found { (source.stands_in_for else source.stop) < net.stops.size }
+  claim is_permutation(result, found)
+
+  // No gap or stand-in is ever pushed down by a nearest gauge that has its reading.
+  claim every j, later in result {
+    every i in 0..j {
+      if result[i].stands_in_for is none and result[i].flow is not none {
+        later.stands_in_for is none and later.flow is not none
+      }
+    }
+  }
+
+  // Of two nearest gauges that both have a reading, or both have none, the larger is first.
+  claim every j, later in result {
+    every i in 0..j {
+      earlier = result[i]
+      if earlier.stands_in_for is none
+          and later.stands_in_for is none
+          and (earlier.flow is none) == (later.flow is none) {
+        net.stops[earlier.stop].area >= net.stops[later.stop].area
+      }
+    }
+  }
+
+  found.sorted_by(source => {
+    is_measured = source.stands_in_for is none and source.flow is not none
+    (is_measured, -net.stops[source.stands_in_for else source.stop].area)
+  })
+}
+
 // Returns how many of these sources are counted and drain through `stop`.
 pub fn counted_above(net: Network, found: [Source], stop: Size) -> Int {
   claim result == count_above(net, found, stop)

@@ -326,7 +326,7 @@ test "a gauge in the list can be visited, and then the arrows follow the river a
 }
 
 test "the list keeps up when the day changes its length" {
-  expect has_words(screen_after([up + "\t" + down + down + down + "[\r"]), "> ● 1040")
+  expect has_words(screen_after([up + "\t" + down + down + down + "[\r"]), "> │ ● 2030")
 }
 
 test "typing lists each river of a name with what it joins, and Enter goes to one" {
