@@ -1,9 +1,7 @@
 # Notes
 
 ## Open questions
-- SPEC.md gives no file format. The program reads three CSV files, in km² and m³/s.
-- Should the figures add up as they're shown? Each is rounded by itself, so the screen can read 1.001 = 0.501 + 0.501. The alternative is to show the unmeasured flow as the difference of the other two, which can be 0.001 out.
-- Is `Mill  Creek` with two spaces or a no-break one the same name as `Mill Creek`, or `KIZILIRMAK` the same as `Kızılırmak`? They're taken as different, which splits the river in the diagram but changes no gauge's total.
+There are none.
 
 ## Rules that must always hold
 1. Water is never counted twice: an upstream total never includes both a gauge and another that drains through it.
@@ -20,7 +18,7 @@
 - Reaches join at the top of the reach that they flow into, so they're above every gauge on it.
 - Gauges on one reach are ordered by area, and those with none are below all that have one. Of two with the same area, or both with none, the later in the file is downstream.
 - The notice of doubts counts reaches. Of those that are too small, it names the first in the file and its largest inflow, the earlier of equals, with their areas in full if they'd look the same when rounded. Of tied gauges, it names the first that ties with an earlier one, and the earliest of those. A gauge with no area doesn't tie with one that has its reach's area. No key reaches the screen behind the notice.
-- A river is an unbroken run of reaches with one name, ignoring case. Where two of its name flow in, the larger carries it on, or the earlier in the file if they're the same size. A reach with another name or none, such as a lake, ends it.
+- A river is an unbroken run of reaches with one name, ignoring case. Where two of its name flow in, the larger carries it on, or the earlier in the file if they're the same size. A reach with another name or none, such as a lake, ends it. Names that differ in their inner spaces, or by Turkish capitals, are different names.
 - A river is shown with the id of its last reach, which tells it from others of its name. Its mouth has a total for the gauges above, as a gauge does.
 - Totals compare the same day's readings, with no allowance for travel time.
 - If one row gives a gauge's flow for a day and another is blank or marked as missing, the flow is taken.
