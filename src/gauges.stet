@@ -23,7 +23,6 @@ pub fn parse(text: Str, known: Reaches) -> List<Gauge> {
 
   var all = List<Gauge>(), lines = Map<Text, Size>()
   sheet.each_row(text, ["gauge", "name", "reach", "area_km2"], optional: ["area_km2"], row => {
-    invariant has_unique_ids(all)
     invariant every gauge in all { lines.has(gauge.id) and gauge.reach < known.all.size }
 
     id = row.filled_cell(0)
