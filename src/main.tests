@@ -274,3 +274,12 @@ test "the notice can be read whole, with ids of 40 columns and the longest areas
       + tie_words(1, side, one, two)
       + closing_words
 }
+
+test "the notice can be drawn and closed on a screen of any size" (columns: u8, rows: u8) {
+  run_as_written()
+  use_sample()
+  size = (Int(columns), Int(rows))
+  usual = screen_of(load(cli.read<Options>("upstream")), [], size)
+  set_c2_area("20")
+  expect screen_of(load(cli.read<Options>("upstream")), ["\r"], size) == usual
+}
