@@ -1,7 +1,7 @@
 # Notes
 
 ## Open questions
-There are none.
+1. What should the mean flow from above do with a day that has a reading, but no gauge counted above? The ticket says that such a day has no flow from above, and also that all three means are over the same days. For now the day stays in, with all its water unmeasured as on the main screen, so the means add up. That lowers the mean from above, so the summary says how many such days there are. If they're all like that, there's no mean from above.
 
 ## Rules that must always hold
 1. Water is never counted twice: an upstream total never includes both a gauge and another that drains through it.
@@ -13,6 +13,8 @@ There are none.
 7. None of the marks -999, -9999, -99999 and -999999 is ever counted as a flow.
 8. I'm told of a doubt about the areas just when my files have one.
 9. The list's order never changes which gauges it has, or their figures or remarks.
+10. Each day in a history, shown or printed, has the main screen's figures and stand-ins for that day.
+11. A day is called odd just when the rules in README.md's "Odd days" say so. A day that isn't judged never looks like one that passed.
 
 ## Other rules
 - Reaches join at the top of the reach that they flow into, so they're above every gauge on it.
@@ -32,3 +34,9 @@ There are none.
 - In the list of gauges above, ids of up to 40 columns are never cut short. If a remark such as "stands in for" doesn't fit beside its gauge, it goes on the next row. The diagram gives up rows so that the list shows three gauges with their remarks, and the rest are scrolled to.
 - At a river's top confluence, ↑ carries on into the tributary. Of two nearest gauges of the same size, PgUp goes to the one that's drawn lower.
 - Search ignores case and accents, and lists exact matches first, and then by basin size among matches that are as good. Its list cuts ids of over 40 columns and long names, and the chosen row is given in full below it.
+- `=` opens the history of the diagram's gauge or mouth, even while I'm choosing in the list of gauges above. In a search it's an ordinary character, but it can't begin one.
+- In a history, a gap is a nearest gauge with no reading, as on the main screen. A silent gauge further up isn't named. Gaps and stand-ins are in the list's order, and each kind says how many more didn't fit.
+- The summary gives the usual ratio whenever a day has a ratio, even if no day is judged. Means are rounded once, like flows.
+- The chart's scale fits the days around the chosen one, and always includes 0. Any flow but 0 has a bar, however small it is.
+- If a history's figures are too long for one row, each day takes more rows, and none is cut.
+- `--history` takes a gauge's exact id, and not a mouth's. Its lines end in LF, and ids are written as they are, in quotes if CSV needs them. Doubts don't change its exit code.
