@@ -31,3 +31,22 @@ pub fn stop_of(net: Network, id: Str) -> Size {
 }
 
 pub fn march(day: Int) -> Date { Date.of(2026, 3, day) else panic("March has no day {day}") }
+
+// One reach of 100 km², with gauge U above gauge D, for eleven days. Neither has a row for the 9th.
+pub fn two_gauges(upper_area: Str = "50") -> (Network, Flows) {
+  net = network_from(
+    "reach,river,flows_into,area_km2\na,Alder,,100",
+    "gauge,name,reach,area_km2\nU,Upper,a,{upper_area}\nD,Lower,a,",
+  )
+
+  var rows = "gauge,date,flow_m3s\n"
+  lower: [Str] = ["6", "6", "6", "9", "9.004", "4", "3.996", "0", "", "6", "6"]
+  for at, flow in lower {
+    if flow.is_empty() { continue }
+    date = "2026-01-{(at + 1).zero_pad(2)}"
+    rows.add("D,{date},{flow}\nU,{date},{if at == 9 { 0 } else { 2 }}\n")
+  }
+
+  readings = flows.parse(rows, net) catch e { panic("line {e.line}: {e.message}") }
+  (net, readings)
+}

@@ -25,7 +25,7 @@ const river_names: [Str] = ["", "Mill Creek", "MILL CREEK", "Alder"]
 
 // Makes a small network with many shared names, tied areas and gauges that share a reach. Areas
 // grow downstream in only half of them, since they don't always in real files.
-pub fn model_from(seed: u64, most: Size = 14) -> Model {
+pub fn model_from(seed: u64, most: Size = 14, days: Size = day_count) -> Model {
   var rng = random.new(seed)
   size = 1 + rng.below(most)
   var order = List.filled_by(size, at => at)
@@ -50,7 +50,7 @@ pub fn model_from(seed: u64, most: Size = 14) -> Model {
   var stations = List<ModelGauge>()
   for _ in 0..rng.below(most) {
     area: Int? = if rng.below(2) == 0 { none } else { rng.below(3) }
-    daily = List.filled_by(day_count, _ => random_flow(edit rng))
+    daily = List.filled_by(days, _ => random_flow(edit rng))
     stations.push(ModelGauge { reach: rng.below(size), area, flows: daily })
   }
 
@@ -201,6 +201,40 @@ pub fn Model.counted(self, place: Place, day: Size) -> List<Place> {
 // Returns the nearest gauge that `gauge` drains through on its way to `place`.
 pub fn Model.replaced_by(self, gauge: Place, place: Place) -> Place? {
   @nearest(place).first_where(nearest => @drains_through(gauge, nearest))
+}
+
+// Returns none if no gauge above is counted.
+pub fn Model.above(self, place: Place, day: Size) -> Int? {
+  counted = @counted(place, day)
+  if counted.is_empty() { none } else { counted.sum(gauge => @flow(gauge, day) else 0) }
+}
+
+pub fn Model.counted_area(self, place: Place, day: Size) -> Int {
+  @counted(place, day).sum(gauge => @area(gauge))
+}
+
+// In thousandths. The numbers are small enough that one division of floats finds a half exactly.
+pub fn Model.ratio(self, place: Place, day: Size) -> Int? {
+  (own, above) = (try @flow(place, day), try @above(place, day))
+  (basin, gauged) = (@area(place), @counted_area(place, day))
+  if not (above > 0 and basin > 0 and 0.25 <= F64(gauged) / F64(basin) <= 1.0) { return none }
+  (F64(1000 * own * gauged) / F64(basin * above)).round().to_int()
+}
+
+// Returns the least ratio that at least half of them are at or under.
+pub fn median(daily: [Int?]) -> Int? {
+  known = daily.filter_map(ratio => ratio)
+  known.filter(ratio => 2 * known.count(other => other <= ratio) >= known.size).min()
+}
+
+// Returns "high", "low" or "no" for each day, or nothing if it isn't judged.
+pub fn oddness(daily: [Int?]) -> List<Text> {
+  daily.map(ratio => {
+    (some(own), some(usual)) = (ratio, median(daily)) else return ""
+    if daily.count(other => other is not none) < 5 or usual <= 0 { return "" }
+    if F64(own) > 1.5 * F64(usual) { return "high" }
+    if 1.5 * F64(own) < F64(usual) { "low" } else { "no" }
+  })
 }
 
 // Returns each reach that's smaller than one that flows into it, with its largest inflow.

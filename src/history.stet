@@ -1,0 +1,70 @@
+// A gauge's or a mouth's figures for every day, and which of those days are odd.
+import time { Date }
+import ./amount { Flow }
+import ./balance { Balance, Missed }
+import ./flows { Flows }
+import ./network { Network }
+import ./ratios { Ratio, Usual, Verdict }
+
+// A day's balance without its list of gauges, which would be too large to keep for every day.
+pub data Day {
+  date: Date,
+  flow: Flow?,
+  above: i128?,  // none if no gauge above is counted
+  unmeasured: i128?,
+  missed: Missed,
+  gap_count: Int,
+  ratio: Ratio?,
+}
+
+pub fn Day.at(net: Network, readings: Flows, date: Date, stop: Size) -> Day {
+  require stop < net.stops.size
+
+  // The figures are the main screen's.
+  claim if Balance.at(net, readings, date, stop) returns totals {
+    result.date == date
+      and result.flow == totals.flow
+      and result.unmeasured == totals.unmeasured
+      and result.missed == balance.missed(net.stops[stop].area, totals.counted_area)
+      and result.gap_count == totals.gap_count()
+      and (result.above is none) == totals.sources.all(source => source.flow is none)
+      and (result.above else 0) == totals.accounted
+      and result.ratio
+        == ratios.of(totals.flow, net.stops[stop].area, totals.accounted, totals.counted_area)
+  }
+
+  (totals, basin) = (Balance.at(net, readings, date, stop), net.stops[stop].area)
+  Day {
+    date,
+    flow: totals.flow,
+    above: if totals.has_counted() { totals.accounted } else { none },
+    unmeasured: totals.unmeasured,
+    missed: balance.missed(basin, totals.counted_area),
+    gap_count: totals.gap_count(),
+    ratio: ratios.of(totals.flow, basin, totals.accounted, totals.counted_area),
+  }
+}
+
+pub type History {
+  pub readonly stop: Size,
+  pub readonly days: List<Day>,
+  pub readonly usual: Usual,
+}
+  claim @usual == Usual.of(@days.filter_map(day => day.ratio))
+
+pub fn History.at(net: Network, readings: Flows, stop: Size) -> History {
+  require stop < net.stops.size
+
+  // There's a day for each date from the flows' first to their last, in order.
+  claim result.stop == stop
+  claim result.days.size == readings.first_day.through(readings.last_day).size
+  claim every at, date in readings.first_day.through(readings.last_day) {
+    result.days[at] == Day.at(net, readings, date, stop)
+  }
+
+  days =
+    readings.first_day.through(readings.last_day).map(date => Day.at(net, readings, date, stop))
+  History { stop, days, usual: Usual.of(days.filter_map(day => day.ratio)) }
+}
+
+pub fn History.verdict(self, day: Day) -> Verdict { @usual.judge(day.ratio) }
