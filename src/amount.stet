@@ -38,6 +38,9 @@ fn text(millionths: i128, shown: decimal.Places) -> Text {
 pub fn flow_text(flow: i128) -> Text { text(flow, 3) }
 pub fn area_text(area: i128) -> Text { text(area, 1) }
 
+// For other programs to read, so it has no commas.
+pub fn exact_text(flow: i128) -> Text { decimal.text(flow, places).without_trailing_zeros() }
+
 // Gives two different areas in full, if they'd otherwise look the same.
 pub fn distinct_area_texts(a: Area, b: Area) -> (Text, Text) {
   if area_text(a) == area_text(b) { (in_full(a), in_full(b)) } else { (area_text(a), area_text(b)) }
@@ -49,5 +52,7 @@ expect read(each("", "high", "1,5", "NaN", "inf", "1e300")) is none
 expect read_area("0") == 0 and read_area("-1") is none
 expect flow_text(1_234_567_500) == "1,234.568" and flow_text(-1_500) == "-0.002"
 expect flow_text(0) == "0.000" and flow_text(400) == "0.0004" and flow_text(-1) == "-0.000001"
+expect exact_text(1_200_000_000) == "1200" and exact_text(-1_234_567_890) == "-1234.56789"
+expect exact_text(0) == "0" and exact_text(1) == "0.000001"
 expect area_text(99_950_000) == "100.0"
 expect distinct_area_texts(19_960_000, 20_040_000) == ("19.96", "20.04")

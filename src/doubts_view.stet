@@ -3,46 +3,72 @@ import extra/term_ui as ui
 import extra/tui { Style }
 import ./amount
 import ./app { App }
-import ./doubts { SmallReaches, TiedGauges }
+import ./doubts { Doubts, SmallReaches, TiedGauges }
 
 const name_width = 8
 
+// Each id begins a named line, so that wrapping doesn't split it.
+pub type Line = sentence(Text) | named(Text, Text)
+
+pub fn Line.plain_text(self) -> Text {
+  match self {
+    :sentence(text) => text
+    :named(name, text) => name.pad_end(name_width) + text
+  }
+}
+
 pub fn show(edit state: App) {
   ui.dialog("doubts", "Check the areas", width: :fixed(76), gap: 1, () => {
-    if state.doubts?.small is some(small) { ui.column(() => small_reaches(small)) }
-    if state.doubts?.tied is some(tied) { ui.column(() => tied_gauges(tied)) }
+    for lines in state.doubts.map(doubted => paragraphs(doubted)) else [] {
+      ui.column(() => for line in lines { show_line(line) })
+    }
+
     ui.label("Enter or Esc closes this", style: Style { dim: true })
 
     if ui.is_pressed(:enter) or ui.is_pressed(:escape) { state.doubts = none }
   })
 }
 
-fn small_reaches(small: SmallReaches) {
+// Returns a paragraph for each doubt.
+pub fn paragraphs(doubted: Doubts) -> List<List<Line>> {
+  var all = List<List<Line>>()
+  if doubted.small is some(small) { all.push(small_reaches(small)) }
+  if doubted.tied is some(tied) { all.push(tied_gauges(tied)) }
+  all
+}
+
+fn small_reaches(small: SmallReaches) -> List<Line> {
+  counted = small.count.with_noun("reach is", "reaches are")
   them = if small.count == 1 { "it" } else { "them" }
-  ui.text(
-    "{small.count.with_noun("reach is", "reaches are")} smaller than a reach that flows into {them}."
-  )
   (area, larger) = amount.distinct_area_texts(small.first.area, small.inflow.area)
-  named("First", "{small.first.id}, {area} km²")
-  named("Inflow", "{small.inflow.id}, {larger} km²")
-  ui.text("An area must be all the land above the reach's lower end.")
+  [
+    :sentence("{counted} smaller than a reach that flows into {them}."),
+    :named("First", "{small.first.id}, {area} km²"),
+    :named("Inflow", "{small.inflow.id}, {larger} km²"),
+    :sentence("An area must be all the land above the reach's lower end."),
+  ]
 }
 
-fn tied_gauges(tied: TiedGauges) {
-  ui.text(
-    "{tied.count.with_noun("reach has", "reaches have")} gauges with the same area, or with none, "
-      + "so the file's order decides which is upstream."
-  )
-  named("Reach", tied.reach.id)
-  named("Gauges", tied.earlier.id)
-  named("and", tied.later.id)
-  ui.text("Giving each its own area_km2 in the gauges' file settles it.")
+fn tied_gauges(tied: TiedGauges) -> List<Line> {
+  counted = tied.count.with_noun("reach has", "reaches have")
+  [
+    :sentence(
+      "{counted} gauges with the same area, or with none, "
+        + "so the file's order decides which is upstream."
+    ),
+    :named("Reach", tied.reach.id),
+    :named("Gauges", tied.earlier.id),
+    :named("and", tied.later.id),
+    :sentence("Giving each its own area_km2 in the gauges' file settles it."),
+  ]
 }
 
-// Each id begins a row, so that wrapping doesn't split it.
-fn named(name: Str, text: Str) {
-  ui.row(height: :fit, () => {
-    ui.label(name, style: Style { dim: true }, width: :fixed(name_width))
-    ui.text(text, width: :fill)
-  })
+fn show_line(line: Line) {
+  match line {
+    :sentence(text) => ui.text(text)
+    :named(name, text) => ui.row(height: :fit, () => {
+      ui.label(name, style: Style { dim: true }, width: :fixed(name_width))
+      ui.text(text, width: :fill)
+    })
+  }
 }

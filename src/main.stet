@@ -1,4 +1,4 @@
-// upstream REACHES GAUGES FLOWS
+// upstream REACHES GAUGES FLOWS [--history GAUGE]
 //
 // Browses stream gauges along the river network.
 import cli
@@ -9,10 +9,12 @@ import terminal
 import extra/term_ui as ui
 import ./app { App }
 import ./doubts
+import ./doubts_view
 import ./flows
 import ./gauges
 import ./network { Network }
 import ./reaches
+import ./report
 import ./sheet { Mistake }
 import ./view
 
@@ -22,10 +24,15 @@ data Options {
   gauges: cli.File,     // CSV with gauge, name, reach and, if you like, area_km2
   flows: cli.File,      // CSV with gauge, date and flow_m3s
   missing: List<Text>,  // take this flow to mean that there is no reading, such as -9999 or Ice
+  history: Text?,       // print this gauge's history as CSV, and don't open the screen
 }
 
 Options is cli.Cli {
-  reaches as "REACHES", gauges as "GAUGES", flows as "FLOWS", missing as "--missing MARK"
+  reaches as "REACHES",
+  gauges as "GAUGES",
+  flows as "FLOWS",
+  missing as "--missing MARK",
+  history as "--history GAUGE"
 }
 
 // How long the program has to finish after a signal such as SIGTERM.
@@ -65,14 +72,35 @@ fn browse(take loaded: App) -> ui.Ending {
   ending
 }
 
-fn main() -> u8 {
-  options = cli.read<Options>("upstream") catch e { return cli.report(e) }
-  ending = browse(load(options)) catch e {
-    return io.report(1, "upstream: {system.unquoted_line(e.message)}")
+fn print_history(loaded: App, id: Str) {
+  stop = loaded.net.stops.find_where(each => each.kind is :gauge and each.id == id)
+    else fail Failure { message: "gauge {id} isn't among the gauges" }
+  if loaded.doubts is some(doubted) {
+    for line in doubts_view.paragraphs(doubted).flat_map(lines => lines) {
+      Log.line("upstream: {system.unquoted_line(line.plain_text())}")
+    }
   }
 
-  match ending {
+  io.with_stdout(add => report.write(loaded.net, loaded.readings, stop, add)) catch e {
+    fail Failure { message: "can't print the history: {e.unquoted()}" }
+  }
+}
+
+// Returns the exit code.
+fn run(options: Options) -> u8 {
+  loaded = load(options)
+  if options.history is some(id) {
+    print_history(loaded, id)
+    return 0
+  }
+
+  match browse(loaded) {
     :quit => 0
     :interrupted => 130  // as a shell reports Ctrl-C
   }
+}
+
+fn main() -> u8 {
+  options = cli.read<Options>("upstream") catch e { return cli.report(e) }
+  run(options) catch e { io.report(1, "upstream: {system.unquoted_line(e.message)}") }
 }

@@ -283,3 +283,53 @@ test "the notice can be drawn and closed on a screen of any size" (columns: u8, 
   set_c2_area("20")
   expect screen_of(load(cli.read<Options>("upstream")), ["\r"], size) == usual
 }
+
+const history_of_1040 = """
+  date,flow_m3s,above_m3s,unmeasured_m3s,missed_percent,gaps,stand_ins,ratio,odd
+  2026-03-01,5.92,3.67,2.25,40.0,0,,0.968,no
+  2026-03-02,5.72,3.55,2.17,40.0,0,,0.967,no
+  2026-03-03,14.07,8.83,5.24,40.0,0,,0.956,no
+  2026-03-04,,8.17,,57.3,1,1025 for 1030,,
+  2026-03-05,4.1,6.96,-2.86,40.0,0,,0.353,low
+  2026-03-06,8.32,4.52,3.8,47.3,1,1025 for 1030; 1020 for 1030,0.969,no
+  2026-03-07,7.16,4.38,2.78,40.0,0,,0.981,no
+
+  """
+
+// Runs main with no terminal, and returns its exit code and what it printed.
+fn history_of(id: Str) -> (u8, Text) {
+  Terminal.attached = false
+  Env.arguments.extend(["--history", id])
+  code = main()
+  (code, Stdout.out.utf8_lossy())
+}
+
+test "--history prints a gauge's rows, and needs no terminal" {
+  use_sample()
+  expect history_of("1040") == (0, history_of_1040) and Log.lines.is_empty()
+}
+
+test "--history refuses an unknown gauge, and a mouth" {
+  use_sample()
+  id = each("9999", "01040", "B3")
+  expect history_of(id) == (1, "")
+  expect Log.lines == ["upstream: gauge {id} isn't among the gauges"]
+}
+
+test "--history takes the gauge, where a mouth above it has the same id" {
+  use_files(
+    "reach,river,flows_into,area_km2\n1,Mill,2,4\n2,Alder,,9",
+    "gauge,name,reach\n1,,2",
+    "1",
+  )
+  expect history_of("1").1.ends_with("\n2026-03-01,1,,1,100.0,0,,,\n")
+}
+
+test "--history sends doubts to standard error, and prints the same rows" {
+  use_sample()
+  set_c2_area("20")
+  set_1060_area("600")
+  expect history_of("1040") == (0, history_of_1040)
+  expect Log.lines.flat_map(line => line.trim_prefix("upstream:").words().list()).join(" ") + " "
+    == small_reach_words(1, "C2, 20.0", "C1, 60.0") + tie_words(1, "A4", "1060", "1050")
+}

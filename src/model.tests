@@ -203,6 +203,26 @@ pub fn Model.replaced_by(self, gauge: Place, place: Place) -> Place? {
   @nearest(place).first_where(nearest => @drains_through(gauge, nearest))
 }
 
+// Returns the gauges above in the list's order, given all the places from the diagram's bottom up.
+pub fn Model.list_order(self, place: Place, day: Size, upward: [Place]) -> List<Place> {
+  (listed, nearest) = (@listed(place, day), @nearest(place))
+  by_size = upward.filter(each => nearest.has(each)).sorted_by(gauge => -@area(gauge))
+  var order = List<Place>()
+  for silent in by_size.filter(gauge => @flow(gauge, day) is none) {
+    order.push(silent)
+    order.extend(upward.filter(each => listed.has(each) and @drains_through(each, silent)))
+  }
+
+  order + by_size.filter(gauge => @flow(gauge, day) is not none)
+}
+
+// Returns "g1 for g2" for each stand-in among `listed`.
+pub fn Model.stand_ins(self, place: Place, day: Size, listed: [Place]) -> List<Text> {
+  listed
+    .filter(gauge => @flow(gauge, day) is not none)
+    .filter_map(gauge => "{@id(gauge)} for {@id(try @replaced_by(gauge, place))}")
+}
+
 // Returns none if no gauge above is counted.
 pub fn Model.above(self, place: Place, day: Size) -> Int? {
   counted = @counted(place, day)

@@ -108,19 +108,6 @@ fn Scene.source_line(self, gauge: Place) -> Text {
   "{name} no reading {area} {if count == 0 { "no stand-in" } else { "replaced by {count}" }}"
 }
 
-// Returns the gauges above in the list's order, given all the places from the diagram's bottom up.
-fn Scene.list_order(self, upward: [Place]) -> List<Place> {
-  (listed, nearest) = (@model.listed(@place, @day), @model.nearest(@place))
-  by_size = upward.filter(each => nearest.has(each)).sorted_by(gauge => -@model.area(gauge))
-  var order = List<Place>()
-  for silent in by_size.filter(gauge => @model.flow(gauge, @day) is none) {
-    order.push(silent)
-    order.extend(upward.filter(each => listed.has(each) and @model.drains_through(each, silent)))
-  }
-
-  order + by_size.filter(gauge => @model.flow(gauge, @day) is not none)
-}
-
 // `listed` has the gauges above, in the order of their list.
 fn Scene.details(self, listed: [Place]) -> List<Text> {
   var lines: List<Text> = [@river_line()]
@@ -177,7 +164,7 @@ fn check_screens(seed: u64, day: Size, hides_ungauged: Bool) -> Int {
     state.go_to(stop)
     (drawn, details) = panels(edit session, edit state)
     scene = Scene { model, place, day }
-    listed = scene.list_order(places.reversed())
+    listed = model.list_order(place, day, places.reversed())
     expect listed.size == model.listed(place, day).size
     expect details == scene.details(listed)
 

@@ -3,6 +3,7 @@ import decimal
 import ./amount { area_text, flow_text }
 import ./balance { Balance }
 import ./network { Network, Stop }
+import ./sources { Source }
 
 // Says which river a stop belongs to, in a way that tells it from others of the same name.
 pub fn whereabouts(net: Network, stop: Stop) -> Text {
@@ -45,13 +46,21 @@ pub fn gaps(stop: Stop, totals: Balance) -> Text? {
   claim (result is not none) == totals.has_gap()
 
   if not totals.has_gap() { return none }
-  (silent, stand_ins) = (totals.gap_count(), totals.stand_in_count())
-  var text = "{silent} with no reading, {stand_ins.with_noun("stand-in", "stand-ins")}"
+  (silent, standing_in) = (totals.gap_count(), totals.stand_in_count())
+  var text = "{silent} with no reading, {standing_in.with_noun("stand-in", "stand-ins")}"
   if balance.missed(stop.area, totals.nearest_area) is :share(_, thousandths) {
     text.add("; with no gaps they'd miss {percent(thousandths)}")
   }
 
   text
+}
+
+// Names each stand-in, and whom it stands in for.
+pub fn stand_ins(net: Network, feeding: [Source]) -> List<Text> {
+  feeding.filter_map(source => {
+    if source.flow is none { return none }
+    "{net.stops[source.stop].id} for {net.stops[try source.stands_in_for].id}"
+  })
 }
 
 fn percent(thousandths: i128) -> Text { "{decimal.text(thousandths, 1)}%" }

@@ -1,0 +1,61 @@
+import ./fixtures { march, network_from, stop_of, two_gauges }
+import ./flows
+import ./model { model_from }
+
+fn rows_of(net: Network, readings: Flows, id: Str) -> List<Text> {
+  var out = List<u8>()
+  write(net, readings, stop_of(net, id), line => out.extend(line))
+  out.utf8_lossy().lines()[1..].map(line => "{line}")
+}
+
+test "no reading is blank, and 0 is 0" {
+  (net, readings) = two_gauges()
+  expect rows_of(net, readings, "D")[7..10] == [
+    "2026-01-08,0,2,-2,50.0,0,,0.000,low",
+    "2026-01-09,,,,100.0,1,,,",
+    "2026-01-10,6,0,6,50.0,0,,,",
+  ]
+}
+
+test "flows are exact, and ids are quoted if they need it" {
+  net = network_from(
+    "reach,river,flows_into,area_km2\na,Alder,,100",
+    "gauge,name,reach,area_km2\n\"a,b\",,a,50\n\"c\"\"\",,a,60\nD,,a,",
+  )
+  readings = flows.parse("gauge,date,flow_m3s\n\"a,b\",2028-02-29,1e-6\nD,2028-02-29,12000", net)
+  expect rows_of(net, readings, "D")
+    == ["2028-02-29,12000,0.000001,11999.999999,50.0,1,\"a,b for c\"\"\",6000000000.000,"]
+}
+
+fn thousandths_cell(count: Int?) -> Text { count.map(known => "{F64(known) / 1000.0}") else "" }
+
+const model_days = 16
+
+test "each row has the model's figures and stand-ins" (seed: u64) {
+  system = model_from(seed, days: model_days)
+  if system.gauges.is_empty() { return }
+  net = system.network()
+  readings = system.readings(net, seed)
+  upward = system.places().sorted_by(place => -system.stop(net, place))
+  for place in system.gauge_places() {
+    daily = List.filled_by(model_days, day => system.ratio(place, day))
+    words = model.oddness(daily)
+    expect rows_of(net, readings, system.id(place)) == List.filled_by(model_days, day => {
+      (own, above) = (system.flow(place, day), system.above(place, day))
+      (basin, gauged) = (system.area(place), system.counted_area(place, day))
+      missed = (1000.0 * F64(basin - gauged) / F64(basin)).round() / 10.0
+      row: List<Text> = [
+        "{march(day + 1)}",
+        thousandths_cell(own),
+        thousandths_cell(above),
+        thousandths_cell(own.map(flow => flow - (above else 0))),
+        if basin == 0 or gauged > basin { "" } else { missed.to_fixed(1) },
+        "{system.nearest(place).count(gauge => system.flow(gauge, day) is none)}",
+        system.stand_ins(place, day, system.list_order(place, day, upward)).join("; "),
+        daily[day].map(ratio => (F64(ratio) / 1000.0).to_fixed(3)) else "",
+        words[day],
+      ]
+      row.join(",")
+    })
+  }
+}
