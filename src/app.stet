@@ -5,11 +5,16 @@ import ./balance { Balance }
 import ./diagram { Viewpoint }
 import ./doubts { Doubts }
 import ./flows { Flows }
+import ./history { Direction, History }
 import ./moves { Move }
 import ./network { Network }
 import ./search { Index }
 
+pub const long_step_days = 30
+
 pub data Search { typed: Text, found: List<Size>, longest_id: Size, day: Date?, chosen: Size = 0 }
+
+pub data OpenHistory { past: History, chosen: Size }
 
 pub type App {
   pub readonly net: Network,
@@ -20,6 +25,7 @@ pub type App {
   pub chosen_source: Size = 0,  // the selected row in the list of gauges above
   pub doubts: Doubts?,          // none once their notice is closed
   pub search: Search? = none,
+  pub history: OpenHistory? = none,
   pub is_showing_help: Bool = false,
   pub notice: Text = "",  // why the last key did nothing
 }
@@ -85,4 +91,33 @@ pub fn App.accept_search(edit self) {
   }
 
   @search = none
+}
+
+pub fn App.open_history(edit self) {
+  past = History.at(@net, @readings, @cursor())
+  @history = OpenHistory { past, chosen: @day.day_number() - @readings.first_day.day_number() }
+}
+
+// Stops at the history's first or last day.
+pub fn App.step_history(edit self, days: Int) {
+  edit open = @history else return
+  chosen = (open.chosen + days).clamp(0, open.past.days.size - 1)
+  if chosen == open.chosen { @notice = span_text(@readings) }
+  open.chosen = chosen
+}
+
+pub fn App.seek_odd_day(edit self, direction: Direction) {
+  edit open = @history else return
+  if open.past.odd_day_from(open.chosen, direction) is some(found) {
+    open.chosen = found
+  } else {
+    reason = if open.past.usual.obstacle() is none { "" } else { ", since no day is judged" }
+    @notice = "There's no {direction.name} odd day{reason}."
+  }
+}
+
+// Closes the history, and goes to its chosen day.
+pub fn App.accept_history(edit self) {
+  open = @history.take() else return
+  @day = open.past.days[open.chosen].date
 }

@@ -1,5 +1,6 @@
 // Networks for the tests: the sample, and ones that are written out as files.
 import time { Date }
+import ./app { App }
 import ./flows { Flows }
 import ./gauges
 import ./network { Network }
@@ -49,4 +50,21 @@ pub fn two_gauges(upper_area: Str = "50") -> (Network, Flows) {
 
   readings = flows.parse(rows, net) catch e { panic("line {e.line}: {e.message}") }
   (net, readings)
+}
+
+pub fn sample_app() -> App {
+  net = sample_network()
+  App.new(net, sample_flows(net))
+}
+
+pub fn app_from(reach_rows: Str, gauge_rows: Str, flow_rows: Str) -> App {
+  net = network_from(
+    "reach,river,flows_into,area_km2\n{reach_rows}",
+    "gauge,name,reach,area_km2\n{gauge_rows}",
+  )
+  readings = flows.parse("gauge,date,flow_m3s\n{flow_rows}", net) catch e {
+    panic("line {e.line}: {e.message}")
+  }
+
+  App.new(net, readings)
 }

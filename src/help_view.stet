@@ -12,6 +12,7 @@ const entries: [(Str, Str)] = [
   ("Tab", "choose among the gauges above, and Enter to go there"),
   ("[ ]", "a day earlier or later"),
   ("\{ }", "30 days earlier or later"),
+  ("=", "the history of this gauge or mouth, and its odd days"),
   ("*", "hide or show the rivers that have no gauges"),
   ("Ctrl-Q", "quit"),
   ("", ""),

@@ -68,3 +68,37 @@ pub fn History.at(net: Network, readings: Flows, stop: Size) -> History {
 }
 
 pub fn History.verdict(self, day: Day) -> Verdict { @usual.judge(day.ratio) }
+
+pub type Direction = earlier | later
+
+// Returns the nearest odd day in that direction.
+pub fn History.odd_day_from(self, start: Size, direction: Direction) -> Size? {
+  require start < @days.size
+  claim if result is some(found) {
+    found < @days.size and is_beyond(found, start, direction) and @verdict(@days[found]).is_odd
+  }
+
+  // No odd day is skipped.
+  claim every at, day in @days {
+    if is_beyond(at, start, direction) and @verdict(day).is_odd {
+      result is some(found) and not is_beyond(found, at, direction)
+    }
+  }
+
+  match direction {
+    :earlier => @days[..start].find_last_where(day => @verdict(day).is_odd)
+    :later => start + 1 + try @days[start + 1..].find_where(day => @verdict(day).is_odd)
+  }
+}
+
+spec fn is_beyond(at: Int, start: Int, direction: Direction) -> Bool {
+  if direction is :earlier { at < start } else { at > start }
+}
+
+// Returns the start and the end of at most `count` days, with `chosen` as near their middle as it
+// can be.
+pub fn History.window(self, chosen: Size, count: Size) -> (Size, Size) {
+  size = min(count, @days.size)
+  start = (chosen - size / 2).clamp(0, @days.size - size)
+  (start, start + size)
+}

@@ -243,7 +243,8 @@ test "no other key closes the notice, or does anything behind it" {
   usual = screen_after([])
   set_c2_area("20")
   click = "\x1b[<0;10;22M\x1b[<0;10;22m"
-  keys = each("m", "/", "?", "[", "*", " ", "\t", "\x1b[A", "\x1b[5~", "\x1b[200~a\x1b[201~", click)
+  keys =
+    each("m", "/", "?", "=", "[", "*", " ", "\t", "\x1b[A", "\x1b[5~", "\x1b[200~a\x1b[201~", click)
   expect screen_after([keys]) == screen_after([])
   expect screen_after([keys, "\r"]) == usual
 }

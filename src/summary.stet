@@ -63,4 +63,4 @@ pub fn stand_ins(net: Network, feeding: [Source]) -> List<Text> {
   })
 }
 
-fn percent(thousandths: i128) -> Text { "{decimal.text(thousandths, 1)}%" }
+pub fn percent(thousandths: i128) -> Text { "{decimal.text(thousandths, 1)}%" }

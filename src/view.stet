@@ -1,15 +1,14 @@
 // What the screen shows, and what each key does.
 import extra/term_ui as ui
 import extra/tui { Style }
-import ./app { App }
+import ./app { App, long_step_days }
 import ./details_view
 import ./diagram_view
 import ./doubts_view
 import ./help_view
+import ./history_view
 import ./search_view
 import ./sources { Source }
-
-const long_step_days = 30
 
 // From this width on, the two panels go side by side.
 const wide_screen = 150
@@ -32,6 +31,7 @@ pub fn show(edit state: App) {
   if ui.is_pressed(:char('{')) { state.step_days(-long_step_days) }
   if ui.is_pressed(:char('}')) { state.step_days(long_step_days) }
   if ui.is_pressed(:char('*')) { state.toggle_ungauged() }
+  if ui.is_pressed(:char('=')) { state.open_history() }
   if ui.is_pressed(:char('?')) { state.is_showing_help = true }
 
   // Any other character starts a search.
@@ -48,6 +48,7 @@ pub fn show(edit state: App) {
   })
 
   if state.search is not none { search_view.show(edit state) }
+  if state.history is not none { history_view.show(edit state) }
   if state.is_showing_help { help_view.show(edit state) }
   if state.doubts is not none { doubts_view.show(edit state) }
 }
@@ -87,9 +88,9 @@ fn status_line(state: App) {
   }
 
   keys = if ui.has_focus("sources") {
-    "type to find  ↑↓ choose  Enter go there  Tab diagram  [ ] day  ? help  ^Q quit"
+    "type to find  ↑↓ choose  Enter go  Tab back  [ ] day  = history  ? help  ^Q quit"
   } else {
-    "type to find  ↑↓ along  → tributary  ← out  Tab list  [ ] day  ? help  ^Q quit"
+    "type to find  ↑↓ along  →← in/out  Tab list  [ ] day  = history  ? help  ^Q quit"
   }
 
   ui.label(keys, style: Style { dim: true })

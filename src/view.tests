@@ -1,18 +1,6 @@
-import ./fixtures { network_from, sample_flows, sample_network }
+import ./fixtures { app_from, network_from, sample_app }
 import ./flows
-import ./playing { has_words, render, screen_of }
-
-const up = "\x1b[A"
-const down = "\x1b[B"
-const right = "\x1b[C"
-const left = "\x1b[D"
-const page_up = "\x1b[5~"
-const page_down = "\x1b[6~"
-
-fn sample_app() -> App {
-  net = sample_network()
-  App.new(net, sample_flows(net))
-}
+import ./playing { down, has_words, left, page_down, page_up, render, right, screen_of, up }
 
 fn screen_after(groups: [Str], size: (Int, Int) = (80, 50)) -> Text {
   screen_of(sample_app(), groups, size)
@@ -111,18 +99,6 @@ test "names that wrap don't crowd the stand-ins off a standard terminal" {
   screen = screen_of(App.new(net, readings), [page_up], (80, 24))
   expect has_words(screen, "stands in for USGS-2") and has_words(screen, "> │ ● USGS-3")
   expect has_words(screen, "(23751940,") and has_words(screen, "with no gaps they'd miss 0.0%")
-}
-
-fn app_from(reach_rows: Str, gauge_rows: Str, flow_rows: Str) -> App {
-  net = network_from(
-    "reach,river,flows_into,area_km2\n{reach_rows}",
-    "gauge,name,reach,area_km2\n{gauge_rows}",
-  )
-  readings = flows.parse("gauge,date,flow_m3s\n{flow_rows}", net) catch e {
-    panic("line {e.line}: {e.message}")
-  }
-
-  App.new(net, readings)
 }
 
 // The same as `substitution`, but seen from a gauge that feeds another, which takes one more row.
@@ -394,6 +370,8 @@ test "whatever is pressed, the cursor is in view once the dialogs are closed" (c
     "\{",
     "*",
     "?",
+    "=",
+    "<",
     "/",
     "m",
     "0",
@@ -403,7 +381,9 @@ test "whatever is pressed, the cursor is in view once the dialogs are closed" (c
     session.send_keys(keys[choice % keys.size])
     screen = render(edit session, edit state)
     expect state.readings.covers(state.day)
-    expect state.search is not none or state.is_showing_help or screen.contains("│> ")
+    expect state.search is not none
+      or state.is_showing_help
+      or screen.contains(if state.history is none { "│> " } else { "│ > 2026-03-0" })
   }
 }
 

@@ -1,0 +1,132 @@
+import time { Date }
+import ./fixtures { app_from, sample_app }
+import ./playing { down, has_words, left, page_down, page_up, render, right, screen_of, up }
+
+const home = "\x1b[H"
+const end = "\x1b[F"
+const escape = "\x1b"
+const standard = (80, 24)
+
+fn screen_after(groups: [Str]) -> Text { screen_of(sample_app(), groups, standard) }
+
+test "= shows a row for each day, with the current one chosen" {
+  screen = screen_after(["1040\r="])
+  expect has_words(screen, "History of 1040 Alder at Crossing")
+  expect has_words(screen, "│ date flow m³/s from above unmeasured missed ratio odd │")
+  expect has_words(screen, "│ 2026-03-01 5.920 3.670 2.250 40.0% 0.968 no │")
+  expect has_words(screen, "│ 2026-03-02 5.720 3.550 2.170 40.0% 0.967 no │")
+  expect has_words(screen, "│ 2026-03-03 14.070 8.830 5.240 40.0% 0.956 no │")
+  expect has_words(screen, "│ 2026-03-04 no reading 8.170 – 57.3% – not judged │")
+  expect has_words(screen, "│ 2026-03-05 4.100 6.960 -2.860 40.0% 0.353 low │")
+  expect has_words(screen, "│ 2026-03-06 8.320 4.520 3.800† 47.3% 0.969 no │")
+  expect has_words(screen, "│ > 2026-03-07 7.160 4.380 2.780 40.0% 0.981 no │")
+  expect has_words(screen_after(["1040\r[[="]), "> 2026-03-05")
+}
+
+test "a silent gauge above doesn't make a day odd, and a day that isn't judged says so" {
+  screen = screen_after(["1050\r="])
+  expect has_words(screen, "13.290† 38.7% 0.968 no │") and has_words(screen, "1.529 high │")
+  expect has_words(screen_after(["2030\r="]), "83.3% – not judged │")
+}
+
+test "a gauge at the top and a mouth have histories too" {
+  expect has_words(screen_after(["1010\r="]), "2026-03-01 2.310 – 2.310 100.0% – not judged")
+  mouth = screen_after([up + up + "="])
+  expect has_words(mouth, "History of B3 Birch River")
+  expect has_words(mouth, "2026-03-01 no reading 4.770 – 4.0% – not judged")
+  expect has_words(mouth, "2026-03-07 no reading 2.230 – 64.0% – not judged")
+}
+
+test "< and > go to an odd day, or stay and say that there's none" {
+  expect has_words(screen_after(["1040\r=", each("<", "{home}>")]), "> 2026-03-05")
+  (key, word) = each(("<", "earlier"), (">", "later"))
+  stuck = screen_after(["1040\r=<", key])
+  expect has_words(stuck, "> 2026-03-05") and has_words(stuck, "There's no {word} odd day.")
+  expect not screen_after(["1040\r=<", key, up]).contains("There's no")
+  expect screen_after(["1010\r=", key]).contains("no {word} odd day, since no day is judged.")
+}
+
+test "Enter goes to the chosen day, and Esc changes nothing" {
+  (start, next) = (each("1040\r", "1040\r\t{down}"), each("", down, "\r"))
+  expect screen_after([start, "=<<", "\r", next]) == screen_after([start, "[[", next])
+  expect screen_after([start, "=<<", escape, next]) == screen_after([start, next])
+}
+
+test "no other key does anything, in the history or behind it" {
+  (start, click) = (each("1050\r[", "1050\r[\t"), "\x1b[<0;10;20M\x1b[<0;10;20m")
+  paste = "\x1b[200~a\x1b[201~"
+  key = each("m", "/", "?", "=", "*", " ", "\t", page_up, page_down, left, right, paste, click)
+  expect screen_after([start, "=", up, key]) == screen_after([start, "=", up])
+  expect screen_after([start, "=", key, escape]) == screen_after([start])
+}
+
+test "Ctrl-Q quits from the history" {
+  var state = sample_app(), session = ui.Session.new(standard)
+  session.send_keys("=\x11")
+  _ = render(edit session, edit state)
+  expect session.has_quit()
+}
+
+// 100 days from 1 January 2028, of which 10 January and 29 February are odd.
+fn hundred_days() -> App {
+  first = Date.of(2028, 1, 1) else panic("it's a date")
+  var rows = ""
+  for at in 0..100 {
+    date = Date.from_day_number(first.day_number() + at)
+    rows.add("U,{date},1\nD,{date},{if at == 9 or at == 59 { 9 } else { 2 }}\n")
+  }
+
+  app_from("a,Alder,,100", "U,,a,50\nD,,a,", rows)
+}
+
+test "the keys move by a day, by 30 days, to the ends and between odd days" {
+  (typed, date) = each(
+    (up + "[", "04-07"),
+    (home + down + "]", "01-03"),
+    ("\{", "03-10"),
+    (home + "}}", "03-01"),
+    ("\{\{\{\{", "01-01"),
+    (home + end, "04-09"),
+    (up + "}", "04-09"),
+    ("<", "02-29"),
+    ("<<", "01-10"),
+    ("<<>", "02-29"),
+  )
+  expect has_words(screen_of(hundred_days(), ["=", typed], standard), "> 2028-{date}")
+  expect has_words(screen_of(hundred_days(), ["=", typed, "\r"], standard), "2028-{date} · Alder")
+}
+
+test "a step past either end says how far the flows run" {
+  screen = screen_after(["=", each(down, home + up)])
+  expect screen.contains("The flows run from 2026-03-01 to 2026-03-07.")
+}
+
+test "the keys are shown there, and = is in the help and the bottom line" {
+  expect screen_after(["="]).contains(keys)
+  expect has_words(screen_after(["?"]), "= the history of this gauge or mouth, and its odd days")
+  expect screen_after([each("", "\t")]).contains("[ ] day  = history  ? help  ^Q quit")
+}
+
+test "= is an ordinary character in a search" {
+  expect screen_after(["a="]).contains("No river or station matches.")
+}
+
+test "every figure in a row is shown whole, whatever its size" {
+  number = 9 * 10.pow(each(0..=12))
+  state = app_from(
+    "a,Alder,,2",
+    "U,,a,1\nD,,a,",
+    "U,2026-03-01,{number}\nD,2026-03-01,-{number}\nU,2026-03-02,1e-6\nD,2026-03-02,{number}",
+  )
+
+  (flow, twice) = (number.with_commas(), (2 * number).with_commas())
+  first = screen_of(state, ["=" + up], standard).replace("│", "").words().list().join(" ")
+  expect first.contains("> 2026-03-01 -{flow}.000 {flow}.000 -{twice}.000 50.0% -0.500 not judged")
+  second = screen_of(state, ["="], standard).replace("│", "").words().list().join(" ")
+  expect second.contains("> 2026-03-02 {flow}.000 0.000001 {flow}.000 50.0% {number / 2}")
+}
+
+test "the history can be drawn and closed on a screen of any size" (columns: u8, rows: u8) {
+  size = (Int(columns), Int(rows))
+  expect screen_of(sample_app(), ["=", up, escape], size) == screen_of(sample_app(), [], size)
+}
