@@ -18,13 +18,16 @@ pub fn read(text: Str) -> Int? {
 
 pub fn read_area(text: Str) -> Area? { Area.of(try read(text)) }
 
-// Rounds to `shown` places, with halves away from zero.
+// Rounds to the nearest whole number, with halves away from zero.
+fn divided(amount: i128, divisor: i128) -> i128 {
+  half = if amount < 0 { -divisor / 2 } else { divisor / 2 }
+  (amount + half) / divisor
+}
+
 fn rounded(millionths: i128, shown: decimal.Places) -> Text {
   require shown <= places
 
-  step = i128(10.pow(places - shown))
-  half = if millionths < 0 { -step / 2 } else { step / 2 }
-  decimal.text((millionths + half) / step, shown).with_commas()
+  decimal.text(divided(millionths, 10.pow(places - shown)), shown).with_commas()
 }
 
 fn in_full(millionths: i128) -> Text { rounded(millionths, places).without_trailing_zeros() }
@@ -37,6 +40,19 @@ fn text(millionths: i128, shown: decimal.Places) -> Text {
 
 pub fn flow_text(flow: i128) -> Text { text(flow, 3) }
 pub fn area_text(area: i128) -> Text { text(area, 1) }
+
+// Shows a mean as `flow_text` would, but rounds it only once.
+pub fn mean_flow_text(total: i128, count: Int) -> Text {
+  require count > 0
+
+  thousandths = divided(total, 1000 * count)
+  millionths = divided(total, count)
+  if thousandths == 0 and millionths != 0 {
+    in_full(millionths)
+  } else {
+    flow_text(1000 * thousandths)
+  }
+}
 
 // For other programs to read, so it has no commas.
 pub fn exact_text(flow: i128) -> Text { decimal.text(flow, places).without_trailing_zeros() }
@@ -52,6 +68,9 @@ expect read(each("", "high", "1,5", "NaN", "inf", "1e300")) is none
 expect read_area("0") == 0 and read_area("-1") is none
 expect flow_text(1_234_567_500) == "1,234.568" and flow_text(-1_500) == "-0.002"
 expect flow_text(0) == "0.000" and flow_text(400) == "0.0004" and flow_text(-1) == "-0.000001"
+expect mean_flow_text(45_290_000, 6) == "7.548" and mean_flow_text(-3_000, 2) == "-0.002"
+expect mean_flow_text(2_999, 2) == "0.001" and mean_flow_text(999, 2) == "0.0005"
+expect mean_flow_text(-500, 3) == "-0.000167" and mean_flow_text(0, 3) == "0.000"
 expect exact_text(1_200_000_000) == "1200" and exact_text(-1_234_567_890) == "-1234.56789"
 expect exact_text(0) == "0" and exact_text(1) == "0.000001"
 expect area_text(99_950_000) == "100.0"

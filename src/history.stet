@@ -45,12 +45,42 @@ pub fn Day.at(net: Network, readings: Flows, date: Date, stop: Size) -> Day {
   }
 }
 
+// The sums that the means come from, over just the days that have a reading.
+pub data Sums {
+  day_count: Int,
+  flow: i128,
+  above: i128,
+  unmeasured: i128,
+  uncounted_days: Int,  // how many of them have no flow from above, so that all is unmeasured
+}
+
+fn Sums.of(days: [Day]) -> Sums {
+  claim result.day_count == days.count(day => day.flow is not none)
+  claim result.uncounted_days == days.count(day => day.flow is not none and day.above is none)
+  claim result.flow == days.sum(day => day.flow else 0)
+  claim result.above == days.sum(day => if day.flow is none { 0 } else { day.above else 0 })
+  claim result.above + result.unmeasured == result.flow
+
+  var day_count = 0, uncounted_days = 0, flow: i128 = 0, above: i128 = 0
+  for day in days {
+    flow += day.flow else continue
+    day_count += 1
+    if day.above is some(counted) { above += counted } else { uncounted_days += 1 }
+  }
+
+  Sums { day_count, flow, above, unmeasured: flow - above, uncounted_days }
+}
+
 pub type History {
   pub readonly stop: Size,
   pub readonly days: List<Day>,
   pub readonly usual: Usual,
+  pub readonly odd_count: Int,
+  pub readonly sums: Sums,
 }
   claim @usual == Usual.of(@days.filter_map(day => day.ratio))
+  claim @odd_count == @days.count(day => @usual.judge(day.ratio).is_odd)
+  claim @sums == Sums.of(@days)
 
 pub fn History.at(net: Network, readings: Flows, stop: Size) -> History {
   require stop < net.stops.size
@@ -64,7 +94,10 @@ pub fn History.at(net: Network, readings: Flows, stop: Size) -> History {
 
   days =
     readings.first_day.through(readings.last_day).map(date => Day.at(net, readings, date, stop))
-  History { stop, days, usual: Usual.of(days.filter_map(day => day.ratio)) }
+  usual = Usual.of(days.filter_map(day => day.ratio))
+  odd_count = days.count(day => usual.judge(day.ratio).is_odd)
+  sums = Sums.of(days)
+  History { stop, days, usual, odd_count, sums }
 }
 
 pub fn History.verdict(self, day: Day) -> Verdict { @usual.judge(day.ratio) }

@@ -90,6 +90,20 @@ fn check_histories(seed: u64) -> List<Verdict> {
     words = model.oddness(daily)
     expect past.days.size == model_days
     expect past.usual.median == model.median(daily).map(ratio => i128(ratio))
+    expect past.odd_count == words.count(word => word == "high" or word == "low")
+
+    measured = List.filled_by(model_days, at => at).filter(at => system.flow(place, at) is not none)
+    own = measured.sum(at => 1000 * (system.flow(place, at) else 0))
+    above = measured.sum(at => 1000 * (system.above(place, at) else 0))
+    uncounted_days = measured.count(at => system.above(place, at) is none)
+    expect past.sums == Sums {
+      day_count: measured.size,
+      flow: own,
+      above,
+      unmeasured: own - above,
+      uncounted_days,
+    }
+
     for at, day in past.days {
       expect day.date == march(at + 1) and day.ratio == daily[at].map(ratio => i128(ratio))
       expect day.flow == system.flow(place, at).map(litres => 1000 * litres)
@@ -108,7 +122,7 @@ fn check_histories(seed: u64) -> List<Verdict> {
   seen
 }
 
-test "each history has the model's flows, ratios and odd days" (seed: u64) {
+test "each history has the model's flows, ratios, odd days and sums" (seed: u64) {
   _ = check_histories(seed)
 }
 

@@ -1,8 +1,9 @@
 // The history, which fills the screen while it's open, and its keys.
 import extra/term_ui as ui
 import extra/tui { Style }
-import ./app { App, long_step_days }
+import ./app { App, OpenHistory, long_step_days }
 import ./history_table
+import ./summary
 
 const keys = "↑↓ [ ] day  \{ } 30 days  Home End  < > odd day  Enter go  Esc close  ^Q quit"
 
@@ -11,7 +12,7 @@ pub fn show(edit state: App) {
   stop = state.net.stops[state.cursor()]
   title = "History of {stop.id} {stop.title()}"
   ui.dialog("history", title, width: :percent(100), height: :percent(100), () => {
-    if state.history is some(open) { history_table.show(open.past, open.chosen) }
+    if state.history is some(open) { contents(open) }
     if state.notice.is_empty() {
       ui.label(keys, style: Style { dim: true })
     } else {
@@ -20,6 +21,12 @@ pub fn show(edit state: App) {
 
     handle_keys(edit state)
   })
+}
+
+fn contents(open: OpenHistory) {
+  ui.text(summary.odd_days(open.past))
+  ui.text(summary.means(open.past.sums))
+  history_table.show(open.past, open.chosen)
 }
 
 fn handle_keys(edit state: App) {

@@ -1,5 +1,6 @@
 import time { Date }
-import ./fixtures { app_from, sample_app }
+import ./fixtures { app_from, sample_app, sample_days, sample_network, two_gauges }
+import ./flows
 import ./playing { down, has_words, left, page_down, page_up, render, right, screen_of, up }
 
 const home = "\x1b[H"
@@ -35,6 +36,55 @@ test "a gauge at the top and a mouth have histories too" {
   expect has_words(mouth, "History of B3 Birch River")
   expect has_words(mouth, "2026-03-01 no reading 4.770 – 4.0% – not judged")
   expect has_words(mouth, "2026-03-07 no reading 2.230 – 64.0% – not judged")
+}
+
+test "the summary has the usual ratio, the odd days, and the means over the days with a reading" {
+  screen = screen_after(["1040\r="])
+  expect has_words(screen, "Usual ratio 0.967; 1 odd day of 6 judged.")
+  expect has_words(screen, "Means over 6 days: 7.548 read, 5.318 from above, 2.230 unmeasured.")
+  expect has_words(screen_after(["1050\r="]), "Usual ratio 0.983; 1 odd day of 7 judged.")
+  expect has_words(screen_after(["1030\r="]), "Usual ratio 1.025; 0 odd days of 5 judged.")
+
+  (net, readings) = two_gauges()
+  lower = screen_of(App.new(net, readings), ["="], standard)
+  expect has_words(lower, "Usual ratio 1.500; 3 odd days of 9 judged.")
+  expect has_words(lower, "Means over 10 days: 5.600 read, 1.800 from above, 3.800 unmeasured.")
+}
+
+// Opens the history of D, which is below U. Each has these flows from 1 March, and "-" for none.
+fn history_with(upper: Str, lower: Str) -> Text {
+  var rows = ""
+  for (gauge, daily) in [("U", upper), ("D", lower)] {
+    for at, flow in daily.words().list() {
+      rows.add("{gauge},2026-03-0{at + 1},{if flow == "-" { "" } else { flow }}\n")
+    }
+  }
+
+  screen_of(app_from("a,Alder,,100", "U,,a,50\nD,,a,", rows), ["="], standard)
+}
+
+// Returns the history's words, however they're spaced and wrapped.
+fn words_in(screen: Str) -> Text { screen.replace("│", "").words().list().join(" ") }
+
+test "the summary says why no day is judged" {
+  expect has_words(screen_after(["1010\r="]), "No day is judged, since none has a ratio.")
+  expect has_words(
+    history_with("1 1 1 1 1", "0 0 0 2 9"),
+    "Usual ratio 0.000; no day is judged, since that's 0 or less.",
+  )
+
+  net = sample_network()
+  file = sample_days.utf8_lossy().replace("1030,2026-03-01,1.36", "1030,2026-03-01,")
+  four = screen_of(App.new(net, flows.parse(file, net)), ["1030\r="], standard)
+  expect has_words(four, "no day is judged, since fewer than 5 have a ratio.")
+  expect four.lines().count(line => has_words(line, "not judged │")) == 7
+}
+
+test "the means never pass a missing flow off as 0" {
+  expect has_words(screen_after([up + up + "="]), "No means, since no day has a reading.")
+  expect has_words(screen_after(["1010\r="]), "7 days: 3.946 read, no flow from above, 3.946 unm")
+  expect words_in(history_with("3 - 9", "4 6 -"))
+    .contains("2 days: 5.000 read, 1.500 from above (no gauge counted on 1 day), 3.500 unmeasured.")
 }
 
 test "< and > go to an odd day, or stay and say that there's none" {
@@ -120,9 +170,9 @@ test "every figure in a row is shown whole, whatever its size" {
   )
 
   (flow, twice) = (number.with_commas(), (2 * number).with_commas())
-  first = screen_of(state, ["=" + up], standard).replace("│", "").words().list().join(" ")
+  first = words_in(screen_of(state, ["=" + up], standard))
   expect first.contains("> 2026-03-01 -{flow}.000 {flow}.000 -{twice}.000 50.0% -0.500 not judged")
-  second = screen_of(state, ["="], standard).replace("│", "").words().list().join(" ")
+  second = words_in(screen_of(state, ["="], standard))
   expect second.contains("> 2026-03-02 {flow}.000 0.000001 {flow}.000 50.0% {number / 2}")
 }
 

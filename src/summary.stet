@@ -1,8 +1,10 @@
-// Puts a stop's place and its balance into words.
+// Puts a stop's place, its balance and its history into words.
 import decimal
-import ./amount { area_text, flow_text }
+import ./amount { area_text, flow_text, mean_flow_text }
 import ./balance { Balance }
+import ./history { History, Sums }
 import ./network { Network, Stop }
+import ./ratios { least_ratio_count }
 import ./sources { Source }
 
 // Says which river a stop belongs to, in a way that tells it from others of the same name.
@@ -61,6 +63,32 @@ pub fn stand_ins(net: Network, feeding: [Source]) -> List<Text> {
     if source.flow is none { return none }
     "{net.stops[source.stop].id} for {net.stops[try source.stands_in_for].id}"
   })
+}
+
+pub fn odd_days(past: History) -> Text {
+  median = past.usual.median else return "No day is judged, since none has a ratio."
+  count = past.usual.ratio_count
+  "Usual ratio {ratios.text(median)}; " + match past.usual.obstacle() {
+    none => "{past.odd_count.with_noun("odd day", "odd days")} of {count} judged."
+    some(:too_few_ratios) => "no day is judged, since fewer than {least_ratio_count} have a ratio."
+    some(:median_not_positive) => "no day is judged, since that's 0 or less."
+  }
+}
+
+pub fn means(sums: Sums) -> Text {
+  count = sums.day_count
+  if count == 0 { return "No means, since no day has a reading." }
+  above = if sums.uncounted_days == count {
+    "no flow from above"
+  } else if sums.uncounted_days > 0 {
+    "{mean_flow_text(sums.above, count)} from above "
+      + "(no gauge counted on {sums.uncounted_days.with_noun("day", "days")})"
+  } else {
+    "{mean_flow_text(sums.above, count)} from above"
+  }
+
+  "Means over {count.with_noun("day", "days")}: {mean_flow_text(sums.flow, count)} read, {above}, "
+    + "{mean_flow_text(sums.unmeasured, count)} unmeasured."
 }
 
 pub fn percent(thousandths: i128) -> Text { "{decimal.text(thousandths, 1)}%" }
