@@ -1,8 +1,10 @@
 // The history, which fills the screen while it's open, and its keys.
 import extra/term_ui as ui
 import extra/tui { Style }
-import ./app { App, OpenHistory, long_step_days }
+import ./app { App, long_step_days }
+import ./gaps_view
 import ./history_table
+import ./sources
 import ./summary
 
 const keys = "↑↓ [ ] day  \{ } 30 days  Home End  < > odd day  Enter go  Esc close  ^Q quit"
@@ -12,7 +14,7 @@ pub fn show(edit state: App) {
   stop = state.net.stops[state.cursor()]
   title = "History of {stop.id} {stop.title()}"
   ui.dialog("history", title, width: :percent(100), height: :percent(100), () => {
-    if state.history is some(open) { contents(open) }
+    ui.with_size(children: (columns, rows) => contents(state, columns, rows))
     if state.notice.is_empty() {
       ui.label(keys, style: Style { dim: true })
     } else {
@@ -23,10 +25,14 @@ pub fn show(edit state: App) {
   })
 }
 
-fn contents(open: OpenHistory) {
+fn contents(state: App, columns: Size, rows: Size) {
+  open = state.history else return
   ui.text(summary.odd_days(open.past))
   ui.text(summary.means(open.past.sums))
   history_table.show(open.past, open.chosen)
+
+  found = sources.find(state.net, state.readings, open.past.days[open.chosen].date, open.past.stop)
+  gaps_view.show(state.net, sources.gaps_first(state.net, found), columns, rows / 5)
 }
 
 fn handle_keys(edit state: App) {

@@ -1,6 +1,8 @@
 import time { Date }
+import extra/tui
 import ./fixtures { app_from, sample_app, sample_days, sample_network, two_gauges }
 import ./flows
+import ./model { model_from }
 import ./playing { down, has_words, left, page_down, page_up, render, right, screen_of, up }
 
 const home = "\x1b[H"
@@ -85,6 +87,101 @@ test "the means never pass a missing flow off as 0" {
   expect has_words(screen_after(["1010\r="]), "7 days: 3.946 read, no flow from above, 3.946 unm")
   expect words_in(history_with("3 - 9", "4 6 -"))
     .contains("2 days: 5.000 read, 1.500 from above (no gauge counted on 1 day), 3.500 unmeasured.")
+}
+
+test "the chosen day's gaps and stand-ins are named" {
+  (typed, gaps, stand_ins) = each(
+    ("1040\r=", "none", "none"),
+    ("1040\r=" + up, "1030", "1025 for 1030; 1020 for 1030"),
+    ("1040\r=" + up + up + up, "1030", "1025 for 1030"),
+    (up + up + "=", "2030", "2010 for 2030"),
+  )
+  screen = screen_after([typed])
+  expect has_words(screen, "│ Gaps {gaps} │") and has_words(screen, "│ Stand-ins {stand_ins} │")
+}
+
+// Opens the history below `count` silent gauges, each of which has a stand-in.
+fn many_gaps(count: Int, stem: Str) -> Text {
+  var reach_rows = "main,Main,,90000\n", gauge_rows = "low,,main,\n", flow_rows = ""
+  for at in 0..count {
+    reach_rows.add("c{at},Creek,main,{2000 - at}\n")
+    gauge_rows.add("{stem}g{at},,c{at},\n{stem}s{at},,c{at},1\n")
+    flow_rows.add("{stem}s{at},2026-03-01,1\n")
+  }
+
+  screen_of(app_from(reach_rows, gauge_rows, flow_rows), ["="], standard)
+}
+
+// Returns the words that follow "Gaps" and "Stand-ins".
+fn names_in(screen: Str) -> (Text, Text) {
+  words = words_in(screen)
+  (gaps, rest) = (words.cut_text(" Gaps ").1 else "").cut_text(" Stand-ins ")
+  (gaps, (rest else "").cut_text(" ↑↓").0)
+}
+
+// Whether the text has the first of the items, and then the number of the others.
+fn accounts_for(text: Str, items: [Text]) -> Bool {
+  named = text.count("; ")
+  text == items.join("; ")
+    or text == items[..named].join("; ") + "; and {(items.size - named).with_commas()} more"
+}
+
+test "names that don't fit are counted, and none is cut" {
+  (count, stem) = (each(1, 2, 3, 12, 25, 26, 27, 1_200), each("", "USGS-142", "川".repeat(17)))
+  (gaps, stand_ins) = names_in(many_gaps(count, stem))
+  expect accounts_for(gaps, List.filled_by(count, at => "{stem}g{at}"))
+  expect accounts_for(stand_ins, List.filled_by(count, at => "{stem}s{at} for {stem}g{at}"))
+  expect count > 3 or tui.display_width(stem) > 8 or not (gaps + stand_ins).contains("more")
+}
+
+test "a name that's too long for the screen is still counted" {
+  expect names_in(many_gaps(2, "x".repeat(200)))
+    == ("2, too long to name here", "2, too long to name here")
+}
+
+fn figure(thousandths: Int?) -> Text {
+  count = thousandths else return "–"
+  (F64(count) / 1000.0).to_fixed(3).with_commas()
+}
+
+const model_days = 9
+
+test "each day shows the model's figures, gaps and stand-ins" (seed: u64, choice: u8) {
+  system = model_from(seed, days: model_days)
+  if system.gauges.is_empty() { return }
+  net = system.network()
+  upward = system.places().sorted_by(each => -system.stop(net, each))
+  place = upward[choice % upward.size]
+  daily = List.filled_by(model_days, day => system.ratio(place, day))
+
+  var state = App.new(net, system.readings(net, seed)), session = ui.Session.new(standard)
+  state.go_to(system.stop(net, place))
+  session.send_keys("=" + home)
+  for day, odd in model.oddness(daily) {
+    screen = render(edit session, edit state)
+    session.send_keys(down)
+
+    listed = system.list_order(place, day, upward)
+    gaps = listed.filter(each => system.nearest(place).has(each) and system.flow(each, day) is none)
+    names = [gaps.map(gap => system.id(gap)), system.stand_ins(place, day, listed)].map(
+      all => if all.is_empty() { "none" } else { all.join("; ") }
+    )
+    expect names_in(screen) == (names[0], names[1])
+
+    (own, above) = (system.flow(place, day), system.above(place, day))
+    (basin, gauged) = (system.area(place), system.counted_area(place, day))
+    missed = (1000.0 * F64(basin - gauged) / F64(basin)).round() / 10.0
+    mark = if own is none or gaps.is_empty() { "" } else { "†" }
+    row: List<Text> = [
+      if own is none { "no reading" } else { figure(own) },
+      figure(above),
+      figure(own.map(flow => flow - (above else 0))) + mark,
+      if gauged > basin { "areas?" } else if basin == 0 { "–" } else { "{missed.to_fixed(1)}%" },
+      figure(daily[day]).replace(",", ""),
+      if odd.is_empty() { "not judged" } else { odd },
+    ]
+    expect has_words(screen, "│ > 2026-03-0{day + 1} {row.join(" ")} │")
+  }
 }
 
 test "< and > go to an odd day, or stay and say that there's none" {

@@ -57,6 +57,13 @@ pub fn gaps(stop: Stop, totals: Balance) -> Text? {
   text
 }
 
+// Names each of the nearest gauges that has no reading.
+pub fn gap_ids(net: Network, feeding: [Source]) -> List<Text> {
+  feeding
+    .filter(source => source.flow is none and source.stands_in_for is none)
+    .map(source => net.stops[source.stop].id)
+}
+
 // Names each stand-in, and whom it stands in for.
 pub fn stand_ins(net: Network, feeding: [Source]) -> List<Text> {
   feeding.filter_map(source => {
