@@ -2,6 +2,7 @@
 import extra/term_ui as ui
 import extra/tui { Style }
 import ./app { App, long_step_days }
+import ./chart
 import ./gaps_view
 import ./history_table
 import ./sources
@@ -29,6 +30,7 @@ fn contents(state: App, columns: Size, rows: Size) {
   open = state.history else return
   ui.text(summary.odd_days(open.past))
   ui.text(summary.means(open.past.sums))
+  chart.show(open.past, open.chosen, rows / 4)
   history_table.show(open.past, open.chosen)
 
   found = sources.find(state.net, state.readings, open.past.days[open.chosen].date, open.past.stop)

@@ -79,7 +79,8 @@ test "the summary says why no day is judged" {
   file = sample_days.utf8_lossy().replace("1030,2026-03-01,1.36", "1030,2026-03-01,")
   four = screen_of(App.new(net, flows.parse(file, net)), ["1030\r="], standard)
   expect has_words(four, "no day is judged, since fewer than 5 have a ratio.")
-  expect four.lines().count(line => has_words(line, "not judged │")) == 7
+  expect four.lines().count(line => line.contains("2026-03-0") and has_words(line, "not judged │"))
+    == 7
 }
 
 test "the means never pass a missing flow off as 0" {
