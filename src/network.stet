@@ -24,10 +24,12 @@ pub type Network {
   pub readonly stops: List<Stop>,
   pub readonly drainage: Drainage,
   pub readonly spots: ProofOnly<List<Spot>>,  // where each stop is in the files
+  pub readonly gauge_ends: List<Size>,        // for each stop, just past the last gauge before it
   gauges_before: List<Int>,                   // for each stop, and then for the end
 }
   claim @stops.size == @drainage.next.size
   claim counts_gauges(@stops, @gauges_before)
+  claim skips_no_gauge(@stops, @gauge_ends)
 
 pub fn Stop.title(self) -> Str {
   if not @name.is_empty() { return @name }
@@ -76,7 +78,8 @@ pub fn Network.new(listed: Reaches, stations: [Gauge]) -> Network {
   mouths = first_mouths(spots, drainage)
   stops = List.filled_by(spots.size, at => stop_at(listed, stations, spots[at], mouths[at]))
   gauges_before = running_gauge_counts(stops)
-  Network { stops, drainage, spots: proof_only(spots), gauges_before }
+  gauge_ends = last_gauge_ends(stops)
+  Network { stops, drainage, spots: proof_only(spots), gauge_ends, gauges_before }
 }
 
 pub spec fn is_stop_for(listed: Reaches, stations: [Gauge], spot: Spot, stop: Stop) -> Bool {
@@ -155,4 +158,22 @@ fn running_gauge_counts(stops: [Stop]) -> List<Int> {
   }
 
   counts
+}
+
+spec fn skips_no_gauge(stops: [Stop], ends: [Size]) -> Bool {
+  ends.size == stops.size and every at, end in ends {
+    end <= at and every between in end..at { stops[between].kind is not :gauge }
+  }
+}
+
+fn last_gauge_ends(stops: [Stop]) -> List<Size> {
+  claim skips_no_gauge(stops, result)
+
+  var ends = List<Size>(), end: Size = 0
+  for at, stop in stops {
+    ends.push(end)
+    if stop.kind is :gauge { end = at + 1 }
+  }
+
+  ends
 }

@@ -98,7 +98,11 @@ pub fn find(net: Network, readings: Flows, day: Date, stop: Size) -> List<Source
 
     at = end - 1
     end = at
-    if net.stops[at].kind is not :gauge { continue }
+    if net.stops[at].kind is not :gauge {
+      // A history comes here for every day, and most of a large basin's stops are mouths.
+      end = max(net.gauge_ends[at], first[stop])
+      continue
+    }
 
     if silent is some(gauge) and at < first[gauge] { silent = none }
     flow = readings.on(at, day)

@@ -76,7 +76,7 @@ pub fn odd_days(past: History) -> Text {
   median = past.usual.median else return "No day is judged, since none has a ratio."
   count = past.usual.ratio_count
   "Usual ratio {ratios.text(median)}; " + match past.usual.obstacle() {
-    none => "{past.odd_count.with_noun("odd day", "odd days")} of {count} judged."
+    none => "{past.odd_count.with_noun("odd day", "odd days")} of {count.with_commas()} judged."
     some(:too_few_ratios) => "no day is judged, since fewer than {least_ratio_count} have a ratio."
     some(:median_not_positive) => "no day is judged, since that's 0 or less."
   }

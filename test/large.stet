@@ -3,6 +3,7 @@ import exec
 import io
 import settings
 import tasks
+import time { Date }
 import extra/tui
 
 const reach_header = "reach,river,flows_into,area_km2\n"
@@ -101,8 +102,43 @@ fn doubtful_basin() {
   ])
 }
 
+// A gauge with 1,000 nearest gauges and 200,000 ungauged creeks above it, for ten years. On each
+// day four of the gauges are silent, and one on half of each one's creek stands in.
+fn long_history() {
+  (count, day_count, odd_day) = (1_000, 3_653, 100)
+  var reaches = copy reach_header, gauges = "gauge,name,reach,area_km2\n", flows = copy flow_header
+  for at in 1..=count {
+    below = if at == count { "" } else { "main{at + 1}" }
+    reaches.add("main{at},Long River,{below},{4 * at}\ncreek{at},Mill Creek,main{at},2\n")
+    for dry in 0..200 { reaches.add("dry{at}-{dry},Dry Creek,main{at},0.01\n") }
+    gauges.add("g{at},Creek gauge,creek{at},\ns{at},Spring gauge,creek{at},1\n")
+  }
+
+  first = Date.of(2016, 1, 1) else panic("it's a date")
+  for day in 0..day_count {
+    date = "{Date.from_day_number(first.day_number() + day)}"
+    flows.add("last,{date},{if day == odd_day { 100 } else { 4_000 }}\n")
+    for at in 1..=count {
+      flows.add(if at % 250 == day % 250 { "s{at},{date},1\n" } else { "g{at},{date},2\n" })
+    }
+  }
+
+  io.save("reaches.csv", reaches)
+  io.save("gauges.csv", gauges + "last,Estuary,main{count},\n")
+  io.save("flows.csv", flows)
+  play([
+    ("", "4,000.000 m³/s = 1,996.000 from gauges above"),
+    ("=", "Usual ratio 1.000; 1 odd day of 3,653 judged."),
+    ("<", "s850 for g850; s600 for g600; s350 for g350; s100 for g100"),
+    // This would run out of time if each key worked the history out again.
+    ("]".repeat(365), "> 2017-04-10"),
+    ("\r", "2017-04-10 · Long River basin"),
+  ])
+}
+
 fn main() {
   wide_basin()
   deep_basin()
   doubtful_basin()
+  long_history()
 }
