@@ -94,6 +94,11 @@ pub fn App.accept_search(edit self) {
 }
 
 pub fn App.open_history(edit self) {
+  claim @history is some(open) and open.past == History.at(@net, @readings, @cursor())
+  claim if @readings.covers(@day) and @history is some(open) {
+    open.past.days.get(open.chosen)?.date == @day
+  }
+
   past = History.at(@net, @readings, @cursor())
   @history = OpenHistory { past, chosen: @day.day_number() - @readings.first_day.day_number() }
 }
@@ -118,6 +123,9 @@ pub fn App.seek_odd_day(edit self, direction: Direction) {
 
 // Closes the history, and goes to its chosen day.
 pub fn App.accept_history(edit self) {
+  claim @history is none and @viewpoint == old @viewpoint
+  claim if old @history is some(open) { open.past.days.get(open.chosen)?.date == @day }
+
   open = @history.take() else return
   @day = open.past.days[open.chosen].date
 }

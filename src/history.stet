@@ -100,7 +100,23 @@ pub fn History.at(net: Network, readings: Flows, stop: Size) -> History {
   History { stop, days, usual, odd_count, sums }
 }
 
-pub fn History.verdict(self, day: Day) -> Verdict { @usual.judge(day.ratio) }
+pub fn History.verdict(self, day: Day) -> Verdict {
+  claim result == Usual.of(@days.filter_map(each => each.ratio)).judge(day.ratio)
+
+  @usual.judge(day.ratio)
+}
+
+// Silence is never taken for a fault, nor for a day that passed.
+pub proof fn silence_is_not_judged(net: Network, readings: Flows, stop: Size) {
+  require stop < net.stops.size
+  claim if History.at(net, readings, stop) returns past {
+    every day in past.days {
+      if readings.on(stop, day.date) is none or day.above is none {
+        past.verdict(day) is :not_judged
+      }
+    }
+  }
+}
 
 pub type Direction = earlier | later
 
