@@ -1,7 +1,7 @@
 # Notes
 
 ## Open questions
-1. What should the mean flow from above do with a day that has a reading, but no gauge counted above? The ticket says that such a day has no flow from above, and also that all three means are over the same days. For now the day stays in, with all its water unmeasured as on the main screen, so the means add up. That lowers the mean from above, so the summary says how many such days there are. If they're all like that, there's no mean from above.
+1. What should `--total` do if one named gauge drains through another, or a gauge is named twice? The ticket says to add up the named gauges, but that would count the same water twice, against rule 1. For now it's refused with exit code 1, naming the gauges, and nothing is printed. It could count just the lower gauge instead, but that would hide a mistyped id, or a gauge that's below the reservoir.
 
 ## Rules that must always hold
 1. Water is never counted twice: an upstream total never includes both a gauge and another that drains through it.
@@ -15,6 +15,8 @@
 9. The list's order never changes which gauges it has, or their figures or remarks.
 10. Each day in a history, shown or printed, has the main screen's figures and stand-ins for that day.
 11. A day is called odd just when the rules in README.md's "Odd days" say so. A day that isn't judged never looks like one that passed.
+12. A total's flow and its area always come from the same gauges.
+13. In a total, a missing reading is never taken for zero, and every stand-in that's counted is named.
 
 ## Other rules
 - Reaches join at the top of the reach that they flow into, so they're above every gauge on it.
@@ -37,6 +39,9 @@
 - `=` opens the history of the diagram's gauge or mouth, even while I'm choosing in the list of gauges above. In a search it's an ordinary character, but it can't begin one.
 - In a history, a gap is a nearest gauge with no reading, as on the main screen. A silent gauge further up isn't named. Gaps and stand-ins are in the list's order, and each kind says how many more didn't fit.
 - The summary gives the usual ratio whenever a day has a ratio, even if no day is judged. Means are rounded once, like flows.
+- A day with a reading and no gauge counted above stays in the means, with all its water unmeasured, and the summary counts such days. If they're all like that, there's no mean from above.
 - The chart's scale fits the days around the chosen one, and always includes 0. Any flow but 0 has a bar, however small it is.
 - If a history's figures are too long for one row, each day takes more rows, and none is cut.
-- `--history` takes a gauge's exact id, and not a mouth's. Its lines end in LF, and ids are written as they are, in quotes if CSV needs them. Doubts don't change its exit code.
+- `--history` and `--total` take a gauge's exact id, and not a mouth's. Their lines end in LF, and ids are written as they are, in quotes if CSV needs them. Doubts don't change their exit code. Asking for both is refused with exit code 2, before the files are read.
+- In a total, a stand-in is "for" the gauge that I named, even if other silent gauges lie between them. Those aren't gaps.
+- A total that's refused gives one reason: the first unknown id, or else one gauge that's repeated or one pair that overlaps. Whether it's refused doesn't depend on the readings.
