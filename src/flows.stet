@@ -83,7 +83,7 @@ pub fn parse(text: Str, net: Network, missing: [Text] = []) -> Flows {
     }
   }
 
-  stops = gauge_stops(net)
+  stops = net.gauge_stops()
   var by_stop = Map<Size, List<Reading>>(), span: (Date, Date)? = none
   var entries: ProofOnly<List<Entry>> = proof_only([])
   sheet.each_row(text, ["gauge", "date", "flow_m3s"], handle: row => {
@@ -128,24 +128,6 @@ fn with_entry(
   flow: Flow?,
 ) -> ProofOnly<List<Entry>> {
   proof_only(entries + [Entry { gauge, day, flow }])
-}
-
-fn gauge_stops(net: Network) -> Map<Text, Size> {
-  proved require net.has_unique_gauge_ids()
-  claim every id, at in result {
-    at < net.stops.size and net.stops[at].kind is :gauge and net.stops[at].id == id
-  }
-
-  claim every at, stop in net.stops {
-    if stop.kind is :gauge { result.get(stop.id) == at }
-  }
-
-  var stops = Map<Text, Size>()
-  for at, stop in net.stops {
-    if stop.kind is :gauge { stops[stop.id] = at }
-  }
-
-  stops
 }
 
 fn sort_by_day(net: Network, edit by_stop: Map<Size, List<Reading>>) {

@@ -12,6 +12,7 @@ import ./doubts
 import ./doubts_view
 import ./flows
 import ./gauges
+import ./named
 import ./network { Network }
 import ./reaches
 import ./report
@@ -72,9 +73,16 @@ fn browse(take loaded: App) -> ui.Ending {
   ending
 }
 
-fn print_history(loaded: App, id: Str) {
-  stop = loaded.net.stops.find_where(each => each.kind is :gauge and each.id == id)
-    else fail Failure { message: "gauge {id} isn't among the gauges" }
+fn find_gauges(net: Network, ids: [Text]) -> List<Size> {
+  proved require net.has_unique_gauge_ids()
+
+  named.find(net, ids) catch refusal { fail Failure { message: refusal.message() } }
+}
+
+fn print_history(loaded: App, id: Text) {
+  proved require loaded.net.has_unique_gauge_ids()
+
+  stop = find_gauges(loaded.net, [id])[0]
   if loaded.doubts is some(doubted) {
     for line in doubts_view.paragraphs(doubted).flat_map(lines => lines) {
       Log.line("upstream: {system.unquoted_line(line.plain_text())}")

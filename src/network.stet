@@ -47,6 +47,25 @@ pub fn Network.gauge_count(self, stop: Size) -> Int {
   @gauges_before[stop + 1] - @gauges_before[@drainage.first[stop]]
 }
 
+// Returns each gauge's stop, by its id.
+pub fn Network.gauge_stops(self) -> Map<Text, Size> {
+  proved require @has_unique_gauge_ids()
+  claim every id, at in result {
+    at < @stops.size and @stops[at].kind is :gauge and @stops[at].id == id
+  }
+
+  claim every at, stop in @stops {
+    if stop.kind is :gauge { result.get(stop.id) == at }
+  }
+
+  var stops = Map<Text, Size>()
+  for at, stop in @stops {
+    if stop.kind is :gauge { stops[stop.id] = at }
+  }
+
+  stops
+}
+
 // Returns the mouth at which a stop's water leaves the network.
 pub fn Network.outlet(self, stop: Size) -> Size {
   var at = stop
