@@ -55,7 +55,7 @@ pub fn mean_flow_text(total: i128, count: Int) -> Text {
 }
 
 // For other programs to read, so it has no commas.
-pub fn exact_text(flow: i128) -> Text { decimal.text(flow, places).without_trailing_zeros() }
+pub fn exact_text(amount: i128) -> Text { decimal.text(amount, places).without_trailing_zeros() }
 
 // Gives two different areas in full, if they'd otherwise look the same.
 pub fn distinct_area_texts(a: Area, b: Area) -> (Text, Text) {

@@ -89,7 +89,7 @@ fn print_history(loaded: App, id: Text) {
     }
   }
 
-  io.with_stdout(add => report.write(loaded.net, loaded.readings, stop, add)) catch e {
+  io.with_stdout(add => report.write_history(loaded.net, loaded.readings, stop, add)) catch e {
     fail Failure { message: "can't print the history: {e.unquoted()}" }
   }
 }

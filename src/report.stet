@@ -1,15 +1,20 @@
-// A history as CSV, for --history.
+// The CSV that --history and --total print.
 import csv
 import decimal
 import ./amount { exact_text }
 import ./flows { Flows }
 import ./history { Day, History }
+import ./named { are_apart }
 import ./network { Network }
 import ./ratios { Verdict }
 import ./sources
 import ./summary
+import ./total { Total }
 
-const header = "date,flow_m3s,above_m3s,unmeasured_m3s,missed_percent,gaps,stand_ins,ratio,odd\n"
+const history_header =
+  "date,flow_m3s,above_m3s,unmeasured_m3s,missed_percent,gaps,stand_ins,ratio,odd\n"
+
+const total_header = "date,flow_m3s,area_km2,gaps,stand_ins\n"
 
 table odd_cell(verdict: Verdict) -> Str {
   :not_judged => ""
@@ -19,18 +24,16 @@ table odd_cell(verdict: Verdict) -> Str {
 }
 
 // Passes each line to `add`.
-pub fn write<E>(net: Network, readings: Flows, stop: Size, add: fn([u8]) fails E) {
+pub fn write_history<E>(net: Network, readings: Flows, stop: Size, add: fn([u8]) fails E) {
   past = History.at(net, readings, stop)
-  add(header)
+  add(history_header)
   for day in past.days {
     feeding = sources.gaps_first(net, sources.find(net, readings, day.date, stop))
-    var line = ""
-    csv.add_exact_row(edit line, cells(past, day, summary.stand_ins(net, feeding)), ',', :lf)
-    add(line)
+    add(csv_line(history_cells(past, day, summary.stand_ins(net, feeding))))
   }
 }
 
-fn cells(past: History, day: Day, stand_ins: [Text]) -> List<Text> {
+fn history_cells(past: History, day: Day, stand_ins: [Text]) -> List<Text> {
   [
     "{day.date}",
     day.flow.map(flow => exact_text(flow)) else "",
@@ -42,4 +45,27 @@ fn cells(past: History, day: Day, stand_ins: [Text]) -> List<Text> {
     day.ratio.map(ratio => ratios.text(ratio)) else "",
     odd_cell(past.verdict(day)),
   ]
+}
+
+// Passes each line to `add`.
+pub fn write_total<E>(net: Network, readings: Flows, gauges: [Size], add: fn([u8]) fails E) {
+  proved require are_apart(net, gauges)
+
+  add(total_header)
+  for date in readings.first_day.through(readings.last_day) {
+    day = Total.at(net, readings, date, gauges)
+    add(csv_line([
+      "{date}",
+      day.flow.map(flow => exact_text(flow)) else "",
+      exact_text(day.area),
+      "{day.gap_count}",
+      summary.stand_ins(net, day.counted).join("; "),
+    ]))
+  }
+}
+
+fn csv_line(cells: [Text]) -> Text {
+  var line = ""
+  csv.add_exact_row(edit line, cells, ',', :lf)
+  line
 }

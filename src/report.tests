@@ -1,10 +1,11 @@
+import random
 import ./fixtures { march, network_from, stop_of, two_gauges }
 import ./flows
-import ./model { model_from }
+import ./model { Place, model_from }
 
 fn rows_of(net: Network, readings: Flows, id: Str) -> List<Text> {
   var out = List<u8>()
-  write(net, readings, stop_of(net, id), line => out.extend(line))
+  write_history(net, readings, stop_of(net, id), line => out.extend(line))
   out.utf8_lossy().lines()[1..].map(line => "{line}")
 }
 
@@ -58,4 +59,64 @@ test "each row has the model's figures and stand-ins" (seed: u64) {
       row.join(",")
     })
   }
+}
+
+fn total_rows(net: Network, readings: Flows, ids: [Text]) -> List<Text> {
+  var out = List<u8>()
+  write_total(net, readings, named.find(net, ids), line => out.extend(line))
+  out.utf8_lossy().lines()[1..].map(line => "{line}")
+}
+
+test "a total has a row for a date that the flows skip" {
+  (net, readings) = two_gauges()
+  expect total_rows(net, readings, ["D"])[7..10]
+    == ["2026-01-08,0,100,0,", "2026-01-09,,0,1,", "2026-01-10,6,100,0,"]
+}
+
+test "a total's figures are exact, flows that cancel are 0, and ids are quoted if they need it" {
+  net = network_from(
+    "reach,river,flows_into,area_km2\na,Alder,,100\nb,Birch,,12000",
+    "gauge,name,reach,area_km2\n\"a,b\",,a,0.000001\n\"c\"\"\",,a,\nD,,b,",
+  )
+  readings = flows.parse(
+    "gauge,date,flow_m3s\n\"a,b\",2028-02-29,1e-6\nD,2028-02-29,12000\n"
+      + "\"c\"\"\",2028-03-01,-2.5\nD,2028-03-01,2.5",
+    net,
+  )
+  expect total_rows(net, readings, ["c\"", "D"])
+    == ["2028-02-29,12000.000001,12000.000001,1,\"a,b for c\"\"\"", "2028-03-01,0,12100,0,"]
+}
+
+test "each row of a total has the model's figures and stand-ins" (seed: u64) {
+  system = model_from(seed, days: model_days)
+  if system.gauges.is_empty() { return }
+  net = system.network()
+  upward = system.places().sorted_by(place => -system.stop(net, place))
+
+  // The gauges are named in any order. Lists that overlap are refused, which named.tests covers.
+  var shuffled = system.gauge_places(), chosen = List<Place>(), rng = random.new(seed)
+  rng.shuffle(edit shuffled)
+  for gauge in shuffled[..1 + rng.below(shuffled.size)] {
+    if chosen.any(other => system.drains_through(gauge, other)) { continue }
+    if not chosen.any(other => system.drains_through(other, gauge)) { chosen.push(gauge) }
+  }
+
+  rows = total_rows(net, system.readings(net, seed), chosen.map(gauge => system.id(gauge)))
+  expect rows == List.filled_by(model_days, day => {
+    counted = chosen.flat_map(gauge => system.counted_for(gauge, day, upward))
+    silent = chosen.filter(gauge => system.flow(gauge, day) is none)
+    stand_ins = silent.flat_map(gauge => {
+      system.counted_for(gauge, day, upward).map(each => "{system.id(each)} for {system.id(gauge)}")
+    })
+
+    litres = counted.filter_map(gauge => system.flow(gauge, day))
+    row: List<Text> = [
+      "{march(day + 1)}",
+      if litres.is_empty() { "" } else { thousandths_cell(litres.sum()) },
+      "{counted.sum(gauge => system.area(gauge))}",
+      "{silent.size}",
+      stand_ins.join("; "),
+    ]
+    row.join(",")
+  })
 }
