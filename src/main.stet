@@ -1,4 +1,4 @@
-// upstream REACHES GAUGES FLOWS [--history GAUGE]
+// upstream REACHES GAUGES FLOWS [--history GAUGE | --total GAUGE...]
 //
 // Browses stream gauges along the river network.
 import cli
@@ -26,14 +26,16 @@ data Options {
   flows: cli.File,      // CSV with gauge, date and flow_m3s
   missing: List<Text>,  // take this flow to mean that there is no reading, such as -9999 or Ice
   history: Text?,       // print this gauge's history as CSV, and don't open the screen
-}
+  total: List<Text>,    // print these gauges' daily total as CSV, and don't open the screen
+} where history is none or total.is_empty(), "--total and --history can't be used together"
 
 Options is cli.Cli {
   reaches as "REACHES",
   gauges as "GAUGES",
   flows as "FLOWS",
   missing as "--missing MARK",
-  history as "--history GAUGE"
+  history as "--history GAUGE",
+  total as "--total GAUGE"
 }
 
 // How long the program has to finish after a signal such as SIGTERM.
@@ -79,18 +81,30 @@ fn find_gauges(net: Network, ids: [Text]) -> List<Size> {
   named.find(net, ids) catch refusal { fail Failure { message: refusal.message() } }
 }
 
+fn log_doubts(loaded: App) {
+  doubted = loaded.doubts else return
+  for line in doubts_view.paragraphs(doubted).flat_map(lines => lines) {
+    Log.line("upstream: {system.unquoted_line(line.plain_text())}")
+  }
+}
+
 fn print_history(loaded: App, id: Text) {
   proved require loaded.net.has_unique_gauge_ids()
 
   stop = find_gauges(loaded.net, [id])[0]
-  if loaded.doubts is some(doubted) {
-    for line in doubts_view.paragraphs(doubted).flat_map(lines => lines) {
-      Log.line("upstream: {system.unquoted_line(line.plain_text())}")
-    }
-  }
-
+  log_doubts(loaded)
   io.with_stdout(add => report.write_history(loaded.net, loaded.readings, stop, add)) catch e {
     fail Failure { message: "can't print the history: {e.unquoted()}" }
+  }
+}
+
+fn print_total(loaded: App, ids: [Text]) {
+  proved require loaded.net.has_unique_gauge_ids()
+
+  stops = find_gauges(loaded.net, ids)
+  log_doubts(loaded)
+  io.with_stdout(add => report.write_total(loaded.net, loaded.readings, stops, add)) catch e {
+    fail Failure { message: "can't print the total: {e.unquoted()}" }
   }
 }
 
@@ -99,6 +113,11 @@ fn run(options: Options) -> u8 {
   loaded = load(options)
   if options.history is some(id) {
     print_history(loaded, id)
+    return 0
+  }
+
+  if not options.total.is_empty() {
+    print_total(loaded, options.total)
     return 0
   }
 

@@ -326,11 +326,103 @@ test "--history takes the gauge, where a mouth above it has the same id" {
   expect history_of("1").1.ends_with("\n2026-03-01,1,,1,100.0,0,,,\n")
 }
 
+fn logged_words() -> Text {
+  Log.lines.flat_map(line => line.trim_prefix("upstream:").words().list()).join(" ") + " "
+}
+
 test "--history sends doubts to standard error, and prints the same rows" {
   use_sample()
   set_c2_area("20")
   set_1060_area("600")
   expect history_of("1040") == (0, history_of_1040)
-  expect Log.lines.flat_map(line => line.trim_prefix("upstream:").words().list()).join(" ") + " "
+  expect logged_words()
     == small_reach_words(1, "C2, 20.0", "C1, 60.0") + tie_words(1, "A4", "1060", "1050")
+}
+
+const total_of_1040_and_2030 = """
+  date,flow_m3s,area_km2,gaps,stand_ins
+  2026-03-01,10.69,540,0,
+  2026-03-02,10.36,540,0,
+  2026-03-03,25.47,540,0,
+  2026-03-04,22.96,368,1,1025 for 1040; 1010 for 1040
+  2026-03-05,13.14,540,0,
+  2026-03-06,14.98,540,0,
+  2026-03-07,9.39,390,1,2010 for 2030
+
+  """
+
+// Runs main with no terminal, and returns its exit code and what it printed.
+fn total_of(ids: [Str]) -> (u8, Text) {
+  Terminal.attached = false
+  for id in ids { Env.arguments.extend(["--total", id]) }
+  code = main()
+  (code, Stdout.out.utf8_lossy())
+}
+
+test "--total prints a row for each date, and needs no terminal" {
+  use_sample()
+  expect total_of(["1040", "2030"]) == (0, total_of_1040_and_2030) and Log.lines.is_empty()
+}
+
+test "--total adds gauges in different basins" {
+  use_sample()
+  daily: [Str] = ["13.56", "13.2", "32.33", "42.33", "25.98", "19.11", "16.28"]
+  expect total_of(["1060", "3010"]).1.lines()[1..].map(line => "{line}")
+    == List.filled_by(7, at => "2026-03-0{at + 1},{daily[at]},715,0,")
+}
+
+test "--total names stand-ins in the order that their gauges were named" {
+  use_sample()
+  edit_file("flows.csv", "2030,2026-03-06,6.66", "2030,2026-03-06,")
+  (first, second, stand_ins) = each(
+    ("2030", "1030", "2020 for 2030; 2010 for 2030; 1025 for 1030; 1020 for 1030"),
+    ("1030", "2030", "1025 for 1030; 1020 for 1030; 2020 for 2030; 2010 for 2030"),
+  )
+  expect total_of([first, second]).1.contains("\n2026-03-06,4.85,178,2,{stand_ins}\n")
+}
+
+test "--total leaves the flow blank if nothing is counted" {
+  use_sample()
+  expect total_of(["1020"]).1.contains("\n2026-03-03,1.4,30,0,\n2026-03-04,,0,1,\n")
+}
+
+test "--total counts a flow of 0 or less, and not one that --missing names" {
+  use_sample()
+  (cell, figures) =
+    each(("1.69", "1.69,40,1"), ("0", "0,40,1"), ("-0.25", "-0.25,40,1"), ("-9999", ",0,2"))
+  edit_file("flows.csv", "2020,2026-03-03,1.69", "2020,2026-03-03,{cell}")
+  if cell == "-9999" { name_mark(cell) }
+  expect total_of(["2010", "2020"]).1.contains("\n2026-03-03,{figures},\n")
+}
+
+test "--total refuses an unknown gauge, and a mouth" {
+  use_sample()
+  id = each("9999", "B3")
+  expect total_of(["1040", id]) == (1, "")
+  expect Log.lines == ["upstream: gauge {id} isn't among the gauges"]
+}
+
+test "--total refuses to count water twice" {
+  use_sample()
+  (id, reason) = each(
+    ("1040", "gauge 1040 is named twice"),
+    ("1020", "gauge 1020 drains through gauge 1040"),
+    ("1060", "gauge 1040 drains through gauge 1060"),
+  )
+  expect total_of(["1040", "3010", id]) == (1, "")
+  expect Log.lines == ["upstream: {reason}, so its water would be counted twice"]
+}
+
+test "a total and a history can't be asked for together" {
+  use_sample()
+  Env.arguments.extend(["--history", "1040"])
+  expect total_of(["1040"]) == (2, "")
+  expect Log.lines.any(line => line.contains("--total and --history can't be used together"))
+}
+
+test "--total sends doubts to standard error, and prints the same rows" {
+  use_sample()
+  set_c2_area("20")
+  expect total_of(["1040", "2030"]) == (0, total_of_1040_and_2030)
+  expect logged_words() == small_reach_words(1, "C2, 20.0", "C1, 60.0")
 }

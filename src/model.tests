@@ -223,10 +223,12 @@ pub fn Model.stand_ins(self, place: Place, day: Size, listed: [Place]) -> List<T
     .filter_map(gauge => "{@id(gauge)} for {@id(try @replaced_by(gauge, place))}")
 }
 
-// Returns the gauges that a total counts for a named one, in the list's order.
+// Returns the gauges that a total counts for a named one, in the order that the list has them
+// under a gap.
 pub fn Model.counted_for(self, gauge: Place, day: Size, upward: [Place]) -> List<Place> {
   if @flow(gauge, day) is not none { return [gauge] }
-  @list_order(gauge, day, upward).filter(above => @flow(above, day) is not none)
+  counted = @counted(gauge, day)
+  upward.filter(above => counted.has(above))
 }
 
 // Returns none if no gauge above is counted.

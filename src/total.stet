@@ -34,9 +34,10 @@ pub fn Total.at(net: Network, readings: Flows, day: Date, gauges: [Size]) -> Tot
   Total { flow: if counted.is_empty() { none } else { flow }, counted, area, gap_count }
 }
 
-// Returns the gauges that are counted above one with no reading, in the list's order.
+// Returns the gauges that are counted above one with no reading. They go from the diagram's bottom
+// up, as the list has them under a gap.
 fn stand_ins(net: Network, readings: Flows, day: Date, silent: Size) -> List<Source> {
-  sources.gaps_first(net, sources.find(net, readings, day, silent))
+  sources.find(net, readings, day, silent)
     .filter(source => source.flow is not none)
     .map(source => Source { ..source, stands_in_for: silent })
 }
