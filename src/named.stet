@@ -20,9 +20,33 @@ pub spec fn are_apart(net: Network, stops: [Size]) -> Bool {
   }
 }
 
+pub spec fn has_id(net: Network, stop: Int, id: Str) -> Bool {
+  is_gauge(net, stop) and net.stops[stop].id == id
+}
+
 // Returns each id's stop, in the same order.
 pub fn find(net: Network, ids: [Text]) -> List<Size> {
   proved require net.has_unique_gauge_ids()
+  claim if succeeds {
+    result.size == ids.size
+      and are_apart(net, result)
+      and every at, stop in result { has_id(net, stop, ids[at]) }
+  }
+
+  // Nothing is refused but an unknown id, a repeated one, or a gauge above another that's named.
+  claim if fails {
+    (any id in ids {
+      every stop in 0..net.stops.size { not has_id(net, stop, id) }
+    })
+      or (any j, id in ids { ids[..j].has(id) })
+      or any upper in 0..net.stops.size {
+        any lower in 0..net.stops.size {
+          is_above(net, upper, lower)
+            and (any id in ids { has_id(net, upper, id) })
+            and any id in ids { has_id(net, lower, id) }
+        }
+      }
+  }
 
   known = net.gauge_stops()
   var stops = List<Size>()
@@ -42,6 +66,15 @@ pub fn find(net: Network, ids: [Text]) -> List<Size> {
 // Returns a stop, and one that it repeats or drains through. A basin is the range of stops just
 // before its lowest, so if any two overlap, then so do two that are neighbors once they're sorted.
 fn overlap(net: Network, stops: [Size]) -> (Size, Size)? {
+  proved require every stop in stops { is_gauge(net, stop) }
+  claim match result {
+    some((upper, lower)) => stops.has(upper)
+      and stops.has(lower)
+      and (is_above(net, upper, lower)
+        or (upper == lower and stops.count(stop => stop == upper) > 1))
+    none => are_apart(net, stops)
+  }
+
   in_order = stops.sorted()
   for at in 1..in_order.size {
     (upper, lower) = (in_order[at - 1], in_order[at])

@@ -1,9 +1,10 @@
 // The flow past several gauges together on a given day, such as all those that feed a bay.
 import time { Date }
+import ./balance { area_if_counted }
 import ./flows { Flows }
 import ./named { are_apart }
 import ./network { Network }
-import ./sources { Source }
+import ./sources { Source, is_above, is_covered, is_gauge }
 
 pub data Total {
   counted: List<Source>,  // a stand-in's `stands_in_for` is a named gauge
@@ -15,8 +16,35 @@ pub data Total {
 pub fn Total.at(net: Network, readings: Flows, day: Date, gauges: [Size]) -> Total {
   proved require are_apart(net, gauges)
 
+  // Each that's counted has its own reading. It's a named gauge, or else says which silent one it
+  // stands in for.
+  claim every source in result.counted { is_explained(net, readings, day, gauges, source) }
+
+  // No water is counted twice.
+  claim counts_once(net, result.counted)
+
+  // No measured water is left out.
+  claim every gauge in gauges { covers(net, readings, day, result.counted, gauge) }
+
+  // The flow and the area are those of the same gauges. With none, there's no flow, and not 0.
+  claim (result.flow is none) == result.counted.is_empty()
+  claim (result.flow else 0) == result.counted.sum(source => source.flow else 0)
+  claim result.area == result.counted.sum(source => area_if_counted(net, source))
+
+  claim result.gap_count == gauges.count(gauge => readings.on(gauge, day) is none)
+
   var counted = List<Source>(), gap_count = 0
-  for gauge in gauges {
+  for at, gauge in gauges {
+    // All that's counted so far is in an earlier gauge's basin, and the basins don't overlap.
+    invariant counts_once(net, counted)
+    invariant every source in counted {
+      any i in 0..at { net.drainage.first[gauges[i]] <= source.stop <= gauges[i] }
+    }
+
+    prove every source in counted {
+      source.stop < net.drainage.first[gauge] or gauge < net.drainage.first[source.stop]
+    }
+
     if readings.on(gauge, day) is some(flow) {
       counted.push(Source { stop: gauge, flow, stands_in_for: none })
     } else {
@@ -37,7 +65,62 @@ pub fn Total.at(net: Network, readings: Flows, day: Date, gauges: [Size]) -> Tot
 // Returns the gauges that are counted above one with no reading. They go from the diagram's bottom
 // up, as the list has them under a gap.
 fn stand_ins(net: Network, readings: Flows, day: Date, silent: Size) -> List<Source> {
+  claim every source in result {
+    is_read(net, readings, day, source)
+      and source.stands_in_for == silent
+      and is_above(net, source.stop, silent)
+  }
+
+  claim counts_once(net, result)
+  claim if readings.on(silent, day) is none { covers(net, readings, day, result, silent) }
+
   sources.find(net, readings, day, silent)
     .filter(source => source.flow is not none)
     .map(source => Source { ..source, stands_in_for: silent })
+}
+
+spec fn is_read(net: Network, readings: Flows, day: Date, source: Source) -> Bool {
+  is_gauge(net, source.stop)
+    and source.flow is not none
+    and source.flow == readings.on(source.stop, day)
+}
+
+pub spec fn is_explained(
+  net: Network,
+  readings: Flows,
+  day: Date,
+  gauges: [Size],
+  source: Source,
+) -> Bool {
+  is_read(net, readings, day, source) and match source.stands_in_for {
+    some(silent) =>
+      gauges.has(silent) and readings.on(silent, day) is none and is_above(net, source.stop, silent)
+    none => gauges.has(source.stop)
+  }
+}
+
+// Whether no gauge is repeated, or drains through another.
+pub spec fn counts_once(net: Network, counted: [Source]) -> Bool {
+  every i, a in counted {
+    every j, b in counted {
+      (i == j or a.stop != b.stop) and not is_above(net, a.stop, b.stop)
+    }
+  }
+}
+
+// Whether each gauge with a reading, from `gauge` up, is counted or drains through one that is.
+pub spec fn covers(
+  net: Network,
+  readings: Flows,
+  day: Date,
+  counted: [Source],
+  gauge: Int,
+) -> Bool {
+  every upper in 0..net.stops.size {
+    if is_gauge(net, upper)
+        and (upper == gauge or is_above(net, upper, gauge))
+        and readings.on(upper, day) is not none {
+      is_covered(net, counted, upper)
+    }
+  }
 }
