@@ -39,3 +39,24 @@ These aren't bugs, but each could mislead. All use the sample, and exit with 0 a
 3. **`--history 1040 --history 1050` prints only 1050's history,** and the CSV doesn't name its gauge. That's an easy slip now that `--total` is repeated. Should it be refused?
 4. **Two ditto marks in an ignored column swallow rows.** Add a `note` column to the flows, with a lone `"` in 1040's rows for 03-05 and 03-06. That's valid CSV for one cell over two lines, so 03-06's reading is lost, and stand-ins give 4.52 for 8.32. Should a cell with a line break be a doubt?
 5. **Two things that you settled for the screen now reach a total, where they're harder to see.** A mark of -999.9 in 1040's blank makes case 1's flow for 03-04 -985.11, with no gap. If the gauges' areas are headed `area`, and no two gauges share a reach, the reaches' areas are used, and case 1 has 550 for 540. Do those answers stand?
+
+## 2027-01-07, a second look at the same code
+
+### What I tried
+The review above compared the reports with a model, so I looked mainly at the screen's answers.
+
+- The main screen in a real terminal, against a model of my own, with about 10,000 random steps on 150 random networks. The figures, shares, †, stand-ins and "counted" marks agreed, and so did where ←, PgUp, PgDn, the list and a search led. I didn't model where ↑ and → lead, or the branches' lines.
+- The history against another, with 5,000 keys on 200 records that had gaps, zeros, negative flows and long ids. The bars, scale, marks, `<` and `>`, and the gaps and stand-ins with their "more" counts all agreed.
+- Searching for 30 names in several scripts, in capitals and without accents. The mouse, resizing while in the list, long names at 80 by 24, and whether a key, click or paste gets behind a dialog.
+- Four signals, quitting from dialogs, a full disk and having no terminal. The terminal was always restored, and lost output gave exit code 1.
+- A flows file of 5.6 GB with 115 million readings, whose total took 20 s and 10 GB. In one basin of 2.7 million reaches, moves answered at once, and a search took about 0.2 s a letter.
+
+I found no new bug. The code hasn't changed since the bug above was found, so that's still open.
+
+### For the owner to decide
+All use the sample.
+
+1. **A `--missing` mark that matches nothing gives no warning.** Put -99 in 1040's blank for 03-04, and give two marks as `--missing -99,-88`. That's taken as one mark, so `--total 1040` prints `2026-03-04,-99,300,0,` and exits with 0, where `--missing -99` gives 8.17 from stand-ins. The same happens with a typographic minus, as in `−99` pasted from a document. Should a mark that's never used be a doubt?
+2. **`--history` doesn't say when the areas disagree.** Give 1040 an area of 150. The screen says "check the areas" on 03-05, as NOTES.md has it. `--history 1040` just leaves the share and the ratio blank on six days, with nothing on standard error and exit code 0. Blanks are what you asked for, but 03-05 is no longer called low, and nothing says why. Should it warn? This goes with question 1 above.
+3. **A gap can hide areas that can't be right.** With that same area of 150, the screen for 03-04 says that the gauges above miss 14.7%, though the nearest ones drain 180 km². "With no gaps they'd miss" is left out, and nothing says "check the areas". Should it say so on such days too?
+4. **"Check the areas" can give two that look the same.** Give 1025 an area of 18.04, and go to Fern Brook's mouth. It reads "18.0 km², but gauges above drain 18.0, so check the areas". The opening notice gives such areas in full. Should this line too?
