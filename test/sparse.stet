@@ -1,0 +1,101 @@
+// Times the built program, PROGRAM, on records in which most gauges are silent on most days.
+import exec
+import io
+import tasks
+import time { Date }
+import ./running { play }
+
+const time_limit = 10s  // with loading
+
+// Tributaries of 5 km² flow into the outlet, which has the gauge `end`. Each has a gauge g at its
+// lower end, and a gauge s of 2 km².
+fn save_tributaries(count: Int) {
+  var reaches = "reach,river,flows_into,area_km2\nm,Main,,{9 * count}\n"
+  var gauges = "gauge,name,reach,area_km2\nend,,m,\n"
+  for at in 0..count {
+    reaches.add("t{at},Creek,m,5\n")
+    gauges.add("g{at},,t{at},\ns{at},,t{at},2\n")
+  }
+
+  io.save("reaches.csv", reaches)
+  io.save("gauges.csv", gauges)
+}
+
+fn dates(first: Str, last: Str) -> List<Text> {
+  (some(from), some(to)) = (Date.parse(first), Date.parse(last)) else panic("they're dates")
+  from.through(to).map(date => "{date}")
+}
+
+fn add_readings(edit flows: Text, gauge: Str, days: [Text]) {
+  for day in days { flows.add("{gauge},{day},1\n") }
+}
+
+// Returns the rows under the header that --total or --history prints.
+fn report(option: Str, ids: [Text]) -> List<Text> {
+  program = Env.get("PROGRAM") else panic("PROGRAM isn't set")
+  var words: List<Text> = [copy Str(program), "reaches.csv", "gauges.csv", "flows.csv"]
+  for id in ids { words.extend([option, id]) }
+  exec.output(exec.any_command(words), timeout: time_limit).lines()[1..].map(line => "{line}")
+}
+
+fn check(holds: Bool, what: Str) {
+  if not holds { panic("{what} is wrong") }
+}
+
+fn open_history(chosen_day: Str) {
+  tasks.limit_waits(time_limit, () => play([("", "● end"), ("=", "> {chosen_day}")]))
+}
+
+// 2,000 gauges read on every day for ten years, and one row has 1025 for 2025.
+fn mistyped_year() {
+  save_tributaries(1_000)
+  var flows = "gauge,date,flow_m3s\n"
+  days = dates("2016-01-01", "2025-12-31")
+  for at in 0..1_000 {
+    add_readings(edit flows, "g{at}", days)
+    add_readings(edit flows, "s{at}", days)
+  }
+
+  flows.add("g1,1025-03-04,1\n")
+  io.save("flows.csv", flows)
+
+  total = report("--total", List.filled_by(1_000, at => "g{at}"))
+  check(total.size == 365_546 and total[0] == "1025-03-04,1,5,999,", "the total's start")
+  silent = dates("1025-03-05", "2015-12-31").map(day => "{day},,0,1000,")
+  check(total[1..361_893] == silent, "a silent day's total")
+  check(total.last() == "2025-12-31,1000,5000,0,", "the total's end")
+
+  past = report("--history", ["end"])
+  check(past.size == 365_546 and past[0] == "1025-03-04,,1,,99.9,999,,,", "the history's start")
+  check(past[1] == "1025-03-05,,,,100.0,1000,,,", "a silent day's history")
+  check(past.last() == "2025-12-31,,1000,,44.4,0,,,", "the history's end")
+  open_history("2025-12-31")
+}
+
+// Of 8,000 gauges, 600 read for 6,000 days each, at different times in one century.
+fn sparse_century() {
+  save_tributaries(4_000)
+  var flows = "gauge,date,flow_m3s\nend,2025-12-31,1\n"
+  days = dates("1926-01-01", "2025-12-31")
+  for at in 0..300 {
+    add_readings(edit flows, "g{at}", days[100 * at..][..6_000])
+    add_readings(edit flows, "s{at}", days[100 * at + 500..][..6_000])
+  }
+
+  io.save("flows.csv", flows)
+
+  total = report("--total", ["end"])
+  check(total.size == 36_525 and total[0] == "1926-01-01,1,5,1,g0 for end", "the total's start")
+  check(total.any(row => row.starts_with("1976-01-01,65,310,")), "the total for 1976")
+  check(total.last() == "2025-12-31,1,36000,0,", "the total's end")
+
+  stand_ins = "s122 for g122; s121 for g121; s120 for g120; s119 for g119; s118 for g118"
+  past = report("--history", ["end"])
+  check(past.has("1976-01-01,,65,,99.1,3940,{stand_ins},,"), "the history for 1976")
+  open_history("2025-12-31")
+}
+
+fn main() {
+  mistyped_year()
+  sparse_century()
+}
