@@ -1,6 +1,7 @@
 // Times the built program, PROGRAM, on records in which most gauges are silent on most days.
 import exec
 import io
+import random
 import tasks
 import time { Date }
 import ./running { play }
@@ -95,7 +96,42 @@ fn sparse_century() {
   open_history("2025-12-31")
 }
 
+// However the gauges are linked, silence takes no time. Each of 20,000 gauges reads on a few days
+// in 500 years, and one reads on them all, so no gauge and no day can be skipped as a whole.
+// `branch_size` is the usual number of gauges up each tributary.
+fn scattered_readings(branch_size: Int) {
+  var rng = random.new(u64(branch_size))
+  var reaches = "reach,river,flows_into,area_km2\nm,Main,,90000\nsteady,,m,1\n"
+  var gauges = "gauge,name,reach\nend,,m\nsteady,,steady\n", flows = "gauge,date,flow_m3s\n"
+  var nearest: List<Text> = ["steady"]
+  days = dates("1526-01-01", "2025-12-31")
+  add_readings(edit flows, "steady", days)
+  for at in 0..20_000 {
+    is_nearest = at < 3 or rng.below(branch_size) == 0
+    if is_nearest { nearest.push("g{at}") }
+    reaches.add("t{at},,{if is_nearest { "m" } else { "t{at - 1 - rng.below(3)}" }},0\n")
+    gauges.add("g{at},,t{at}\n")
+    add_readings(edit flows, "g{at}", days[rng.below(days.size - 5)..][..1 + rng.below(5)])
+  }
+
+  io.save("reaches.csv", reaches)
+  io.save("gauges.csv", gauges)
+  io.save("flows.csv", flows)
+
+  // The total of a gauge's nearest gauges is its flow from above, and has the same gaps.
+  (total, past) = (report("--total", nearest), report("--history", ["end"]))
+  check(column(total, 0) == days and column(past, 0) == days, "a date")
+  check(column(total, 1) == column(past, 2) and column(total, 3) == column(past, 5), "a figure")
+  check(column(report("--total", ["end"]), 1) == column(past, 2), "the stand-ins' flow")
+  open_history("2025-12-31")
+}
+
+fn column(rows: [Text], at: Size) -> List<Text> {
+  rows.map(row => "{row.split(',').get(at) else panic("{row} is too short")}")
+}
+
 fn main() {
+  for branch_size in [2, 100, 1_000_000] { scattered_readings(branch_size) }
   mistyped_year()
   sparse_century()
 }
