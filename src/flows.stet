@@ -1,6 +1,7 @@
 // The gauges' daily flows.
 import time { Date }
 import ./amount { Flow }
+import ./calendar { Calendar }
 import ./network { Network }
 import ./sheet { Mistake, Row }
 
@@ -20,11 +21,13 @@ spec fn is_usual_mark(flow: Int) -> Bool {
 
 pub type Flows {
   by_stop: Map<Size, List<Reading>>,
+  calendar: Calendar,
   pub readonly first_day: Date,
   pub readonly last_day: Date,
   pub readonly entries: ProofOnly<List<Entry>>,
 }
   claim every _, readings in @by_stop { is_by_day(readings) and has_no_conflict(readings) }
+  claim is_calendar_of(@by_stop, @calendar)
   claim every entry in @entries { @first_day <= entry.day and entry.day <= @last_day }
 
 // Returns none if the stop has no reading that day. A dry river's 0 is a reading.
@@ -37,6 +40,16 @@ pub fn Flows.on(self, stop: Size, day: Date) -> Flow? {
   if reading.day == day { reading.flow } else { none }
 }
 
+// Returns the last stop before `end` that has a reading that day.
+pub fn Flows.last_before(self, end: Size, day: Date) -> Size? {
+  claim if result is some(stop) { stop < end and @on(stop, day) is not none }
+  claim every passed in 0..end {
+    (result is some(stop) and passed <= stop) or @on(passed, day) is none
+  }
+
+  @calendar.last_before(end, day)
+}
+
 // Whether a row gives this flow for that day, with the id of the gauge at `stop`.
 pub spec fn is_entered(net: Network, entries: [Entry], stop: Int, day: Date, flow: Flow) -> Bool {
   0 <= stop < net.stops.size and net.stops[stop].kind is :gauge and any entry in entries {
@@ -47,6 +60,16 @@ pub spec fn is_entered(net: Network, entries: [Entry], stop: Int, day: Date, flo
 spec fn is_kept(by_stop: Map<Size, List<Reading>>, stop: Size, day: Date, flow: Flow) -> Bool {
   by_stop.get(stop) is some(readings)
     and any reading in readings { reading.day == day and reading.flow == flow }
+}
+
+spec fn has_day(by_stop: Map<Size, List<Reading>>, stop: Size, day: Date) -> Bool {
+  by_stop.get(stop) is some(readings) and any reading in readings { reading.day == day }
+}
+
+spec fn is_calendar_of(by_stop: Map<Size, List<Reading>>, days: Calendar) -> Bool {
+  every stop: Size {
+    every day: Date { days.has(stop, day) == has_day(by_stop, stop, day) }
+  }
 }
 
 spec fn is_by_day(readings: [Reading]) -> Bool {
@@ -118,7 +141,26 @@ pub fn parse(text: Str, net: Network, missing: [Text] = []) -> Flows {
 
   (first_day, last_day) = span else fail Mistake { line: 1, message: "there are no flows" }
   sort_by_day(net, edit by_stop)
-  Flows { by_stop, first_day, last_day, entries }
+  Flows { calendar: calendar_of(by_stop), by_stop, first_day, last_day, entries }
+}
+
+fn calendar_of(by_stop: Map<Size, List<Reading>>) -> Calendar {
+  claim is_calendar_of(by_stop, result)
+
+  stops = by_stop.keys().sorted()
+  var days = Calendar.new()
+  for done, stop in stops {
+    invariant days.ends_by(if done == 0 { 0 } else { stops[done - 1] })
+    invariant every other: Size {
+      every day: Date {
+        days.has(other, day) == (stops[..done].has(other) and has_day(by_stop, other, day))
+      }
+    }
+
+    days.add(stop, by_stop[stop].map(reading => reading.day))
+  }
+
+  days
 }
 
 fn with_entry(

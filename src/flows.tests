@@ -85,3 +85,25 @@ test "each reading is found, whatever the rows' order or repeats" (rows: List<(B
     expect flows.on(stop_of(net, "3010"), march(day)) is none
   }
 }
+
+test "the last stop with a reading is found, on the same day of any month" (
+  rows: List<(u8, u8, Bool)>,
+) {
+  net = sample_network()
+  gauges = net.gauge_stops().entry_list()
+  dates: [Str] = ["2026-03-01", "2026-03-31", "2026-04-01", "2026-05-31", "1026-03-01"]
+  var text = "3010,2026-03-05,\n"
+  for (gauge, date, is_blank) in rows {
+    id = gauges[gauge % gauges.size].key
+    text.add("{id},{dates[date % dates.size]},{if is_blank { "" } else { "0" }}\n")
+  }
+
+  flows = parse_rows(text)
+  for day in dates.filter_map(date => Date.parse(date)) {
+    var last: Size? = none
+    for end in 0..=net.stops.size {
+      expect flows.last_before(end, day) == last
+      if flows.on(end, day) is not none { last = end }
+    }
+  }
+}
