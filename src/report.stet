@@ -51,15 +51,18 @@ fn history_cells(past: History, day: Day, stand_ins: [Text]) -> List<Text> {
 pub fn write_total<E>(net: Network, readings: Flows, gauges: [Size], add: fn([u8]) fails E) {
   proved require are_apart(net, gauges)
 
+  in_order = gauges.sorted()
+  ranks = Map.of_pairs(List.filled_by(gauges.size, at => (gauges[at], at)))
   add(total_header)
   for date in readings.first_day.through(readings.last_day) {
-    day = Total.at(net, readings, date, gauges)
+    day = Total.at(net, readings, date, in_order)
+    stand_ins = day.stand_ins().sorted_by(source => ranks[source.stands_in_for else source.stop])
     add(csv_line([
       "{date}",
       day.flow.map(flow => exact_text(flow)) else "",
       exact_text(day.area),
       "{day.gap_count}",
-      summary.stand_ins(net, day.counted).join("; "),
+      summary.stand_ins(net, stand_ins).join("; "),
     ]))
   }
 }

@@ -7,14 +7,15 @@ import ./network { Network }
 import ./sources { Source, is_above, is_covered, is_gauge }
 
 pub data Total {
-  counted: List<Source>,  // a stand-in's `stands_in_for` is a named gauge
+  counted: List<Source>,  // from the diagram's bottom up; a stand-in is for a named gauge
   flow: i128?,            // none if no gauge is counted
   area: i128,
   gap_count: Int,
 }
 
+// A report comes here for every date, so it spends no time on gauges that are silent.
 pub fn Total.at(net: Network, readings: Flows, day: Date, gauges: [Size]) -> Total {
-  proved require are_apart(net, gauges)
+  proved require are_apart(net, gauges) and gauges.is_sorted()
 
   // Each that's counted has its own reading. It's a named gauge, or else says which silent one it
   // stands in for.
@@ -33,12 +34,13 @@ pub fn Total.at(net: Network, readings: Flows, day: Date, gauges: [Size]) -> Tot
 
   claim result.gap_count == gauges.count(gauge => readings.on(gauge, day) is none)
 
-  var counted = List<Source>(), gap_count = 0
-  for at, gauge in gauges {
+  heard = with_readings(net, readings, day, gauges)
+  var counted = List<Source>(), gap_count = gauges.size
+  for at, gauge in heard {
     // All that's counted so far is in an earlier gauge's basin, and the basins don't overlap.
     invariant counts_once(net, counted)
     invariant every source in counted {
-      any i in 0..at { net.drainage.first[gauges[i]] <= source.stop <= gauges[i] }
+      any i in 0..at { net.drainage.first[heard[i]] <= source.stop <= heard[i] }
     }
 
     prove every source in counted {
@@ -46,9 +48,9 @@ pub fn Total.at(net: Network, readings: Flows, day: Date, gauges: [Size]) -> Tot
     }
 
     if readings.on(gauge, day) is some(flow) {
+      gap_count -= 1
       counted.push(Source { stop: gauge, flow, stands_in_for: none })
     } else {
-      gap_count += 1
       counted.extend(stand_ins(net, readings, day, gauge))
     }
   }
@@ -60,6 +62,42 @@ pub fn Total.at(net: Network, readings: Flows, day: Date, gauges: [Size]) -> Tot
   }
 
   Total { flow: if counted.is_empty() { none } else { flow }, counted, area, gap_count }
+}
+
+pub fn Total.stand_ins(self) -> List<Source> {
+  @counted.filter(source => source.stands_in_for is not none)
+}
+
+// Returns those of the gauges that have a reading anywhere in their basins, from the last back.
+fn with_readings(net: Network, readings: Flows, day: Date, gauges: [Size]) -> List<Size> {
+  proved require are_apart(net, gauges) and gauges.is_sorted()
+  claim are_apart(net, result) and every gauge in result { gauges.has(gauge) }
+  claim every gauge in gauges {
+    result.has(gauge) or is_silent_basin(net, readings, day, gauge)
+  }
+
+  claim result.count(gauge => readings.on(gauge, day) is not none)
+    == gauges.count(gauge => readings.on(gauge, day) is not none)
+
+  first = net.drainage.first
+  var found = List<Size>(), left = gauges.size
+  while left > 0 {
+    gauge = gauges[left - 1]
+    last = readings.last_before(gauge + 1, day) else break
+    if last >= first[gauge] {
+      found.push(gauge)
+      left -= 1
+    } else {
+      left = gauges[..left].partition_point(each => first[each] <= last)
+    }
+  }
+
+  found
+}
+
+spec fn is_silent_basin(net: Network, readings: Flows, day: Date, gauge: Size) -> Bool {
+  gauge < net.stops.size
+    and every stop in net.drainage.first[gauge]..=gauge { readings.on(stop, day) is none }
 }
 
 // Returns the gauges that are counted above one with no reading. They go from the diagram's bottom
@@ -74,9 +112,15 @@ fn stand_ins(net: Network, readings: Flows, day: Date, silent: Size) -> List<Sou
   claim counts_once(net, result)
   claim if readings.on(silent, day) is none { covers(net, readings, day, result, silent) }
 
-  sources.find(net, readings, day, silent)
-    .filter(source => source.flow is not none)
-    .map(source => Source { ..source, stands_in_for: silent })
+  first = net.drainage.first
+  var found = List<Source>(), end = silent
+  while readings.last_before(end, day) is some(at) and at >= first[silent] {
+    if net.stops[at].kind is not :gauge { panic("only a gauge has readings") }
+    found.push(Source { stop: at, flow: readings.on(at, day), stands_in_for: silent })
+    end = first[at]  // Its reading includes all the water from above it.
+  }
+
+  found
 }
 
 spec fn is_read(net: Network, readings: Flows, day: Date, source: Source) -> Bool {

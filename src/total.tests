@@ -6,7 +6,7 @@ const million = 1_000_000
 
 fn sample_total(ids: [Text], day: Int) -> Total {
   net = sample_network()
-  Total.at(net, sample_flows(net), march(day), named.find(net, ids))
+  Total.at(net, sample_flows(net), march(day), named.find(net, ids).sorted())
 }
 
 test "the named gauges' flows and areas are added up" {
@@ -41,6 +41,6 @@ test "the largest flows and areas add up" {
     "gauge,name,reach\n1,,a\n2,,b",
   )
   readings = flows.parse("gauge,date,flow_m3s\n1,2026-03-01,-{most}\n2,2026-03-01,-{most}", net)
-  day = Total.at(net, readings, march(1), named.find(net, ["1", "2"]))
+  day = Total.at(net, readings, march(1), named.find(net, ["1", "2"]).sorted())
   expect day.area == 18_000_000_000_000_000_000 and day.flow == -day.area
 }
