@@ -5,6 +5,8 @@ import ./balance { Balance, Missed }
 import ./flows { Flows }
 import ./network { Network }
 import ./ratios { Ratio, Usual, Verdict }
+import ./sources { lists_nearest }
+import ./total { Total }
 
 // A day's balance without its list of gauges, which would be too large to keep for every day.
 pub data Day {
@@ -17,8 +19,10 @@ pub data Day {
   ratio: Ratio?,
 }
 
-pub fn Day.at(net: Network, readings: Flows, date: Date, stop: Size) -> Day {
+// The flow from above is the total of the nearest gauges, which takes no time for silent ones.
+pub fn Day.at(net: Network, readings: Flows, date: Date, stop: Size, nearest: [Size]) -> Day {
   require stop < net.stops.size
+  proved require lists_nearest(net, nearest, stop)
 
   // The figures are the main screen's.
   claim if Balance.at(net, readings, date, stop) returns totals {
@@ -33,15 +37,17 @@ pub fn Day.at(net: Network, readings: Flows, date: Date, stop: Size) -> Day {
         == ratios.of(totals.flow, net.stops[stop].area, totals.accounted, totals.counted_area)
   }
 
-  (totals, basin) = (Balance.at(net, readings, date, stop), net.stops[stop].area)
+  (flow, basin) = (readings.on(stop, date), net.stops[stop].area)
+  above = Total.at(net, readings, date, nearest)
+  accounted = above.flow else 0
   Day {
     date,
-    flow: totals.flow,
-    above: if totals.has_counted() { totals.accounted } else { none },
-    unmeasured: totals.unmeasured,
-    missed: balance.missed(basin, totals.counted_area),
-    gap_count: totals.gap_count(),
-    ratio: ratios.of(totals.flow, basin, totals.accounted, totals.counted_area),
+    flow,
+    above: above.flow,
+    unmeasured: flow.map(own => own - accounted),
+    missed: balance.missed(basin, above.area),
+    gap_count: above.gap_count,
+    ratio: ratios.of(flow, basin, accounted, above.area),
   }
 }
 
@@ -89,11 +95,11 @@ pub fn History.at(net: Network, readings: Flows, stop: Size) -> History {
   claim result.stop == stop
   claim result.days.size == readings.first_day.through(readings.last_day).size
   claim every at, date in readings.first_day.through(readings.last_day) {
-    result.days[at] == Day.at(net, readings, date, stop)
+    result.days[at] == Day.at(net, readings, date, stop, sources.nearest(net, stop))
   }
 
-  days =
-    readings.first_day.through(readings.last_day).map(date => Day.at(net, readings, date, stop))
+  (dates, nearest) = (readings.first_day.through(readings.last_day), sources.nearest(net, stop))
+  days = dates.map(date => Day.at(net, readings, date, stop, nearest))
   usual = Usual.of(days.filter_map(day => day.ratio))
   odd_count = days.count(day => usual.judge(day.ratio).is_odd)
   sums = Sums.of(days)

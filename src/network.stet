@@ -181,7 +181,9 @@ fn running_gauge_counts(stops: [Stop]) -> List<Int> {
 
 spec fn skips_no_gauge(stops: [Stop], ends: [Size]) -> Bool {
   ends.size == stops.size and every at, end in ends {
-    end <= at and every between in end..at { stops[between].kind is not :gauge }
+    end <= at
+      and (end == 0 or stops[end - 1].kind is :gauge)
+      and every between in end..at { stops[between].kind is not :gauge }
   }
 }
 

@@ -7,7 +7,7 @@ import ./history { Day, History }
 import ./named { are_apart }
 import ./network { Network }
 import ./ratios { Verdict }
-import ./sources
+import ./sources { Source }
 import ./summary
 import ./total { Total }
 
@@ -25,11 +25,16 @@ table odd_cell(verdict: Verdict) -> Str {
 
 // Passes each line to `add`.
 pub fn write_history<E>(net: Network, readings: Flows, stop: Size, add: fn([u8]) fails E) {
-  past = History.at(net, readings, stop)
+  (past, nearest) = (History.at(net, readings, stop), sources.nearest(net, stop))
   add(history_header)
   for day in past.days {
-    feeding = sources.gaps_first(net, sources.find(net, readings, day.date, stop))
-    add(csv_line(history_cells(past, day, summary.stand_ins(net, feeding))))
+    stand_ins: List<Source> = if day.gap_count == 0 {
+      []
+    } else {
+      sources.gaps_first(net, Total.at(net, readings, day.date, nearest).stand_ins())
+    }
+
+    add(csv_line(history_cells(past, day, summary.stand_ins(net, stand_ins))))
   }
 }
 

@@ -31,6 +31,31 @@ pub spec fn is_nearest(net: Network, gauge: Int, stop: Int) -> Bool {
   is_gauge(net, gauge) and is_straight_above(net, gauge, stop)
 }
 
+pub spec fn lists_nearest(net: Network, gauges: [Size], stop: Int) -> Bool {
+  (every i, gauge in gauges {
+    is_nearest(net, gauge, stop) and every j in 0..i { gauges[j] < gauge }
+  })
+    and every gauge in 0..net.stops.size {
+      if is_nearest(net, gauge, stop) { gauges.has(gauge) }
+    }
+}
+
+// Returns the nearest gauges above `stop`, from the diagram's top down.
+pub fn nearest(net: Network, stop: Size) -> List<Size> {
+  require stop < net.stops.size
+  claim lists_nearest(net, result, stop)
+
+  first = net.drainage.first
+  var found = List<Size>(), end = stop
+  while net.gauge_ends[end] > first[stop] {
+    gauge = net.gauge_ends[end] - 1
+    found.push(gauge)
+    end = first[gauge]
+  }
+
+  found.reversed()
+}
+
 // Returns the nearest gauges above `stop`. Each that has no reading is followed by the gauges above
 // it, as far up each branch as the first that has one.
 pub fn find(net: Network, readings: Flows, day: Date, stop: Size) -> List<Source> {
@@ -99,7 +124,7 @@ pub fn find(net: Network, readings: Flows, day: Date, stop: Size) -> List<Source
     at = end - 1
     end = at
     if net.stops[at].kind is not :gauge {
-      // A history comes here for every day, and most of a large basin's stops are mouths.
+      // Most of a large basin's stops are mouths.
       end = max(net.gauge_ends[at], first[stop])
       continue
     }
