@@ -58,7 +58,12 @@ pub fn Balance.at(net: Network, readings: Flows, day: Date, stop: Size) -> Balan
   }
 
   prove nearest_area == found.sum(source => area_if_nearest(net, source.stop, stop))
-  proof sum_of_listed(found, net.stops.size, gauge => area_if_nearest(net, gauge, stop))
+  proof sum_of_listed(
+    found,
+    each => each.stop,
+    net.stops.size,
+    at => area_if_nearest(net, at, stop),
+  )
   prove if found.all(source => source.flow is not none or source.stands_in_for is not none) {
     found.all(source => source.flow is not none and source.stands_in_for is none)
   }
@@ -95,24 +100,29 @@ pub spec fn area_if_counted(net: Network, source: Source) -> Int {
 
 // A sum over a list of gauges is the sum over all stops, if none is repeated and the rest add
 // nothing.
-proof fn sum_of_listed(found: [Source], size: Int, amount_at: fn(Int) -> Int) {
+pub proof fn sum_of_listed<T: Exact>(
+  items: [T],
+  stop_of: fn(T) -> Int,
+  size: Int,
+  amount_at: fn(Int) -> Int,
+) {
   require size >= 0
-  require every i, a in found {
-    a.stop < size and every j, b in found { i == j or a.stop != b.stop }
+  require every i, a in items {
+    0 <= stop_of(a) < size and every j, b in items { i == j or stop_of(a) != stop_of(b) }
   }
 
   require every at in 0..size {
-    amount_at(at) == 0 or any source in found { source.stop == at }
+    amount_at(at) == 0 or any item in items { stop_of(item) == at }
   }
 
-  claim found.sum(source => amount_at(source.stop)) == range_list(0, size).sum(amount_at)
+  claim items.sum(item => amount_at(stop_of(item))) == range_list(0, size).sum(amount_at)
   decreases size
 
   if size == 0 { return }
-  if found.find_where(source => source.stop == size - 1) is some(at) {
-    sum_of_listed(found.without(at), size - 1, amount_at)
+  if items.find_where(item => stop_of(item) == size - 1) is some(at) {
+    sum_of_listed(items.without(at), stop_of, size - 1, amount_at)
   } else {
-    sum_of_listed(found, size - 1, amount_at)
+    sum_of_listed(items, stop_of, size - 1, amount_at)
   }
 }
 

@@ -48,6 +48,18 @@ pub fn nearest(net: Network, stop: Size) -> List<Size> {
   first = net.drainage.first
   var found = List<Size>(), end = stop
   while net.gauge_ends[end] > first[stop] {
+    invariant first[stop] <= end <= stop
+    invariant every i, gauge in found {
+      end <= first[gauge] and is_nearest(net, gauge, stop) and every j in 0..i { gauge < found[j] }
+    }
+
+    // Each gauge that's been passed was found, or is in the basin of one that was.
+    invariant every passed in end..stop {
+      if is_gauge(net, passed) {
+        any gauge in found { first[gauge] <= passed <= gauge }
+      }
+    }
+
     gauge = net.gauge_ends[end] - 1
     found.push(gauge)
     end = first[gauge]

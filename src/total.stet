@@ -43,6 +43,8 @@ pub fn Total.at(net: Network, readings: Flows, day: Date, gauges: [Size]) -> Tot
       any i in 0..at { net.drainage.first[heard[i]] <= source.stop <= heard[i] }
     }
 
+    invariant every i in 0..at { covers(net, readings, day, counted, heard[i]) }
+
     prove every source in counted {
       source.stop < net.drainage.first[gauge] or gauge < net.drainage.first[source.stop]
     }
@@ -82,13 +84,39 @@ fn with_readings(net: Network, readings: Flows, day: Date, gauges: [Size]) -> Li
   first = net.drainage.first
   var found = List<Size>(), left = gauges.size
   while left > 0 {
+    invariant left <= gauges.size and every gauge in found { gauges[left..].has(gauge) }
+    invariant every j, gauge in found {
+      every i in 0..j { found[i] > gauge }
+    }
+
+    invariant every i in left..gauges.size {
+      found.has(gauges[i]) or is_silent_basin(net, readings, day, gauges[i])
+    }
+
+    invariant found.count(gauge => readings.on(gauge, day) is not none)
+      == gauges[left..].count(gauge => readings.on(gauge, day) is not none)
+
     gauge = gauges[left - 1]
     last = readings.last_before(gauge + 1, day) else break
     if last >= first[gauge] {
       found.push(gauge)
       left -= 1
     } else {
-      left = gauges[..left].partition_point(each => first[each] <= last)
+      prove every j in 0..left {
+        every i in 0..j { gauges[i] < first[gauges[j]] }
+      }
+
+      next = gauges[..left].partition_point(each => first[each] <= last)
+      prove every i in next..left { last < first[gauges[i]] and gauges[i] <= gauge }
+      prove every i in next..left { is_silent_basin(net, readings, day, gauges[i]) }
+      prove gauges[next..left].count(each => readings.on(each, day) is not none) == 0
+      proof count_join(
+        gauges[next..left],
+        gauges[left..],
+        each => readings.on(each, day) is not none,
+      )
+      prove gauges[next..] == gauges[next..left] + gauges[left..]
+      left = next
     }
   }
 
@@ -103,6 +131,7 @@ spec fn is_silent_basin(net: Network, readings: Flows, day: Date, gauge: Size) -
 // Returns the gauges that are counted above one with no reading. They go from the diagram's bottom
 // up, as the list has them under a gap.
 fn stand_ins(net: Network, readings: Flows, day: Date, silent: Size) -> List<Source> {
+  require silent < net.stops.size
   claim every source in result {
     is_read(net, readings, day, source)
       and source.stands_in_for == silent
@@ -115,6 +144,15 @@ fn stand_ins(net: Network, readings: Flows, day: Date, silent: Size) -> List<Sou
   first = net.drainage.first
   var found = List<Source>(), end = silent
   while readings.last_before(end, day) is some(at) and at >= first[silent] {
+    invariant every j, source in found {
+      end <= first[source.stop] and every i in 0..j { source.stop < first[found[i].stop] }
+    }
+
+    invariant every passed in end..silent {
+      readings.on(passed, day) is none
+        or any source in found { first[source.stop] <= passed <= source.stop }
+    }
+
     if net.stops[at].kind is not :gauge { panic("only a gauge has readings") }
     found.push(Source { stop: at, flow: readings.on(at, day), stands_in_for: silent })
     end = first[at]  // Its reading includes all the water from above it.
