@@ -163,6 +163,21 @@ fn tie_words(count: Int, reach: Str, earlier: Str, later: Str) -> Text {
     + "Giving each its own area_km2 in the gauges' file settles it. "
 }
 
+fn small_gauge_words(count: Int, gauge: Str, above: Str) -> Text {
+  counted = if count == 1 {
+    "1 gauge drains less than its"
+  } else {
+    "{count} gauges drain less than their"
+  }
+
+  "{counted} nearest gauges above do together. First {gauge} km² Above {above} km² "
+    + "One of those areas is wrong, or a gauge is on the wrong reach. "
+}
+
+fn set_1040_area(area: Str) {
+  edit_file("gauges.csv", "Crossing,A3,", "Crossing,A3,{area}")
+}
+
 fn set_c2_area(area: Str) {
   edit_file("reaches.csv", "C2,Cormorant River,,95", "C2,Cormorant River,,{area}")
 }
@@ -199,6 +214,20 @@ test "there's no notice without a doubt, even if a reach is smaller than its inf
   set_1060_area(each("", "620"))
   screen = screen_after([])
   expect notice_on(screen) is none and has_words(screen, "> ● 1060")
+}
+
+test "a notice names a gauge that drains less than its nearest gauges" {
+  use_sample()
+  (area, own, above) = each(("150", "150.0", "180.0"), ("179.99", "179.99", "180"))
+  set_1040_area(area)
+  expect notice_on(screen_after([])) == small_gauge_words(1, "1040, {own}", above) + closing_words
+}
+
+test "equal areas are no doubt, and nor is a mouth that drains less than its gauges" {
+  use_sample()
+  set_1040_area("180")
+  edit_file("gauges.csv", "Ferny Ford,F1,", "Ferny Ford,F1,19")
+  expect notice_on(screen_after([])) is none
 }
 
 fn use_files(reach_file: Str, gauge_file: Str, gauge: Str) {
@@ -339,6 +368,14 @@ test "--history sends doubts to standard error, and prints the same rows" {
     == small_reach_words(1, "C2, 20.0", "C1, 60.0") + tie_words(1, "A4", "1060", "1050")
 }
 
+test "--history says why a gauge that's too small has no odd days" {
+  use_sample()
+  set_1040_area("150")
+  (code, rows) = history_of("1040")
+  expect code == 0 and rows.contains("\n2026-03-05,4.1,6.96,-2.86,,0,,,\n")
+  expect logged_words() == small_gauge_words(1, "1040, 150.0", "180.0")
+}
+
 const total_of_1040_and_2030 = """
   date,flow_m3s,area_km2,gaps,stand_ins
   2026-03-01,10.69,540,0,
@@ -425,4 +462,20 @@ test "--total sends doubts to standard error, and prints the same rows" {
   set_c2_area("20")
   expect total_of(["1040", "2030"]) == (0, total_of_1040_and_2030)
   expect logged_words() == small_reach_words(1, "C2, 20.0", "C1, 60.0")
+}
+
+test "--total tells of a gauge that's too large for the one below it" {
+  use_sample()
+  edit_file("gauges.csv", "Eastwick,B3,240", "Eastwick,B3,2400")
+  (code, rows) = total_of(["1040", "2030"])
+  expect code == 0 and rows.contains("\n2026-03-01,10.69,2700,0,\n")
+  expect logged_words() == small_gauge_words(1, "1050, 600.0", "2,700.0")
+}
+
+test "of two gauges that are too small, the first in the file is named" {
+  use_sample()
+  edit_file("gauges.csv", "Eastwick,B3,240", "Eastwick,B3,2400")
+  set_1040_area("150")
+  expect total_of(["1040", "2030"]).0 == 0
+  expect logged_words() == small_gauge_words(2, "1040, 150.0", "180.0")
 }
