@@ -255,8 +255,25 @@ test "the notice gives just the doubts that the files have" (seed: u64) {
     words.add(tie_words(count, "r{model.gauges[earlier].reach}", "g{earlier}", "g{later}"))
   }
 
+  if model.small_gauges().first() is some(gauge) {
+    (own, above) = ("{model.id(gauge)}, {model.area(gauge)}.0", "{model.nearest_area(gauge)}.0")
+    words.add(small_gauge_words(model.small_gauges().size, own, above))
+  }
+
   expected: Text? = if words.is_empty() { none } else { words + closing_words }
   expect notice_on(screen_after([])) == expected
+}
+
+test "with no doubt, the gauges counted above a gauge never drain more than it does" (seed: u64) {
+  run_as_written()
+  model = model_from(seed, days: 8)
+  if model.gauges.is_empty() { return }
+  (reach_file, gauge_file) = model.files()
+  use_files(reach_file, gauge_file, "g0")
+  if load(cli.read<Options>("upstream")).doubts is not none { return }
+  for gauge in model.gauge_places() {
+    for day in 0..8 { expect model.counted_area(gauge, day) <= model.area(gauge) }
+  }
 }
 
 test "Enter or Esc closes the notice, and leaves the screen that opens without one" {

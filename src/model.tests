@@ -295,3 +295,10 @@ pub fn Model.tied_gauges(self) -> List<(Size, Size)> {
 
   found
 }
+
+pub fn Model.nearest_area(self, place: Place) -> Int { @nearest(place).sum(gauge => @area(gauge)) }
+
+// Returns each gauge whose nearest gauges together drain more than it does, in the file's order.
+pub fn Model.small_gauges(self) -> List<Place> {
+  @gauge_places().filter(gauge => @nearest_area(gauge) > @area(gauge))
+}
