@@ -17,11 +17,13 @@
 11. A day is called odd just when the rules in README.md's "Odd days" say so. A day that isn't judged never looks like one that passed.
 12. A total's flow and its area always come from the same gauges.
 13. In a total, a missing reading is never taken for zero, and every stand-in that's counted is named.
+14. If the gauges counted above a gauge ever drain more than it does, I've been told of a doubt.
 
 ## Other rules
 - Reaches join at the top of the reach that they flow into, so they're above every gauge on it.
 - Gauges on one reach are ordered by area, and those with none are below all that have one. Of two with the same area, or both with none, the later in the file is downstream.
 - The notice of doubts counts reaches. Of those that are too small, it names the first in the file and its largest inflow, the earlier of equals, with their areas in full if they'd look the same when rounded. Of tied gauges, it names the first that ties with an earlier one, and the earliest of those. A gauge with no area doesn't tie with one that has its reach's area. No key reaches the screen behind the notice.
+- Of the gauges that drain less than their nearest gauges together, the notice gives the number and the first in the gauges' file, with its area and that sum, in full if they'd look the same when rounded.
 - A river is an unbroken run of reaches with one name, ignoring case. Where two of its name flow in, the larger carries it on, or the earlier in the file if they're the same size. A reach with another name or none, such as a lake, ends it. Names that differ in their inner spaces, or by Turkish capitals, are different names.
 - A river is shown with the id of its last reach, which tells it from others of its name. Its mouth has a total for the gauges above, as a gauge does.
 - Totals compare the same day's readings, with no allowance for travel time.

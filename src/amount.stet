@@ -58,7 +58,7 @@ pub fn mean_flow_text(total: i128, count: Int) -> Text {
 pub fn exact_text(amount: i128) -> Text { decimal.text(amount, places).without_trailing_zeros() }
 
 // Gives two different areas in full, if they'd otherwise look the same.
-pub fn distinct_area_texts(a: Area, b: Area) -> (Text, Text) {
+pub fn distinct_area_texts(a: i128, b: i128) -> (Text, Text) {
   if area_text(a) == area_text(b) { (in_full(a), in_full(b)) } else { (area_text(a), area_text(b)) }
 }
 

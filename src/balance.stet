@@ -29,8 +29,7 @@ pub fn Balance.at(net: Network, readings: Flows, day: Date, stop: Size) -> Balan
 
   // The area "with no gaps" is that of all the nearest gauges, whatever the day. On a day with no
   // gaps it's the area that's counted, and nothing stands in.
-  claim result.nearest_area
-    == range_list(0, net.stops.size).sum(gauge => area_if_nearest(net, gauge, stop))
+  claim result.nearest_area == area_of_nearest(net, stop)
   claim if not result.has_gap() {
     result.nearest_area == result.counted_area and result.stand_in_count() == 0
   }
@@ -84,6 +83,10 @@ pub fn Balance.has_gap(self) -> Bool { @gap_count() > 0 }
 
 pub fn Balance.stand_in_count(self) -> Int {
   @sources.count(source => source.flow is not none and source.stands_in_for is not none)
+}
+
+pub spec fn area_of_nearest(net: Network, stop: Int) -> Int {
+  range_list(0, net.stops.size).sum(gauge => area_if_nearest(net, gauge, stop))
 }
 
 pub spec fn area_if_nearest(net: Network, gauge: Int, stop: Int) -> Int {

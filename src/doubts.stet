@@ -1,8 +1,11 @@
 // Signs that the files' areas are wrong. They change no figure, but the user is told of them.
 import ./amount { Area }
+import ./balance { area_of_nearest }
 import ./gauges { Gauge }
+import ./network { Network, Stop }
 import ./reaches { Reach }
 import ./rivers { is_larger }
+import ./sources { is_gauge }
 
 // How many reaches are smaller than one that flows in, and the first, with its largest inflow.
 pub data SmallReaches { count: Int, first: Reach, inflow: Reach }
@@ -10,7 +13,10 @@ pub data SmallReaches { count: Int, first: Reach, inflow: Reach }
 // How many reaches have gauges that only the file's order tells apart, and one, with two of them.
 pub data TiedGauges { count: Int, reach: Reach, earlier: Gauge, later: Gauge }
 
-pub data Doubts { small: SmallReaches?, tied: TiedGauges? }
+// How many gauges drain less than their nearest gauges together, and the first, with that sum.
+pub data SmallGauges { count: Int, first: Stop, above: i128 }
+
+pub data Doubts { small: SmallReaches?, tied: TiedGauges?, small_gauges: SmallGauges? }
 
 pub spec fn is_small(all: [Reach], at: Int) -> Bool {
   0 <= at < all.size and any inflow in all { inflow.into == at and all[at].area < inflow.area }
@@ -28,16 +34,28 @@ pub spec fn has_tie(stations: [Gauge], reach: Int) -> Bool {
   }
 }
 
-// Returns none if the files have neither doubt.
-pub fn find(all: [Reach], stations: [Gauge]) -> Doubts? {
+pub spec fn is_small_gauge(net: Network, stop: Int) -> Bool {
+  is_gauge(net, stop) and net.stops[stop].area < area_of_nearest(net, stop)
+}
+
+// Returns none if there's no doubt.
+pub fn find(all: [Reach], stations: [Gauge], net: Network) -> Doubts? {
   claim (result is none)
-    == every at in 0..all.size { not is_small(all, at) and not has_tie(stations, at) }
+    == ((every at in 0..all.size { not is_small(all, at) and not has_tie(stations, at) })
+      and every stop in 0..net.stops.size { not is_small_gauge(net, stop) })
   claim if result is some(found) {
-    found.small == small_reaches(all) and found.tied == tied_gauges(all, stations)
+    found.small == small_reaches(all)
+      and found.tied == tied_gauges(all, stations)
+      and found.small_gauges == small_gauges(stations, net)
   }
 
-  (small, tied) = (small_reaches(all), tied_gauges(all, stations))
-  if small is none and tied is none { none } else { Doubts { small, tied } }
+  found = Doubts {
+    small: small_reaches(all),
+    tied: tied_gauges(all, stations),
+    small_gauges: small_gauges(stations, net),
+  }
+
+  if found is Doubts { small: none, tied: none, small_gauges: none } { none } else { found }
 }
 
 fn small_reaches(all: [Reach]) -> SmallReaches? {
@@ -127,4 +145,61 @@ fn tied_gauges(all: [Reach], stations: [Gauge]) -> TiedGauges? {
     earlier: stations[earlier],
     later: stations[later],
   }
+}
+
+fn small_gauges(stations: [Gauge], net: Network) -> SmallGauges? {
+  claim (result is none) == every stop in 0..net.stops.size { not is_small_gauge(net, stop) }
+  claim if result is some(found) {
+    found.count == range_list(0, net.stops.size).count(stop => is_small_gauge(net, stop))
+  }
+
+  claim if result is some(found) {
+    any stop, gauge in net.stops {
+      gauge == found.first
+        and is_small_gauge(net, stop)
+        and found.above == area_of_nearest(net, stop)
+    }
+  }
+
+  // No such gauge is earlier in the file.
+  claim if result is some(found) {
+    any at, station in stations {
+      station.id == found.first.id and every stop, gauge in net.stops {
+        not (is_small_gauge(net, stop) and any i in 0..at { stations[i].id == gauge.id })
+      }
+    }
+  }
+
+  var small = Map<Text, Size>(), count = 0
+  for stop, gauge in net.stops {
+    invariant every id, at in small { is_small_gauge(net, at) and net.stops[at].id == id }
+    invariant every at in 0..stop { not is_small_gauge(net, at) or small.has(net.stops[at].id) }
+
+    if gauge.kind is :gauge and gauge.area < area_above(net, stop) {
+      small[gauge.id] = stop
+      count += 1
+    }
+  }
+
+  if count == 0 { return none }
+  at = stations.find_where(station => small.has(station.id)) else panic("each gauge has a row")
+  first = small[stations[at].id]
+  SmallGauges { count, first: net.stops[first], above: area_above(net, first) }
+}
+
+fn area_above(net: Network, stop: Size) -> i128 {
+  require stop < net.stops.size
+  claim result == area_of_nearest(net, stop)
+
+  nearest = sources.nearest(net, stop)
+  var area: i128 = 0
+  for gauge in nearest { area += net.stops[gauge].area }
+  prove area == nearest.sum(gauge => balance.area_if_nearest(net, gauge, stop))
+  proof balance.sum_of_listed(
+    nearest,
+    at => at,
+    net.stops.size,
+    at => balance.area_if_nearest(net, at, stop),
+  )
+  area
 }

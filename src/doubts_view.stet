@@ -3,7 +3,7 @@ import extra/term_ui as ui
 import extra/tui { Style }
 import ./amount
 import ./app { App }
-import ./doubts { Doubts, SmallReaches, TiedGauges }
+import ./doubts { Doubts, SmallGauges, SmallReaches, TiedGauges }
 
 const name_width = 8
 
@@ -34,6 +34,7 @@ pub fn paragraphs(doubted: Doubts) -> List<List<Line>> {
   var all = List<List<Line>>()
   if doubted.small is some(small) { all.push(small_reaches(small)) }
   if doubted.tied is some(tied) { all.push(tied_gauges(tied)) }
+  if doubted.small_gauges is some(small) { all.push(small_gauges(small)) }
   all
 }
 
@@ -60,6 +61,18 @@ fn tied_gauges(tied: TiedGauges) -> List<Line> {
     :named("Gauges", tied.earlier.id),
     :named("and", tied.later.id),
     :sentence("Giving each its own area_km2 in the gauges' file settles it."),
+  ]
+}
+
+fn small_gauges(small: SmallGauges) -> List<Line> {
+  counted = small.count.with_noun("gauge drains", "gauges drain")
+  their = if small.count == 1 { "its" } else { "their" }
+  (area, above) = amount.distinct_area_texts(small.first.area, small.above)
+  [
+    :sentence("{counted} less than {their} nearest gauges above do together."),
+    :named("First", "{small.first.id}, {area} km²"),
+    :named("Above", "{above} km²"),
+    :sentence("One of those areas is wrong, or a gauge is on the wrong reach."),
   ]
 }
 

@@ -67,6 +67,7 @@ fn doubtful_basin() {
   play([
     ("", "99,999 reaches are smaller"),
     ("", "100,000 reaches have gauges with the same area"),
+    ("", "99,999 gauges drain less than their nearest gauges"),
     ("\rh100000\r", "no reading; 7.000 m³/s from gauges above"),
   ])
 }
