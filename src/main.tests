@@ -133,10 +133,10 @@ test "any other negative flow is counted" {
   expect has_words(screen_after(["1040\r["]), "8.320 m³/s = {figures} unmeasured")
 }
 
-// Returns the words in the notice about doubtful areas, or none if it isn't open.
+// Returns the words in the notice of doubts, or none if it isn't open.
 fn notice_on(screen: Str) -> Text? {
   lines = screen.lines()
-  top = try lines.find_where(line => line.contains("Check the areas"))
+  top = try lines.find_where(line => line.contains("Check the "))
   var words = List<Text>()
   for line in lines[top + 1..] {
     // The first two columns belong to the panels behind the notice.
@@ -172,6 +172,11 @@ fn small_gauge_words(count: Int, gauge: Str, above: Str) -> Text {
 
   "{counted} nearest gauges above do together. First {gauge} km² Above {above} km² "
     + "One of those areas is wrong, or a gauge is on the wrong reach. "
+}
+
+fn mark_words(count: Int, first: Str) -> Text {
+  "{count.with_noun("mark matches", "marks match")} no cell in the flows' flow_m3s column. "
+    + "First \"{first}\" Each mark needs its own --missing. "
 }
 
 fn set_1040_area(area: Str) {
@@ -228,6 +233,32 @@ test "equal areas are no doubt, and nor is a mouth that drains less than its gau
   set_1040_area("180")
   edit_file("gauges.csv", "Ferny Ford,F1,", "Ferny Ford,F1,19")
   expect notice_on(screen_after([])) is none
+}
+
+test "a notice names a mark that matches nothing, and doesn't blame the areas" {
+  use_sample()
+  name_mark("Ice")
+  screen = screen_after([])
+  expect notice_on(screen) == mark_words(1, "Ice") + closing_words
+  expect screen.contains("Check the marks")
+}
+
+test "one notice gives all four doubts, and closes on the screen that the files give" {
+  use_sample()
+  set_c2_area("20")
+  set_1060_area("600")
+  set_1040_area("150")
+  name_mark("Ice")
+  expect notice_on(screen_after([]))
+    == small_reach_words(1, "C2, 20.0", "C1, 60.0")
+      + tie_words(1, "A4", "1060", "1050")
+      + small_gauge_words(1, "1040, 150.0", "180.0")
+      + mark_words(1, "Ice")
+      + closing_words
+
+  var undoubted = load(cli.read<Options>("upstream"))
+  undoubted.doubts = none
+  expect screen_after(["\r"]) == screen_of(undoubted, [], (80, 24))
 }
 
 fn use_files(reach_file: Str, gauge_file: Str, gauge: Str) {
@@ -495,4 +526,30 @@ test "of two gauges that are too small, the first in the file is named" {
   set_1040_area("150")
   expect total_of(["1040", "2030"]).0 == 0
   expect logged_words() == small_gauge_words(2, "1040, 150.0", "180.0")
+}
+
+// Puts -99 in 1040's blank for 4 March, and returns the total's row for that day.
+fn marked_total(marks: [Str]) -> Text {
+  use_sample()
+  edit_file("flows.csv", "1040,2026-03-04,\n", "1040,2026-03-04,-99\n")
+  for mark in marks { name_mark(mark) }
+  (code, rows) = total_of(["1040"])
+  expect code == 0
+  rows.lines()[4]
+}
+
+const stood_in_row = "2026-03-04,8.17,128,1,1025 for 1040; 1010 for 1040"
+
+test "two marks in one --missing are one mark, which is in doubt" {
+  expect marked_total(["-99,-88"]) == "2026-03-04,-99,300,0,"
+  expect logged_words() == mark_words(1, "-99,-88")
+}
+
+test "the marks that match nothing are counted, and the first is named" {
+  expect marked_total(["-99", "-88", "Ice"]) == stood_in_row
+  expect logged_words() == mark_words(2, "-88")
+}
+
+test "two marks can match the same cell" {
+  expect marked_total(["-99", "-99.0"]) == stood_in_row and Log.lines.is_empty()
 }
