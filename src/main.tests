@@ -353,6 +353,30 @@ test "the notice can be read whole, with ids of 40 columns and the longest areas
       + closing_words
 }
 
+test "all four doubts can be read whole, with ids and marks of 40 columns and the longest areas" {
+  part = each("x", "川", "a- ")
+  stem = part.repeat(39 / tui.display_width(part))
+  (low, high, side, one, two) = ("{stem}1", "{stem}2", "{stem}3", "{stem}4", "{stem}5")
+  (small, mark) = ("{stem}6", "{stem}7")
+  (area, larger) = ("9000000000000.000001", "9000000000000.000002")
+  use_files(
+    "reach,river,flows_into,area_km2\n{low},,,{area}\n{high},,{low},{larger}\n{side},,,1",
+    "gauge,name,reach\n{one},,{side}\n{two},,{side}\n{small},,{low}\nlarge,,{high}",
+    one,
+  )
+  name_mark(mark)
+
+  screen = screen_after([])
+  (area_shown, larger_shown) = ("9,000,000,000,000.000001", "9,000,000,000,000.000002")
+  expect [low, high, side, one, two, small, mark].all(id => screen.contains(id))
+  expect notice_on(screen)
+    == small_reach_words(1, "{low}, {area_shown}", "{high}, {larger_shown}")
+      + tie_words(1, side, one, two)
+      + small_gauge_words(1, "{small}, {area_shown}", larger_shown)
+      + mark_words(1, mark)
+      + closing_words
+}
+
 test "the notice can be drawn and closed on a screen of any size" (columns: u8, rows: u8) {
   run_as_written()
   use_sample()
@@ -552,4 +576,39 @@ test "the marks that match nothing are counted, and the first is named" {
 
 test "two marks can match the same cell" {
   expect marked_total(["-99", "-99.0"]) == stood_in_row and Log.lines.is_empty()
+}
+
+test "just the marks that match no cell are in doubt" (cells: List<u8>, marks: List<u8>) {
+  run_as_written()
+
+  // The spellings in a group are one mark.
+  groups: List<List<Text>> = [
+    ["-99", "-99.0", "-9.9e1"],
+    ["0", "0.00"],
+    ["-88"],
+    ["Ice"],
+    ["ice"],
+    ["NA"],
+    ["na"],
+    [""],
+  ]
+  spellings = groups.flat_map(group => group)
+  given = marks.first_items(4).map(draw => spellings[draw % spellings.size])
+
+  // A word that isn't named would have the file refused. The note's column is never matched.
+  written = cells.first_items(6)
+    .map(draw => spellings[draw % spellings.size])
+    .filter(cell => cell.lower_ascii() != "ice" or given.has(cell))
+  var file = "gauge,date,flow_m3s,note\n1,2026-04-01,7,-88\n"
+  for at, cell in written { file.add("1,2026-03-0{at + 1},{cell},Ice\n") }
+  Fs.files["flows.csv"] = copy file.bytes
+
+  for mark in given { name_mark(mark) }
+  unmatched = given.filter(mark => {
+    not groups.any(group => group.has(mark) and written.any(cell => group.has(cell)))
+  })
+
+  words = unmatched.first().map(first => mark_words(unmatched.size, first))
+  expect notice_on(screen_after([])) == words.map(all => all + closing_words)
+  expect history_of("1").0 == 0 and logged_words() == (words else " ")
 }
