@@ -11,7 +11,7 @@
 5. Rivers that share a name are kept apart.
 6. Upstream is really upstream: the keys and the diagram follow the links in my files, and files that don't describe a river network are refused, with the reason.
 7. None of the marks -999, -9999, -99999 and -999999 is ever counted as a flow.
-8. I'm told of a doubt about the areas just when my files have one.
+8. I'm told of each doubt just when my files and options have it.
 9. The list's order never changes which gauges it has, or their figures or remarks.
 10. Each day in a history, shown or printed, has the main screen's figures and stand-ins for that day.
 11. A day is called odd just when the rules in README.md's "Odd days" say so. A day that isn't judged never looks like one that passed.
@@ -24,6 +24,8 @@
 - Gauges on one reach are ordered by area, and those with none are below all that have one. Of two with the same area, or both with none, the later in the file is downstream.
 - The notice of doubts counts reaches. Of those that are too small, it names the first in the file and its largest inflow, the earlier of equals, with their areas in full if they'd look the same when rounded. Of tied gauges, it names the first that ties with an earlier one, and the earliest of those. A gauge with no area doesn't tie with one that has its reach's area. No key reaches the screen behind the notice.
 - Of the gauges that drain less than their nearest gauges together, the notice gives the number and the first in the gauges' file, with its area and that sum, in full if they'd look the same when rounded.
+- Of the marks that match no cell, the notice gives the number and the first that I gave, in quotes. Each `--missing` counts, even if it repeats another. A mark matches a cell with its exact text or its number, even one such as `NA` that needs no mark, so `na` doesn't match `NA`.
+- With all four doubts, the notice has no blank lines between them, so that it can be read whole at 80 by 24 with ids and marks of up to 40 columns.
 - A river is an unbroken run of reaches with one name, ignoring case. Where two of its name flow in, the larger carries it on, or the earlier in the file if they're the same size. A reach with another name or none, such as a lake, ends it. Names that differ in their inner spaces, or by Turkish capitals, are different names.
 - A river is shown with the id of its last reach, which tells it from others of its name. Its mouth has a total for the gauges above, as a gauge does.
 - Totals compare the same day's readings, with no allowance for travel time.

@@ -164,8 +164,9 @@ pub proof fn excess_is_doubted(
 ) {
   require is_gauge(net, stop)
   claim if Balance.at(net, readings, day, stop) returns totals {
-    if doubts.find(all, stations, net) returns doubted {
-      totals.counted_area <= net.stops[stop].area or doubted is not none
+    if doubts.find(all, stations, net, readings) returns doubted {
+      totals.counted_area <= net.stops[stop].area
+        or (doubted is some(found) and found.small_gauges is not none)
     }
   }
 

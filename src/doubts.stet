@@ -1,6 +1,8 @@
-// Signs that the files' areas are wrong. They change no figure, but the user is told of them.
+// Signs that the files' areas, or the marks that were named, are wrong. They change no figure, but
+// the user is told of them.
 import ./amount { Area }
 import ./balance { area_of_nearest }
+import ./flows { Flows }
 import ./gauges { Gauge }
 import ./network { Network, Stop }
 import ./reaches { Reach }
@@ -16,7 +18,16 @@ pub data TiedGauges { count: Int, reach: Reach, earlier: Gauge, later: Gauge }
 // How many gauges drain less than their nearest gauges together, and the first, with that sum.
 pub data SmallGauges { count: Int, first: Stop, above: i128 }
 
-pub data Doubts { small: SmallReaches?, tied: TiedGauges?, small_gauges: SmallGauges? }
+pub data Doubts {
+  small: SmallReaches?,
+  tied: TiedGauges?,
+  small_gauges: SmallGauges?,
+  unmatched_marks: List<Text>,
+}
+
+pub fn Doubts.is_about_areas(self) -> Bool {
+  @small is not none or @tied is not none or @small_gauges is not none
+}
 
 pub spec fn is_small(all: [Reach], at: Int) -> Bool {
   0 <= at < all.size and any inflow in all { inflow.into == at and all[at].area < inflow.area }
@@ -39,23 +50,26 @@ pub spec fn is_small_gauge(net: Network, stop: Int) -> Bool {
 }
 
 // Returns none if there's no doubt.
-pub fn find(all: [Reach], stations: [Gauge], net: Network) -> Doubts? {
+pub fn find(all: [Reach], stations: [Gauge], net: Network, readings: Flows) -> Doubts? {
   claim (result is none)
-    == ((every at in 0..all.size { not is_small(all, at) and not has_tie(stations, at) })
+    == (readings.unmatched_marks.is_empty()
+      and (every at in 0..all.size { not is_small(all, at) and not has_tie(stations, at) })
       and every stop in 0..net.stops.size { not is_small_gauge(net, stop) })
   claim if result is some(found) {
     found.small == small_reaches(all)
       and found.tied == tied_gauges(all, stations)
       and found.small_gauges == small_gauges(stations, net)
+      and found.unmatched_marks == readings.unmatched_marks
   }
 
   found = Doubts {
     small: small_reaches(all),
     tied: tied_gauges(all, stations),
     small_gauges: small_gauges(stations, net),
+    unmatched_marks: readings.unmatched_marks,
   }
 
-  if found is Doubts { small: none, tied: none, small_gauges: none } { none } else { found }
+  if found.is_about_areas() or not found.unmatched_marks.is_empty() { found } else { none }
 }
 
 fn small_reaches(all: [Reach]) -> SmallReaches? {

@@ -1,4 +1,4 @@
-// The notice that the program opens with, if the files' areas are in doubt.
+// The notice that the program opens with, if the files' areas or the marks are in doubt.
 import extra/term_ui as ui
 import extra/tui { Style }
 import ./amount
@@ -6,6 +6,9 @@ import ./app { App }
 import ./doubts { Doubts, SmallGauges, SmallReaches, TiedGauges }
 
 const name_width = 8
+
+// With more paragraphs than this, 24 rows may have no room for blank lines between them.
+const most_spaced = 3
 
 // Each id begins a named line, so that wrapping doesn't split it.
 pub type Line = sentence(Text) | named(Text, Text)
@@ -18,8 +21,11 @@ pub fn Line.plain_text(self) -> Text {
 }
 
 pub fn show(edit state: App) {
-  ui.dialog("doubts", "Check the areas", width: :fixed(76), gap: 1, () => {
-    for lines in state.doubts.map(doubted => paragraphs(doubted)) else [] {
+  doubted = state.doubts else return
+  all = paragraphs(doubted)
+  gap: Size = if all.size <= most_spaced { 1 } else { 0 }
+  ui.dialog("doubts", title(doubted), width: :fixed(76), gap: gap, () => {
+    for lines in all {
       ui.column(() => for line in lines { show_line(line) })
     }
 
@@ -29,12 +35,18 @@ pub fn show(edit state: App) {
   })
 }
 
+fn title(doubted: Doubts) -> Text {
+  if doubted.unmatched_marks.is_empty() { return "Check the areas" }
+  if doubted.is_about_areas() { "Check the areas and the marks" } else { "Check the marks" }
+}
+
 // Returns a paragraph for each doubt.
 pub fn paragraphs(doubted: Doubts) -> List<List<Line>> {
   var all = List<List<Line>>()
   if doubted.small is some(small) { all.push(small_reaches(small)) }
   if doubted.tied is some(tied) { all.push(tied_gauges(tied)) }
   if doubted.small_gauges is some(small) { all.push(small_gauges(small)) }
+  if not doubted.unmatched_marks.is_empty() { all.push(unmatched_marks(doubted.unmatched_marks)) }
   all
 }
 
@@ -73,6 +85,15 @@ fn small_gauges(small: SmallGauges) -> List<Line> {
     :named("First", "{small.first.id}, {area} km²"),
     :named("Above", "{above} km²"),
     :sentence("One of those areas is wrong, or a gauge is on the wrong reach."),
+  ]
+}
+
+fn unmatched_marks(marks: [Text]) -> List<Line> {
+  counted = marks.size.with_noun("mark matches", "marks match")
+  [
+    :sentence("{counted} no cell in the flows' flow_m3s column."),
+    :named("First", "\"{marks[0]}\""),  // The quotes show a stray space, or a mark that's blank.
+    :sentence("Each mark needs its own --missing."),
   ]
 }
 

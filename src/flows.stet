@@ -6,7 +6,7 @@ import ./network { Network }
 import ./sheet { Mistake, Row }
 
 // What a row of the file says.
-pub data Entry { gauge: Text, day: Date, flow: Flow? }
+pub data Entry { gauge: Text, day: Date, cell: Text, flow: Flow? }
 
 type Reading { day: Date, flow: Flow, line: Size }
   // No reading is one of the usual marks for a missing one, whatever --missing names.
@@ -24,6 +24,7 @@ pub type Flows {
   calendar: Calendar,
   pub readonly first_day: Date,
   pub readonly last_day: Date,
+  pub readonly unmatched_marks: List<Text>,  // those that were named, and that no cell has
   pub readonly entries: ProofOnly<List<Entry>>,
 }
   claim every _, readings in @by_stop { is_by_day(readings) and has_no_conflict(readings) }
@@ -55,6 +56,20 @@ pub spec fn is_entered(net: Network, entries: [Entry], stop: Int, day: Date, flo
   0 <= stop < net.stops.size and net.stops[stop].kind is :gauge and any entry in entries {
     entry.gauge == net.stops[stop].id and entry.day == day and entry.flow == flow
   }
+}
+
+// Whether a mark is a cell's text, or the same number.
+spec fn is_mark_of(mark: Str, cell: Str) -> Bool {
+  mark == cell or (amount.read(mark) is not none and amount.read(mark) == amount.read(cell))
+}
+
+spec fn unmatched_in(entries: [Entry], marks: [Text]) -> [Text] {
+  marks.filter(mark => not entries.any(entry => is_mark_of(mark, entry.cell)))
+}
+
+proof fn one_more_entry(entries: [Entry], entry: Entry, marks: [Text]) {
+  claim unmatched_in(entries + [entry], marks)
+    == unmatched_in(entries, marks).filter(mark => not is_mark_of(mark, entry.cell))
 }
 
 spec fn is_kept(by_stop: Map<Size, List<Reading>>, stop: Size, day: Date, flow: Flow) -> Bool {
@@ -106,7 +121,12 @@ pub fn parse(text: Str, net: Network, missing: [Text] = []) -> Flows {
     }
   }
 
+  claim if succeeds {
+    result.unmatched_marks == unmatched_in(result.entries, missing)
+  }
+
   stops = net.gauge_stops()
+  var unmatched_marks = copy missing
   var by_stop = Map<Size, List<Reading>>(), span: (Date, Date)? = none
   var entries: ProofOnly<List<Entry>> = proof_only([])
   sheet.each_row(text, ["gauge", "date", "flow_m3s"], handle: row => {
@@ -125,23 +145,30 @@ pub fn parse(text: Str, net: Network, missing: [Text] = []) -> Flows {
       }
     }
 
+    invariant unmatched_marks == unmatched_in(entries, missing)
+
     id = row.filled_cell(0)
     stop = stops.get(id) else fail row.mistake("gauge {id} isn't among the gauges")
     date = row.filled_cell(1)
     day = Date.parse(date) else fail row.mistake("\"{date}\" isn't a date such as 2026-03-31")
-    given = read_flow(row, missing)
-    entries = with_entry(entries, id, day, given)
+    cell = row.cell(2)
+    given = read_flow(row, cell, missing)
+    proof one_more_entry(entries, Entry { gauge: id, day, cell, flow: given }, missing)
+    entries = with_entry(entries, id, day, cell, given)
 
     (first, last) = span else (day, day)
     span = (if day < first { day } else { first }, if day > last { day } else { last })
     if given is some(flow) {
+      proof filter_all(unmatched_marks, mark => not is_mark_of(mark, cell))
       by_stop.get_or_insert(stop, []).push(Reading { day, flow, line: row.line() })
+    } else {
+      drop_matches(edit unmatched_marks, cell)
     }
   })
 
   (first_day, last_day) = span else fail Mistake { line: 1, message: "there are no flows" }
   sort_by_day(net, edit by_stop)
-  Flows { calendar: calendar_of(by_stop), by_stop, first_day, last_day, entries }
+  Flows { calendar: calendar_of(by_stop), by_stop, first_day, last_day, unmatched_marks, entries }
 }
 
 fn calendar_of(by_stop: Map<Size, List<Reading>>) -> Calendar {
@@ -167,9 +194,10 @@ fn with_entry(
   entries: ProofOnly<List<Entry>>,
   gauge: Str,
   day: Date,
+  cell: Str,
   flow: Flow?,
 ) -> ProofOnly<List<Entry>> {
-  proof_only(entries + [Entry { gauge, day, flow }])
+  proof_only(entries + [Entry { gauge, day, cell, flow }])
 }
 
 fn sort_by_day(net: Network, edit by_stop: Map<Size, List<Reading>>) {
@@ -193,8 +221,7 @@ fn sort_by_day(net: Network, edit by_stop: Map<Size, List<Reading>>) {
   }
 }
 
-fn read_flow(row: Row, missing: [Text]) -> Flow? {
-  text = row.cell(2)
+fn read_flow(row: Row, text: Str, missing: [Text]) -> Flow? {
   flow_in(text, missing) catch e {
     fail row.mistake(match e {
       :not_a_number => "\"{text}\" isn't a flow (if it means no reading, use --missing)"
@@ -228,15 +255,23 @@ fn flow_in(text: Str, missing: [Text]) -> Flow? {
     return none
   }
 
-  // A mark that's a number matches however it's written, so -9999 covers -9999.0 too.
   flow = amount.read(text)
-  if missing.any(mark => mark == text or (flow is not none and amount.read(mark) == flow)) {
-    return none
-  }
+  if missing.any(mark => matches(mark, text, flow)) { return none }
 
   number = flow else fail NotAFlow.not_a_number
   if usual_marks.has(number) { fail NotAFlow.unnamed_mark }
   number
+}
+
+// A mark that's a number matches however it's written, so -9999 covers -9999.0 too.
+fn matches(mark: Str, text: Str, number: Flow?) -> Bool {
+  mark == text or (number is not none and amount.read(mark) == number)
+}
+
+fn drop_matches(edit marks: List<Text>, cell: Str) {
+  claim marks == (old marks).filter(mark => not is_mark_of(mark, cell))
+
+  marks.retain(mark => not matches(mark, cell, amount.read(cell)))
 }
 
 spec fn is_gap_word(text: Str) -> Bool {

@@ -55,8 +55,8 @@ fn load(options: Options) -> App {
   listed = read_file(options.reaches, text => reaches.parse(text))
   stations = read_file(options.gauges, text => gauges.parse(text, listed))
   net = Network.new(listed, stations)
-  doubted = doubts.find(listed.all, stations, net)
   readings = read_file(options.flows, text => flows.parse(text, net, options.missing))
+  doubted = doubts.find(listed.all, stations, net, readings)
   App.new(net, readings, doubted)
 }
 
