@@ -418,6 +418,13 @@ test "--history refuses an unknown gauge, and a mouth" {
   expect Log.lines == ["upstream: gauge {id} isn't among the gauges"]
 }
 
+test "--history is refused if it's given twice, before the files are read" {
+  if each(true, false) { use_sample() } else { Fs.files.clear() }
+  Env.arguments.extend(["--history", "1040"])
+  expect history_of(each("1050", "1040")) == (2, "")
+  expect Log.lines.any(line => line.contains("--history was given twice"))
+}
+
 test "--history takes the gauge, where a mouth above it has the same id" {
   use_files(
     "reach,river,flows_into,area_km2\n1,Mill,2,4\n2,Alder,,9",
