@@ -46,6 +46,6 @@
 - A day with a reading and no gauge counted above stays in the means, with all its water unmeasured, and the summary counts such days. If they're all like that, there's no mean from above.
 - The chart's scale fits the days around the chosen one, and always includes 0. Any flow but 0 has a bar, however small it is.
 - If a history's figures are too long for one row, each day takes more rows, and none is cut.
-- `--history` and `--total` take a gauge's exact id, and not a mouth's. Their lines end in LF, and ids are written as they are, in quotes if CSV needs them. Doubts don't change their exit code. Asking for both is refused with exit code 2, before the files are read.
+- `--history` and `--total` take a gauge's exact id, and not a mouth's. Their lines end in LF, and ids are written as they are, in quotes if CSV needs them. Doubts don't change their exit code. Asking for both, or giving `--history` more than once, even for one gauge, is refused with exit code 2, before the files are read.
 - In a total, a stand-in is "for" the gauge that I named, even if other silent gauges lie between them. Those aren't gaps. Each gauge's stand-ins go from the diagram's bottom up, as the list has them under a gap, and not by size as in that gauge's own list.
 - A total that's refused gives one reason: the first unknown id, or else one gauge that's repeated or one pair that overlaps. Whether it's refused doesn't depend on the readings.

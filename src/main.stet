@@ -128,6 +128,6 @@ fn run(options: Options) -> u8 {
 }
 
 fn main() -> u8 {
-  options = cli.read<Options>("upstream") catch e { return cli.report(e) }
+  options = cli.read<Options>("upstream", reject_repeats: true) catch e { return cli.report(e) }
   run(options) catch e { io.report(1, "upstream: {system.unquoted_line(e.message)}") }
 }
