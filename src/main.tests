@@ -261,6 +261,17 @@ test "one notice gives all four doubts, and closes on the screen that the files 
   expect screen_after(["\r"]) == screen_of(undoubted, [], (80, 24))
 }
 
+test "a mouth's areas are given in full if they'd look the same" {
+  use_sample()
+  (area, words) = each(
+    ("18.04", "18 km², but gauges above drain 18.04"),
+    ("18.06", "18.0 km², but gauges above drain 18.1"),
+  )
+  edit_file("gauges.csv", "Ferny Ford,F1,", "Ferny Ford,F1,{area}")
+  expect notice_on(screen_after([])) is none
+  expect has_words(screen_after(["1025\r\x1b[D"]), "Basin {words}, so check the areas")
+}
+
 fn use_files(reach_file: Str, gauge_file: Str, gauge: Str) {
   Fs.files["reaches.csv"] = copy reach_file.bytes
   Fs.files["gauges.csv"] = copy gauge_file.bytes
