@@ -3,6 +3,7 @@ import sockets { FakeSignals }
 import system { FakeDisk, FakeEnv, FakeLog, FakeStdin, FakeStdout }
 import unix { FakeTerminal }
 import extra/tui
+import ./amount
 import ./fixtures { sample_days, sample_gauges, sample_reaches }
 import ./model { model_from }
 import ./playing { has_words, screen_of }
@@ -276,6 +277,34 @@ fn use_files(reach_file: Str, gauge_file: Str, gauge: Str) {
   Fs.files["reaches.csv"] = copy reach_file.bytes
   Fs.files["gauges.csv"] = copy gauge_file.bytes
   Fs.files["flows.csv"] = copy "gauge,date,flow_m3s\n{gauge},2026-03-01,1".bytes
+}
+
+// Returns the area that follows these words.
+fn area_after(screen: Str, words: Str) -> Int? {
+  rest = try screen.words().list().join(" ").cut_text("{words} ").1.map(text => "{text}")
+  amount.read(rest.cut(' ').0.replace(",", ""))
+}
+
+test "wherever an area is called too small, it looks smaller" (base: u32, excess: u16) {
+  run_as_written()
+  (low, high) = (Int(base), Int(base) + 1 + Int(excess))
+  use_files(
+    "reach,river,flows_into,area_km2\na,Alder,b,{high}e-6\nb,Alder,,{low}e-6",
+    "gauge,name,reach\nup,,a\ndown,,b",
+    "up",
+  )
+
+  (notice, screen) = (screen_after([]), screen_after(["\r", "down\r"]))
+  places: [(Str, Str, Str)] = [
+    (notice, "First b,", "Inflow a,"),
+    (notice, "First down,", "Above"),
+    (screen, "Basin", "drain"),
+  ]
+  for (text, first, second) in places {
+    expect area_after(text, first) is some(own)
+      and area_after(text, second) is some(above)
+      and own < above
+  }
 }
 
 test "the notice gives just the doubts that the files have" (seed: u64) {
