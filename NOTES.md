@@ -31,7 +31,7 @@
 - Totals compare the same day's readings, with no allowance for travel time.
 - If one row gives a gauge's flow for a day and another is blank or marked as missing, the flow is taken.
 - A flow of 0 is a reading. If the gauges above give more than a gauge reads, the shortfall is shown as negative.
-- The share missed is by that day's counted gauges. If their areas add up to more than the basin's, the program says so and gives no share.
+- The share missed is by that day's counted gauges. If their areas add up to more than the basin's, the program says so and gives no share. Both areas are given in full if they'd look the same when rounded.
 - The files are refused, with the line, for a repeated id, an unknown reach or gauge, a loop, a cell that can't be read, a row with more or fewer cells than the header, two columns with a name that's read, two different flows for one gauge and day, or no reaches or flows at all. Ids are matched exactly, so 01 isn't 1. Blank rows are skipped, and headings are matched whatever their case.
 - Numbers are kept to a millionth, so -999.0000001 is the mark -999. Flows are shown to three places and areas to one, unless that would show them as zero. A long figure takes its room from the name beside it.
 - It opens on the last day in the flows, at the gauge with the largest basin. The day stays within the flows' first and last.

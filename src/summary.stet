@@ -36,8 +36,10 @@ pub fn basin(stop: Stop, totals: Balance) -> Text {
   whole = "{area_text(stop.area)} km²"
   match balance.missed(stop.area, totals.counted_area) {
     :no_area => whole
-    :areas_disagree =>
-      "{whole}, but gauges above drain {area_text(totals.counted_area)}, so check the areas"
+    :areas_disagree => {
+      (own, above) = amount.distinct_area_texts(stop.area, totals.counted_area)
+      "{own} km², but gauges above drain {above}, so check the areas"
+    }
     :share(area, thousandths) =>
       "{whole}; gauges above miss {percent(thousandths)} of it, or {area_text(area)} km²"
   }
