@@ -1,7 +1,7 @@
 # Notes
 
 ## Open questions
-1. What should `--total` do if one named gauge drains through another, or a gauge is named twice? The ticket says to add up the named gauges, but that would count the same water twice, against rule 1. For now it's refused with exit code 1, naming the gauges, and nothing is printed. It could count just the lower gauge instead, but that would hide a mistyped id, or a gauge that's below the reservoir.
+None.
 
 ## Rules that must always hold
 1. Water is never counted twice: an upstream total never includes both a gauge and another that drains through it.
@@ -33,6 +33,8 @@
 - A flow of 0 is a reading. If the gauges above give more than a gauge reads, the shortfall is shown as negative.
 - The share missed is by that day's counted gauges. If their areas add up to more than the basin's, the program says so and gives no share. Both areas are given in full if they'd look the same when rounded.
 - The files are refused, with the line, for a repeated id, an unknown reach or gauge, a loop, a cell that can't be read, a row with more or fewer cells than the header, two columns with a name that's read, two different flows for one gauge and day, or no reaches or flows at all. Ids are matched exactly, so 01 isn't 1. Blank rows are skipped, and headings are matched whatever their case.
+- A last line with no line ending is read, and a quoted cell may span lines.
+- Marks other than the four, such as -999.9, and a misnamed area column, are treated in a total as they are on the screen.
 - Numbers are kept to a millionth, so -999.0000001 is the mark -999. Flows are shown to three places and areas to one, unless that would show them as zero. A long figure takes its room from the name beside it.
 - It opens on the last day in the flows, at the gauge with the largest basin. The day stays within the flows' first and last.
 - The diagram shows one basin at a time. A tributary that's ungauged or has more than 12 gauges and confluences is folded until the cursor enters it. While ungauged rivers are hidden, only its gauges count. Branches more than 10 deep share a lane.
@@ -48,4 +50,5 @@
 - If a history's figures are too long for one row, each day takes more rows, and none is cut.
 - `--history` and `--total` take a gauge's exact id, and not a mouth's. Their lines end in LF, and ids are written as they are, in quotes if CSV needs them. Doubts don't change their exit code. Asking for both, or giving `--history` more than once, even for one gauge, is refused with exit code 2, before the files are read.
 - In a total, a stand-in is "for" the gauge that I named, even if other silent gauges lie between them. Those aren't gaps. Each gauge's stand-ins go from the diagram's bottom up, as the list has them under a gap, and not by size as in that gauge's own list.
+- A total whose gauges are repeated, or drain through one another, is refused with exit code 1, and nothing is printed.
 - A total that's refused gives one reason: the first unknown id, or else one gauge that's repeated or one pair that overlaps. Whether it's refused doesn't depend on the readings.
