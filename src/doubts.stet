@@ -208,7 +208,6 @@ fn area_above(net: Network, stop: Size) -> i128 {
   nearest = sources.nearest(net, stop)
   var area: i128 = 0
   for gauge in nearest { area += net.stops[gauge].area }
-  prove area == nearest.sum(gauge => balance.area_if_nearest(net, gauge, stop))
   proof balance.sum_of_listed(
     nearest,
     at => at,

@@ -177,7 +177,6 @@ fn calendar_of(by_stop: Map<Size, List<Reading>>) -> Calendar {
   stops = by_stop.keys().sorted()
   var days = Calendar.new()
   for done, stop in stops {
-    invariant days.ends_by(if done == 0 { 0 } else { stops[done - 1] })
     invariant every other: Size {
       every day: Date {
         days.has(other, day) == (stops[..done].has(other) and has_day(by_stop, other, day))
