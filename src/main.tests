@@ -134,19 +134,30 @@ test "any other negative flow is counted" {
   expect has_words(screen_after(["1040\r["]), "8.320 m³/s = {figures} unmeasured")
 }
 
-// Returns the words in the notice of doubts, or none if it isn't open.
-fn notice_on(screen: Str) -> Text? {
+// Returns the rows in the notice of doubts, with single spaces between words, or none if it isn't
+// open.
+fn notice_rows(screen: Str) -> List<Text>? {
   lines = screen.lines()
   top = try lines.find_where(line => line.contains("Check the "))
-  var words = List<Text>()
+  var rows = List<Text>()
   for line in lines[top + 1..] {
     // The first two columns belong to the panels behind the notice.
     inside = line.char_list()[2..].map(c => "{c}").join("")
-    if inside.starts_with("╰") { return words.join(" ") }
-    words.extend((inside.split_text("│").get(1) else "").words().map(word => "{word}"))
+    if inside.starts_with("╰") { return rows }
+    rows.push((inside.split_text("│").get(1) else "").words().list().join(" "))
   }
 
   panic("the notice runs off the screen")
+}
+
+// Returns the words in the notice of doubts, or none if it isn't open.
+fn notice_on(screen: Str) -> Text? {
+  (try notice_rows(screen)).filter(row => not row.is_empty()).join(" ")
+}
+
+// Returns the words in each run of the notice's rows that a blank one ends.
+fn paragraphs_on(screen: Str) -> List<Text> {
+  (notice_rows(screen) else []).join("\n").split_text("\n\n").map(run => run.replace("\n", " "))
 }
 
 const closing_words = "Enter or Esc closes this"
@@ -242,6 +253,19 @@ test "a notice names a mark that matches nothing, and doesn't blame the areas" {
   screen = screen_after([])
   expect notice_on(screen) == mark_words(1, "Ice") + closing_words
   expect screen.contains("Check the marks")
+}
+
+test "a notice about both areas and marks says so, and has a blank line after each doubt" {
+  use_sample()
+  set_1040_area("150")
+  name_mark("Ice")
+  screen = screen_after([])
+  expect screen.contains(" Check the areas and the marks ─")
+  expect paragraphs_on(screen) == [
+    small_gauge_words(1, "1040, 150.0", "180.0").trim(),
+    mark_words(1, "Ice").trim(),
+    closing_words,
+  ]
 }
 
 test "one notice gives all four doubts, and closes on the screen that the files give" {
@@ -391,6 +415,29 @@ test "the notice can be read whole, with ids of 40 columns and the longest areas
     == small_reach_words(1, "{low}, 9,000,000,000,000.000001", "{high}, 9,000,000,000,000.000002")
       + tie_words(1, side, one, two)
       + closing_words
+}
+
+test "three doubts can be read whole, with a blank line after each" {
+  part = each("x", "川", "a- ")
+  stem = part.repeat(39 / tui.display_width(part))
+  (low, high, side, one, two) = ("{stem}1", "{stem}2", "{stem}3", "{stem}4", "{stem}5")
+  small = "{stem}6"
+  (area, larger) = ("9000000000000.000001", "9000000000000.000002")
+  use_files(
+    "reach,river,flows_into,area_km2\n{low},,,{area}\n{high},,{low},{larger}\n{side},,,1",
+    "gauge,name,reach\n{one},,{side}\n{two},,{side}\n{small},,{low}\nlarge,,{high}",
+    one,
+  )
+
+  screen = screen_after([])
+  (area_shown, larger_shown) = ("9,000,000,000,000.000001", "9,000,000,000,000.000002")
+  expect screen.contains(" Check the areas ─")
+  expect paragraphs_on(screen) == [
+    small_reach_words(1, "{low}, {area_shown}", "{high}, {larger_shown}").trim(),
+    tie_words(1, side, one, two).trim(),
+    small_gauge_words(1, "{small}, {area_shown}", larger_shown).trim(),
+    closing_words,
+  ]
 }
 
 test "all four doubts can be read whole, with ids and marks of 40 columns and the longest areas" {
@@ -551,6 +598,16 @@ test "--total counts a flow of 0 or less, and not one that --missing names" {
   expect total_of(["2010", "2020"]).1.contains("\n2026-03-03,{figures},\n")
 }
 
+test "a flow is taken over another row's blank or mark, whichever comes first" {
+  use_sample()
+  edit_file("flows.csv", "1040,2026-03-04,\n", "1040,2026-03-04,\n1040,2026-03-04,18\n")
+  edit_file("flows.csv", "1040,2026-03-05,4.10\n", "1040,2026-03-05,4.10\n1040,2026-03-05,Ice\n")
+  name_mark("Ice")
+  (code, rows) = total_of(["1040"])
+  expect rows.contains("\n2026-03-04,18,300,0,\n2026-03-05,4.1,300,0,\n")
+  expect code == 0 and Log.lines.is_empty()
+}
+
 test "--total refuses an unknown gauge, and a mouth" {
   use_sample()
   id = each("9999", "B3")
@@ -574,6 +631,34 @@ test "a total and a history can't be asked for together" {
   Env.arguments.extend(["--history", "1040"])
   expect total_of(["1040"]) == (2, "")
   expect Log.lines.any(line => line.contains("--total and --history can't be used together"))
+}
+
+test "a report that's refused gives its reason, and no doubt" {
+  use_sample()
+  set_1040_area("150")
+  (outcome, reason) = if each(true, false) {
+    (
+      total_of(["1040", "1030"]),
+      "gauge 1030 drains through gauge 1040, so its water would be counted twice",
+    )
+  } else {
+    (history_of("9999"), "gauge 9999 isn't among the gauges")
+  }
+
+  expect outcome == (1, "") and Log.lines == ["upstream: {reason}"]
+}
+
+test "a report that can't be printed fails, and says which it was" {
+  use_sample()
+  Stdout.flush.answer_next(:failed(:full))
+  (code, name) = if each(true, false) {
+    (history_of("1040").0, "history")
+  } else {
+    (total_of(["1040"]).0, "total")
+  }
+
+  expect code == 1
+  expect Log.lines == ["upstream: can't print the {name}: standard output: the disk is full"]
 }
 
 test "--total sends doubts to standard error, and prints the same rows" {

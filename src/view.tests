@@ -1,10 +1,12 @@
-import ./fixtures { app_from, network_from, sample_app }
+import ./fixtures { app_from, network_from, sample_app, sample_days, sample_network }
 import ./flows
 import ./playing { down, has_words, left, page_down, page_up, render, right, screen_of, up }
 
 fn screen_after(groups: [Str], size: (Int, Int) = (80, 50)) -> Text {
   screen_of(sample_app(), groups, size)
 }
+
+fn bottom_line(screen: Str) -> Text { (screen.lines().last() else "").trim() }
 
 test "it opens on the last day at the largest gauge, with the diagram around it" {
   screen = screen_after([])
@@ -27,10 +29,39 @@ test "a key that can't go on says why, until the next one" {
   expect not screen_after([page_down, up]).contains("There's no gauge")
 }
 
+test "each way that leads nowhere has its own reason, and leaves the cursor where it is" {
+  (id, row, key, reason) = each(
+    ("1010", "> ● 1010", up, "There's nothing further up this river."),
+    ("1010", "> ● 1010", right, "There's nothing to turn into here."),
+    ("1010", "> ● 1010", page_up, "There's no gauge upstream."),
+    ("A5", "> ▼ Alder River (outlet)", down, "This is the outlet."),
+    ("A5", "> ▼ Alder River (outlet)", left, "This is the outlet."),
+  )
+  screen = screen_after(["{id}\r", key], (80, 24))
+  expect bottom_line(screen) == reason and has_words(screen, row)
+}
+
 test "the day can be changed, within those that the flows cover" {
   expect screen_after(["[[]"]).contains("2026-03-06 ·")
   expect has_words(screen_after(["\{"]), "Alder at Kingsmill 12.040 0.390")
   expect screen_after(["\{}]"]).contains("The flows run from 2026-03-01 to 2026-03-07.")
+}
+
+test "a step of 30 days stops at the first day, and the next says how far the flows run" {
+  (typed, date) = each(
+    ("", "2026-03-07"),
+    ("\{", "2026-02-05"),
+    ("\{\{", "2026-01-06"),
+    ("\{\{\{", "2025-12-31"),
+    ("\{\{\{\{", "2025-12-31"),
+    ("\{\{\{\{}", "2026-01-30"),
+  )
+  net = sample_network()
+  readings = flows.parse(sample_days.utf8_lossy() + "1010,2025-12-31,2\n", net)
+  screen = screen_of(App.new(net, readings), [typed], (80, 24))
+  expect screen.contains("{date} · Alder River basin")
+  expect (bottom_line(screen) == "The flows run from 2025-12-31 to 2026-03-07.")
+    == (typed == "\{\{\{\{")
 }
 
 test "the diagram marks the gauges that are counted, and those that stand in" {
@@ -43,6 +74,19 @@ test "the diagram marks the gauges that are counted, and those that stand in" {
 test "* hides the ungauged rivers, and shows them again" {
   expect not screen_after(["*"]).contains("Dry Gulch")
     and screen_after(["**"]).contains("Dry Gulch")
+}
+
+test "the diagram says how many rows are out of view, and whether ungauged rivers are hidden" {
+  expect has_words(screen_after([], (80, 24)), "│ 10 rows above, 0 below")
+  hidden = screen_after(["*"], (80, 24))
+  expect hidden.contains(" 2026-03-07 · Alder River basin · ungauged rivers hidden ─")
+  expect has_words(hidden, "│ 6 rows above, 0 below")
+}
+
+test "the panels are side by side from 150 columns on" {
+  (columns, corners) = each((149, "╭; ╭"), (150, "╭╭"))
+  tops = screen_after([], (columns, 24)).lines().filter(line => line.contains("╭"))
+  expect tops.map(line => "╭".repeat(line.count("╭"))).join("; ") == corners
 }
 
 test "a substitution is shown in full on a standard terminal" {
@@ -298,6 +342,17 @@ test "a gauge in the list can be visited, and then the arrows follow the river a
   expect has_words(
     screen_after([up + "\t" + down + down + "\r" + down], size),
     "> │ ├─╯ Mill Creek",
+  )
+}
+
+test "Tab gives the arrows to the list, Esc gives them back, and the bottom line says so" {
+  expect bottom_line(screen_after(["1040\r", "\t"], (80, 24)))
+    .contains("↑↓ choose  Enter go  Tab back")
+  expect has_words(screen_after(["1040\r", "\t", down], (80, 24)), "> ● 1040")
+  expect bottom_line(screen_after(["1040\r", "\t", down, "\x1b"], (80, 24))).contains("↑↓ along")
+  expect has_words(
+    screen_after(["1040\r", "\t", down, "\x1b", down], (80, 24)),
+    "> ├─╯ Birch River",
   )
 }
 
