@@ -1,5 +1,4 @@
-import ./fixtures { march, network_from, sample_flows, sample_network, stop_of }
-import ./flows
+import ./fixtures { flows_from, march, network_from, sample_flows, sample_network, stop_of }
 
 const million = 1_000_000
 
@@ -28,22 +27,15 @@ test "a gauge with no reading has a total above it, but nothing unmeasured" {
 
 test "a dry gauge is counted, so nothing stands in for it, and a river can lose water" {
   net = sample_network()
-  readings =
-    flows.parse("gauge,date,flow_m3s\n1020,2026-03-01,5\n1030,2026-03-01,0\n1040,2026-03-01,1", net)
+  readings = flows_from(net, "1020,2026-03-01,5\n1030,2026-03-01,0\n1040,2026-03-01,1")
   expect Balance.at(net, readings, march(1), stop_of(net, "1040")).accounted == 0
   expect Balance.at(net, readings, march(1), stop_of(net, "1030")).unmeasured == -5 * million
 }
 
 test "the largest flows and areas add up" {
   most = "9000000000000"
-  net = network_from(
-    "reach,river,flows_into,area_km2\na,A,c,{most}\nb,B,c,{most}\nc,C,,{most}",
-    "gauge,name,reach\n1,,a\n2,,b\n3,,c",
-  )
-  readings = flows.parse(
-    "gauge,date,flow_m3s\n1,2026-03-01,{most}\n2,2026-03-01,{most}\n3,2026-03-01,-{most}",
-    net,
-  )
+  net = network_from("a,A,c,{most}\nb,B,c,{most}\nc,C,,{most}", "1,,a,\n2,,b,\n3,,c,")
+  readings = flows_from(net, "1,2026-03-01,{most}\n2,2026-03-01,{most}\n3,2026-03-01,-{most}")
   lowest = Balance.at(net, readings, march(1), stop_of(net, "3"))
   expect amount.flow_text(lowest.unmeasured else 0) == "-27,000,000,000,000.000"
   expect missed(net.stops[stop_of(net, "3")].area, lowest.counted_area) == :areas_disagree

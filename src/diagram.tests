@@ -38,9 +38,9 @@ test "ungauged rivers can be hidden, except where the cursor is" {
 }
 
 test "a large tributary is folded until the cursor enters it" {
-  var gauges = "gauge,name,reach\n"
-  for id in 0..=small_tributary { gauges.add("{id},,b\n") }
-  net = network_from("reach,river,flows_into,area_km2\na,A,,2\nb,B,a,1", gauges)
+  var gauges = ""
+  for id in 0..=small_tributary { gauges.add("{id},,b,\n") }
+  net = network_from("a,A,,2\nb,B,a,1", gauges)
   expect drawn(net, each("a", "b")) == "├─▸ b\n▼ a"
   expect drawn(net, "0").lines().size == small_tributary + 3
 }

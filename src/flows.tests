@@ -1,17 +1,12 @@
-import ./fixtures { march, sample_network, stop_of }
+import ./fixtures { flow_header, march, refusal, sample_network, stop_of }
 
 fn parse_rows(rows: Str, missing: [Text] = []) -> Flows {
-  parse("gauge,date,flow_m3s\n{rows}", sample_network(), missing)
+  parse(flow_header + rows, sample_network(), missing)
 }
 
 // Returns gauge 1010's reading for a day, if the file has this for its flow.
 fn reading(cell: Str, missing: [Text] = []) -> Flow? {
   parse_rows("1010,2026-03-01,{cell}", missing).on(stop_of(sample_network(), "1010"), march(1))
-}
-
-fn refusal(rows: Str) -> Text {
-  _ = parse_rows(rows) catch e { return "{e.line}: {e.message}" }
-  "accepted"
 }
 
 test "zero and backward flows are readings, and gaps aren't" {
@@ -58,12 +53,13 @@ test "columns that aren't needed are ignored, even if they share a name" {
 }
 
 test "a flow that can't be trusted is refused" {
-  expect refusal("") == "1: there are no flows"
-  expect refusal("A5,2026-03-01,1") == "2: gauge A5 isn't among the gauges"
-  expect refusal("1010,2026-02-30,1") == `2: "2026-02-30" isn't a date such as 2026-03-31`
-  expect refusal("1010,2026-03-01,Ice")
+  expect refusal("", parse_rows) == "1: there are no flows"
+  expect refusal("A5,2026-03-01,1", parse_rows) == "2: gauge A5 isn't among the gauges"
+  expect refusal("1010,2026-02-30,1", parse_rows)
+    == `2: "2026-02-30" isn't a date such as 2026-03-31`
+  expect refusal("1010,2026-03-01,Ice", parse_rows)
     == `2: "Ice" isn't a flow (if it means no reading, use --missing)`
-  expect refusal("1010,2026-03-01,1\n1010,2026-03-02,1\n1010,2026-03-01,2")
+  expect refusal("1010,2026-03-01,1\n1010,2026-03-02,1\n1010,2026-03-01,2", parse_rows)
     == "4: gauge 1010 has a different flow for 2026-03-01 on line 2"
 }
 

@@ -1,5 +1,6 @@
-import ./fixtures { march, sample_days, sample_flows, sample_network, stop_of, two_gauges }
-import ./flows
+import ./fixtures {
+  flows_from, march, sample_flow_rows, sample_flows, sample_network, stop_of, two_gauges,
+}
 import ./model { model_from }
 
 fn sample_history(id: Str) -> History {
@@ -55,8 +56,8 @@ test "five ratios are enough to judge by, and four aren't" {
   expect five.days.count(day => five.verdict(day) == :passed) == 5
 
   net = sample_network()
-  file = sample_days.utf8_lossy().replace("1030,2026-03-01,1.36", "1030,2026-03-01,")
-  four = History.at(net, flows.parse(file, net), stop_of(net, "1030"))
+  rows = sample_flow_rows().replace("1030,2026-03-01,1.36", "1030,2026-03-01,")
+  four = History.at(net, flows_from(net, rows), stop_of(net, "1030"))
   expect four.usual.ratio_count == 4 and four.days.all(day => four.verdict(day) == :not_judged)
 }
 

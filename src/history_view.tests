@@ -1,7 +1,6 @@
 import time { Date }
 import extra/tui
-import ./fixtures { app_from, sample_app, sample_days, sample_network, two_gauges }
-import ./flows
+import ./fixtures { app_from, sample_app, sample_app_with, sample_flow_rows, two_gauges }
 import ./model { model_from }
 import ./playing { down, has_words, left, page_down, page_up, render, right, screen_of, up }
 
@@ -75,9 +74,8 @@ test "the summary says why no day is judged" {
     "Usual ratio 0.000; no day is judged, since that's 0 or less.",
   )
 
-  net = sample_network()
-  file = sample_days.utf8_lossy().replace("1030,2026-03-01,1.36", "1030,2026-03-01,")
-  four = screen_of(App.new(net, flows.parse(file, net)), ["1030\r="], standard)
+  rows = sample_flow_rows().replace("1030,2026-03-01,1.36", "1030,2026-03-01,")
+  four = screen_of(sample_app_with(rows), ["1030\r="], standard)
   expect has_words(four, "no day is judged, since fewer than 5 have a ratio.")
   expect four.lines().count(line => line.contains("2026-03-0") and has_words(line, "not judged │"))
     == 7

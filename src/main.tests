@@ -4,7 +4,9 @@ import system { FakeDisk, FakeEnv, FakeLog, FakeStdin, FakeStdout }
 import unix { FakeTerminal }
 import extra/tui
 import ./amount
-import ./fixtures { sample_days, sample_gauges, sample_reaches }
+import ./fixtures {
+  flow_header, gauge_header, reach_header, sample_days, sample_gauges, sample_reaches,
+}
 import ./model { model_from }
 import ./playing { has_words, screen_of }
 
@@ -12,9 +14,9 @@ const quit = "\x11"
 
 fn disk_with_files() -> FakeDisk {
   var disk = FakeDisk.new()
-  disk.files["reaches.csv"] = copy "reach,river,flows_into,area_km2\na,Alder,,10\n".bytes
-  disk.files["gauges.csv"] = copy "gauge,name,reach\n1,Weir,a\n".bytes
-  disk.files["flows.csv"] = copy "gauge,date,flow_m3s\n1,2026-03-01,-8888\n".bytes
+  disk.files["reaches.csv"] = concat([reach_header, "a,Alder,,10\n"])
+  disk.files["gauges.csv"] = concat([gauge_header, "1,Weir,a,\n"])
+  disk.files["flows.csv"] = concat([flow_header, "1,2026-03-01,-8888\n"])
   disk
 }
 
@@ -297,10 +299,11 @@ test "a mouth's areas are given in full if they'd look the same" {
   expect has_words(screen_after(["1025\r\x1b[D"]), "Basin {words}, so check the areas")
 }
 
-fn use_files(reach_file: Str, gauge_file: Str, gauge: Str) {
-  Fs.files["reaches.csv"] = copy reach_file.bytes
-  Fs.files["gauges.csv"] = copy gauge_file.bytes
-  Fs.files["flows.csv"] = copy "gauge,date,flow_m3s\n{gauge},2026-03-01,1".bytes
+// The flows have one reading, which is `gauge`'s.
+fn use_rows(reach_rows: Str, gauge_rows: Str, gauge: Str) {
+  Fs.files["reaches.csv"] = concat([reach_header, reach_rows])
+  Fs.files["gauges.csv"] = concat([gauge_header, gauge_rows])
+  Fs.files["flows.csv"] = concat([flow_header, gauge, ",2026-03-01,1"])
 }
 
 // Returns the area that follows these words.
@@ -312,11 +315,7 @@ fn area_after(screen: Str, words: Str) -> Int? {
 test "wherever an area is called too small, it looks smaller" (base: u32, excess: u16) {
   run_as_written()
   (low, high) = (Int(base), Int(base) + 1 + Int(excess))
-  use_files(
-    "reach,river,flows_into,area_km2\na,Alder,b,{high}e-6\nb,Alder,,{low}e-6",
-    "gauge,name,reach\nup,,a\ndown,,b",
-    "up",
-  )
+  use_rows("a,Alder,b,{high}e-6\nb,Alder,,{low}e-6", "up,,a,\ndown,,b,", "up")
 
   (notice, screen) = (screen_after([]), screen_after(["\r", "down\r"]))
   places: [(Str, Str, Str)] = [
@@ -335,8 +334,8 @@ test "the notice gives just the doubts that the files have" (seed: u64) {
   run_as_written()
   model = model_from(seed)
   if model.gauges.is_empty() { return }
-  (reach_file, gauge_file) = model.files()
-  use_files(reach_file, gauge_file, "g0")
+  (reach_rows, gauge_rows) = model.rows()
+  use_rows(reach_rows, gauge_rows, "g0")
 
   var words = ""
   (small, tied) = (model.small_reaches(), model.tied_gauges())
@@ -363,8 +362,8 @@ test "with no doubt, the gauges counted above a gauge never drain more than it d
   run_as_written()
   model = model_from(seed, days: 8)
   if model.gauges.is_empty() { return }
-  (reach_file, gauge_file) = model.files()
-  use_files(reach_file, gauge_file, "g0")
+  (reach_rows, gauge_rows) = model.rows()
+  use_rows(reach_rows, gauge_rows, "g0")
   if load(cli.read<Options>("upstream")).doubts is not none { return }
   for gauge in model.gauge_places() {
     for day in 0..8 { expect model.counted_area(gauge, day) <= model.area(gauge) }
@@ -403,9 +402,9 @@ test "the notice can be read whole, with ids of 40 columns and the longest areas
   stem = part.repeat(39 / tui.display_width(part))
   (low, high, side, one, two) = ("{stem}1", "{stem}2", "{stem}3", "{stem}4", "{stem}5")
   (area, larger) = ("9000000000000.000001", "9000000000000.000002")
-  use_files(
-    "reach,river,flows_into,area_km2\n{low},,,{area}\n{high},,{low},{larger}\n{side},,,1",
-    "gauge,name,reach\n{one},,{side}\n{two},,{side}",
+  use_rows(
+    "{low},,,{area}\n{high},,{low},{larger}\n{side},,,1",
+    "{one},,{side},\n{two},,{side},",
     one,
   )
 
@@ -423,9 +422,9 @@ test "three doubts can be read whole, with a blank line after each" {
   (low, high, side, one, two) = ("{stem}1", "{stem}2", "{stem}3", "{stem}4", "{stem}5")
   small = "{stem}6"
   (area, larger) = ("9000000000000.000001", "9000000000000.000002")
-  use_files(
-    "reach,river,flows_into,area_km2\n{low},,,{area}\n{high},,{low},{larger}\n{side},,,1",
-    "gauge,name,reach\n{one},,{side}\n{two},,{side}\n{small},,{low}\nlarge,,{high}",
+  use_rows(
+    "{low},,,{area}\n{high},,{low},{larger}\n{side},,,1",
+    "{one},,{side},\n{two},,{side},\n{small},,{low},\nlarge,,{high},",
     one,
   )
 
@@ -446,9 +445,9 @@ test "all four doubts can be read whole, with ids and marks of 40 columns and th
   (low, high, side, one, two) = ("{stem}1", "{stem}2", "{stem}3", "{stem}4", "{stem}5")
   (small, mark) = ("{stem}6", "{stem}7")
   (area, larger) = ("9000000000000.000001", "9000000000000.000002")
-  use_files(
-    "reach,river,flows_into,area_km2\n{low},,,{area}\n{high},,{low},{larger}\n{side},,,1",
-    "gauge,name,reach\n{one},,{side}\n{two},,{side}\n{small},,{low}\nlarge,,{high}",
+  use_rows(
+    "{low},,,{area}\n{high},,{low},{larger}\n{side},,,1",
+    "{one},,{side},\n{two},,{side},\n{small},,{low},\nlarge,,{high},",
     one,
   )
   name_mark(mark)
@@ -513,11 +512,7 @@ test "--history is refused if it's given twice, before the files are read" {
 }
 
 test "--history takes the gauge, where a mouth above it has the same id" {
-  use_files(
-    "reach,river,flows_into,area_km2\n1,Mill,2,4\n2,Alder,,9",
-    "gauge,name,reach\n1,,2",
-    "1",
-  )
+  use_rows("1,Mill,2,4\n2,Alder,,9", "1,,2,", "1")
   expect history_of("1").1.ends_with("\n2026-03-01,1,,1,100.0,0,,,\n")
 }
 

@@ -1,7 +1,7 @@
 // Generated river systems, with a plain model of where their water goes. It's written from NOTES.md
 // and works on the files' own rows, so it shares nothing with the code that it checks.
 import random
-import ./fixtures { march, network_from, stop_of }
+import ./fixtures { flows_from, march, network_from, stop_of }
 import ./flows { Flows }
 import ./network { Network }
 
@@ -67,25 +67,25 @@ fn random_flow(edit rng: random.Rng) -> Int? {
   }
 }
 
-// Returns the reaches' file and the gauges'.
-pub fn Model.files(self) -> (Text, Text) {
-  var reach_file = "reach,river,flows_into,area_km2\n", gauge_file = "gauge,name,reach,area_km2\n"
+// Returns the rows of the reaches' file and of the gauges'.
+pub fn Model.rows(self) -> (Text, Text) {
+  var reach_rows = "", gauge_rows = ""
   for at, reach in @reaches {
     into = if reach.into is some(below) { "r{below}" } else { "" }
-    reach_file.add("r{at},{reach.name},{into},{reach.area}\n")
+    reach_rows.add("r{at},{reach.name},{into},{reach.area}\n")
   }
 
   for at, gauge in @gauges {
     area = if gauge.area is some(own) { "{own}" } else { "" }
-    gauge_file.add("g{at},,r{gauge.reach},{area}\n")
+    gauge_rows.add("g{at},,r{gauge.reach},{area}\n")
   }
 
-  (reach_file, gauge_file)
+  (reach_rows, gauge_rows)
 }
 
 pub fn Model.network(self) -> Network {
-  (reach_file, gauge_file) = @files()
-  network_from(reach_file, gauge_file)
+  (reach_rows, gauge_rows) = @rows()
+  network_from(reach_rows, gauge_rows)
 }
 
 // The rows are shuffled. The first gauge's gaps are blank cells, and the others' are left out.
@@ -99,7 +99,7 @@ pub fn Model.readings(self, net: Network, seed: u64) -> Flows {
   }
 
   rng.shuffle(edit rows)
-  flows.parse("gauge,date,flow_m3s\n" + rows.join("\n"), net) catch e { panic("{e.message}") }
+  flows_from(net, rows.join("\n"))
 }
 
 pub fn Model.id(self, place: Place) -> Text {

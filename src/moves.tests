@@ -24,7 +24,7 @@ test "upstream stays on the river, past its gauges and confluences" {
 }
 
 test "upstream carries on where a river changes its name" {
-  net = network_from("reach,river,flows_into,area_km2\na,A,,2\nb,B,a,1", "gauge,name,reach\n1,,b")
+  net = network_from("a,A,,2\nb,B,a,1", "1,,b,")
   expect trail_in(net, "a", :upstream) == "b 1"
 }
 

@@ -1,9 +1,6 @@
 import ./fixtures { network_from, sample_network, stop_of }
 import ./model { model_from }
 
-const reach_header = "reach,river,flows_into,area_km2\n"
-const gauge_header = "gauge,name,reach,area_km2\n"
-
 fn ids(net: Network) -> Text { net.stops.map(stop => stop.id).join(" ") }
 
 fn river_of(net: Network, id: Str) -> Text {
@@ -25,17 +22,14 @@ test "rivers that share a name are kept apart" {
 
 test "where two rivers of one name meet, the larger carries on" {
   net = network_from(
-    reach_header + "small,Mill,low,1\nlarge,MILL,low,2\nother,Alder,low,9\nlow,Mill,,20",
-    gauge_header + "s,,small,\nl,,large,",
+    "small,Mill,low,1\nlarge,MILL,low,2\nother,Alder,low,9\nlow,Mill,,20",
+    "s,,small,\nl,,large,",
   )
   expect river_of(net, "l") == "low" and river_of(net, "s") == "small"
 }
 
 test "gauges on one reach are ordered by area, and then as they're listed" {
-  net = network_from(
-    reach_header + "a,Alder,,10",
-    gauge_header + "end,,a,\nlow,,a,11\nold,,a,5\nnew,,a,5\ntop,,a,2",
-  )
+  net = network_from("a,Alder,,10", "end,,a,\nlow,,a,11\nold,,a,5\nnew,,a,5\ntop,,a,2")
   expect ids(net) == "top old new low end a"
 }
 
@@ -76,9 +70,6 @@ test "a river ends just where its name does, or where a larger one of its name j
 }
 
 test "a name's case doesn't break a river, but an accent or a lake does" {
-  net = network_from(
-    reach_header + "a,Rhône,b,1\nb,,c,2\nc,Rhône,d,3\nd,RHÔNE,e,4\ne,Rhone,,5",
-    gauge_header,
-  )
+  net = network_from("a,Rhône,b,1\nb,,c,2\nc,Rhône,d,3\nd,RHÔNE,e,4\ne,Rhone,,5", "")
   expect ids(net) == "a b d e"
 }

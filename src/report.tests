@@ -1,6 +1,5 @@
 import random
-import ./fixtures { march, network_from, stop_of, two_gauges }
-import ./flows
+import ./fixtures { flows_from, march, network_from, stop_of, two_gauges }
 import ./model { Place, model_from }
 
 fn rows_of(net: Network, readings: Flows, id: Str) -> List<Text> {
@@ -19,11 +18,8 @@ test "no reading is blank, and 0 is 0" {
 }
 
 test "flows are exact, and ids are quoted if they need it" {
-  net = network_from(
-    "reach,river,flows_into,area_km2\na,Alder,,100",
-    "gauge,name,reach,area_km2\n\"a,b\",,a,50\n\"c\"\"\",,a,60\nD,,a,",
-  )
-  readings = flows.parse("gauge,date,flow_m3s\n\"a,b\",2028-02-29,1e-6\nD,2028-02-29,12000", net)
+  net = network_from("a,Alder,,100", "\"a,b\",,a,50\n\"c\"\"\",,a,60\nD,,a,")
+  readings = flows_from(net, "\"a,b\",2028-02-29,1e-6\nD,2028-02-29,12000")
   expect rows_of(net, readings, "D")
     == ["2028-02-29,12000,0.000001,11999.999999,50.0,1,\"a,b for c\"\"\",6000000000.000,"]
 }
@@ -74,14 +70,10 @@ test "a total has a row for a date that the flows skip" {
 }
 
 test "a total's figures are exact, flows that cancel are 0, and ids are quoted if they need it" {
-  net = network_from(
-    "reach,river,flows_into,area_km2\na,Alder,,100\nb,Birch,,12000",
-    "gauge,name,reach,area_km2\n\"a,b\",,a,0.000001\n\"c\"\"\",,a,\nD,,b,",
-  )
-  readings = flows.parse(
-    "gauge,date,flow_m3s\n\"a,b\",2028-02-29,1e-6\nD,2028-02-29,12000\n"
-      + "\"c\"\"\",2028-03-01,-2.5\nD,2028-03-01,2.5",
+  net = network_from("a,Alder,,100\nb,Birch,,12000", "\"a,b\",,a,0.000001\n\"c\"\"\",,a,\nD,,b,")
+  readings = flows_from(
     net,
+    "\"a,b\",2028-02-29,1e-6\nD,2028-02-29,12000\n" + "\"c\"\"\",2028-03-01,-2.5\nD,2028-03-01,2.5",
   )
   expect total_rows(net, readings, ["c\"", "D"])
     == ["2028-02-29,12000.000001,12000.000001,1,\"a,b for c\"\"\"", "2028-03-01,0,12100,0,"]

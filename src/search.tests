@@ -22,10 +22,7 @@ test "a station is found by its id or any words of its name" {
 test "accents don't matter" { expect found(each("riviere", "RIVIÈRE b")) == "R1" }
 
 test "an exact id comes before a larger station's that begins with it" {
-  net = network_from(
-    "reach,river,flows_into,area_km2\na,A,,9",
-    "gauge,name,reach,area_km2\n12,,a,1\n123,,a,2",
-  )
+  net = network_from("a,A,,9", "12,,a,1\n123,,a,2")
   expect found_in(net, "12") == "12 123"
 }
 

@@ -1,5 +1,6 @@
 // Writes tables out in all the ways that README.md allows, and reads them back.
 import random
+import ./fixtures { refusal }
 
 const wanted: [Str] = ["gauge", "name", "area_km2"]
 
@@ -13,11 +14,6 @@ fn read_back(text: Str) -> Rows {
   })
 
   rows
-}
-
-fn refusal(text: Str) -> Text {
-  _ = read_back(text) catch e { return "{e.line}: {e.message}" }
-  "accepted"
 }
 
 fn one_of(edit rng: random.Rng, texts: [Str]) -> Text { texts[rng.below(texts.size)] }
@@ -71,9 +67,10 @@ test "each row is read with its own cells and line, whatever else is in the file
 }
 
 test "a file is refused if it isn't clear which cell to take" {
-  expect refusal("gauge,name,Name\n1,a,b") == "1: the header has 2 columns named name"
-  expect refusal("gauge,name,area_km2,area_km2") == "1: the header has 2 columns named area_km2"
-  expect refusal("gauge,name,flag\n1,a,\n" + each("2,b", "2,Ill, Upper,"))
+  expect refusal("gauge,name,Name\n1,a,b", read_back) == "1: the header has 2 columns named name"
+  expect refusal("gauge,name,area_km2,area_km2", read_back)
+    == "1: the header has 2 columns named area_km2"
+  expect refusal("gauge,name,flag\n1,a,\n" + each("2,b", "2,Ill, Upper,"), read_back)
     == "3: a row has a different number of cells than the header"
-  expect refusal(each("", " \n,,\n")) == "1: the header has no column named gauge"
+  expect refusal(each("", " \n,,\n"), read_back) == "1: the header has no column named gauge"
 }

@@ -1,5 +1,4 @@
-import ./fixtures { march, network_from, sample_flows, sample_network, stop_of }
-import ./flows
+import ./fixtures { flows_from, march, network_from, sample_flows, sample_network, stop_of }
 
 fn sample(id: Str, day: Int) -> (Stop, Balance) {
   net = sample_network()
@@ -48,10 +47,7 @@ test "the share missed is that day's, and the usual one is given with the gaps" 
 }
 
 test "areas that can't be right are pointed out, and no share is given" {
-  net = network_from(
-    "reach,river,flows_into,area_km2\na,A,b,9\nb,A,,2",
-    "gauge,name,reach\n1,,a\n2,,b",
-  )
-  totals = Balance.at(net, flows.parse("gauge,date,flow_m3s\n1,2026-03-01,1", net), march(1), 1)
+  net = network_from("a,A,b,9\nb,A,,2", "1,,a,\n2,,b,")
+  totals = Balance.at(net, flows_from(net, "1,2026-03-01,1"), march(1), 1)
   expect basin(net.stops[1], totals) == "2.0 km², but gauges above drain 9.0, so check the areas"
 }

@@ -1,5 +1,4 @@
-import ./fixtures { march, network_from, sample_flows, sample_network, stop_of }
-import ./flows
+import ./fixtures { flows_from, march, network_from, sample_flows, sample_network, stop_of }
 import ./summary
 
 const million = 1_000_000
@@ -29,18 +28,15 @@ test "with nothing counted there's no flow, and no area" {
 
 test "a dry gauge is counted, so nothing stands in for it" {
   net = sample_network()
-  readings = flows.parse("gauge,date,flow_m3s\n1020,2026-03-01,5\n1030,2026-03-01,0", net)
+  readings = flows_from(net, "1020,2026-03-01,5\n1030,2026-03-01,0")
   day = Total.at(net, readings, march(1), [stop_of(net, "1030")])
   expect day.flow == 0 and day.area == 70 * million and day.gap_count == 0
 }
 
 test "the largest flows and areas add up" {
   most = "9000000000000"
-  net = network_from(
-    "reach,river,flows_into,area_km2\na,A,,{most}\nb,B,,{most}",
-    "gauge,name,reach\n1,,a\n2,,b",
-  )
-  readings = flows.parse("gauge,date,flow_m3s\n1,2026-03-01,-{most}\n2,2026-03-01,-{most}", net)
+  net = network_from("a,A,,{most}\nb,B,,{most}", "1,,a,\n2,,b,")
+  readings = flows_from(net, "1,2026-03-01,-{most}\n2,2026-03-01,-{most}")
   day = Total.at(net, readings, march(1), named.find(net, ["1", "2"]).sorted())
   expect day.area == 18_000_000_000_000_000_000 and day.flow == -day.area
 }

@@ -1,5 +1,4 @@
-import ./fixtures { app_from, network_from, sample_app, sample_days, sample_network }
-import ./flows
+import ./fixtures { app_from, sample_app, sample_app_with, sample_flow_rows }
 import ./playing { down, has_words, left, page_down, page_up, render, right, screen_of, up }
 
 fn screen_after(groups: [Str], size: (Int, Int) = (80, 50)) -> Text {
@@ -56,9 +55,7 @@ test "a step of 30 days stops at the first day, and the next says how far the fl
     ("\{\{\{\{", "2025-12-31"),
     ("\{\{\{\{}", "2026-01-30"),
   )
-  net = sample_network()
-  readings = flows.parse(sample_days.utf8_lossy() + "1010,2025-12-31,2\n", net)
-  screen = screen_of(App.new(net, readings), [typed], (80, 24))
+  screen = screen_of(sample_app_with(sample_flow_rows() + "1010,2025-12-31,2\n"), [typed], (80, 24))
   expect screen.contains("{date} · Alder River basin")
   expect (bottom_line(screen) == "The flows run from 2025-12-31 to 2026-03-07.")
     == (typed == "\{\{\{\{")
@@ -100,15 +97,11 @@ test "a substitution is shown in full on a standard terminal" {
 
 // Three gauges down one river, of which the middle one has no reading. It opens at the lowest.
 fn substitution(stand_in: Str, silent: Str) -> App {
-  net = network_from(
-    "reach,river,flows_into,area_km2\na,Clackamas,,2500",
-    "gauge,name,reach,area_km2\n{stand_in},Oak Grove,a,140\n{silent},Oregon City,a,2400\nlow,,a,",
+  app_from(
+    "a,Clackamas,,2500",
+    "{stand_in},Oak Grove,a,140\n{silent},Oregon City,a,2400\nlow,,a,",
+    "{stand_in},2026-03-01,4",
   )
-  readings = flows.parse("gauge,date,flow_m3s\n{stand_in},2026-03-01,4", net) catch e {
-    panic("line {e.line}: {e.message}")
-  }
-
-  App.new(net, readings)
 }
 
 test "a stand-in names the gauge that it replaces in full" {
@@ -134,13 +127,13 @@ test "names that wrap don't crowd the stand-ins off a standard terminal" {
     ("North Fork of the Middle Fork Willamette River", "Middle Fork Willamette River")
   station = "MIDDLE FORK WILLAMETTE RIVER BELOW NORTH FORK, NEAR OAKRIDGE, OR"
   more = " (and more)".repeat(each(0, 6))
-  net = network_from(
-    "reach,river,flows_into,area_km2\n23751940,{river}{more},b,637\nb,{trunk}{more},,2400",
-    "gauge,name,reach\nUSGS-1,,23751940\nUSGS-2,,23751940\nUSGS-3,,23751940\n"
-      + "USGS-14148000,\"{station}{more}\",b",
+  state = app_from(
+    "23751940,{river}{more},b,637\nb,{trunk}{more},,2400",
+    "USGS-1,,23751940,\nUSGS-2,,23751940,\nUSGS-3,,23751940,\n"
+      + "USGS-14148000,\"{station}{more}\",b,",
+    "USGS-1,2026-03-01,4\nUSGS-3,2026-03-01,5",
   )
-  readings = flows.parse("gauge,date,flow_m3s\nUSGS-1,2026-03-01,4\nUSGS-3,2026-03-01,5", net)
-  screen = screen_of(App.new(net, readings), [page_up], (80, 24))
+  screen = screen_of(state, [page_up], (80, 24))
   expect has_words(screen, "stands in for USGS-2") and has_words(screen, "> │ ● USGS-3")
   expect has_words(screen, "(23751940,") and has_words(screen, "with no gaps they'd miss 0.0%")
 }
@@ -281,12 +274,9 @@ test "a count of any size is shown whole" {
 }
 
 test "the search shows all of a river's id, even in wide letters" {
-  net = network_from(
-    "reach,river,flows_into,area_km2\n荒川水系一,Arakawa,,2\n荒川水系二,Arakawa,,1",
-    "gauge,name,reach\n1,,荒川水系一",
-  )
-  readings = flows.parse("gauge,date,flow_m3s\n1,2026-03-01,4", net)
-  screen = screen_of(App.new(net, readings), ["arakawa"], (80, 24))
+  state =
+    app_from("荒川水系一,Arakawa,,2\n荒川水系二,Arakawa,,1", "1,,荒川水系一,", "1,2026-03-01,4")
+  screen = screen_of(state, ["arakawa"], (80, 24))
   expect has_words(screen, "~ 荒川水系一 Arakawa") and has_words(screen, "~ 荒川水系二 Arakawa")
 }
 
