@@ -5,7 +5,7 @@ import ./playing { screen_of, up }
 
 // Returns the lines between the legend and the rows, on a standard screen and without its border.
 fn chart_after(take start: App, keys: Str) -> List<Text> {
-  lines = screen_of(start, [keys], (80, 24)).lines()
+  lines = screen_of(start, [keys]).lines()
   top = lines.find_where(line => line.contains(legend)) else panic("there's no legend")
   end = lines.find_where(line => line.contains("flow m³/s")) else panic("there are no rows")
   lines[top + 1..end].map(line => "{line.trim_prefix("│ ").trim_suffix("│").trim_end()}")

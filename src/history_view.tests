@@ -2,14 +2,13 @@ import time { Date }
 import extra/tui
 import ./fixtures { app_from, sample_app, sample_app_with, sample_flow_rows, two_gauges }
 import ./model { model_from }
-import ./playing { down, has_words, left, page_down, page_up, render, right, screen_of, up }
+import ./playing {
+  down, escape, has_words, left, page_down, page_up, quit, render, right, screen_after, screen_of,
+  standard, up,
+}
 
 const home = "\x1b[H"
 const end = "\x1b[F"
-const escape = "\x1b"
-const standard = (80, 24)
-
-fn screen_after(groups: [Str]) -> Text { screen_of(sample_app(), groups, standard) }
 
 test "= shows a row for each day, with the current one chosen" {
   screen = screen_after(["1040\r="])
@@ -47,7 +46,7 @@ test "the summary has the usual ratio, the odd days, and the means over the days
   expect has_words(screen_after(["1030\r="]), "Usual ratio 1.025; 0 odd days of 5 judged.")
 
   (net, readings) = two_gauges()
-  lower = screen_of(App.new(net, readings), ["="], standard)
+  lower = screen_of(App.new(net, readings), ["="])
   expect has_words(lower, "Usual ratio 1.500; 3 odd days of 9 judged.")
   expect has_words(lower, "Means over 10 days: 5.600 read, 1.800 from above, 3.800 unmeasured.")
 }
@@ -61,7 +60,7 @@ fn history_with(upper: Str, lower: Str) -> Text {
     }
   }
 
-  screen_of(app_from("a,Alder,,100", "U,,a,50\nD,,a,", rows), ["="], standard)
+  screen_of(app_from("a,Alder,,100", "U,,a,50\nD,,a,", rows), ["="])
 }
 
 // Returns the history's words, however they're spaced and wrapped.
@@ -75,7 +74,7 @@ test "the summary says why no day is judged" {
   )
 
   rows = sample_flow_rows().replace("1030,2026-03-01,1.36", "1030,2026-03-01,")
-  four = screen_of(sample_app_with(rows), ["1030\r="], standard)
+  four = screen_of(sample_app_with(rows), ["1030\r="])
   expect has_words(four, "no day is judged, since fewer than 5 have a ratio.")
   expect four.lines().count(line => line.contains("2026-03-0") and has_words(line, "not judged │"))
     == 7
@@ -108,7 +107,7 @@ fn many_gaps(count: Int, stem: Str) -> Text {
     flow_rows.add("{stem}s{at},2026-03-01,1\n")
   }
 
-  screen_of(app_from(reach_rows, gauge_rows, flow_rows), ["="], standard)
+  screen_of(app_from(reach_rows, gauge_rows, flow_rows), ["="])
 }
 
 // Returns the words that follow "Gaps" and "Stand-ins".
@@ -208,7 +207,7 @@ test "no other key does anything, in the history or behind it" {
 
 test "Ctrl-Q quits from the history" {
   var state = sample_app(), session = ui.Session.new(standard)
-  session.send_keys("=\x11")
+  session.send_keys("=" + quit)
   _ = render(edit session, edit state)
   expect session.has_quit()
 }
@@ -238,8 +237,8 @@ test "the keys move by a day, by 30 days, to the ends and between odd days" {
     ("<<", "01-10"),
     ("<<>", "02-29"),
   )
-  expect has_words(screen_of(hundred_days(), ["=", typed], standard), "> 2028-{date}")
-  expect has_words(screen_of(hundred_days(), ["=", typed, "\r"], standard), "2028-{date} · Alder")
+  expect has_words(screen_of(hundred_days(), ["=", typed]), "> 2028-{date}")
+  expect has_words(screen_of(hundred_days(), ["=", typed, "\r"]), "2028-{date} · Alder")
 }
 
 test "a step past either end says how far the flows run" {
@@ -266,13 +265,13 @@ test "every figure in a row is shown whole, whatever its size" {
   )
 
   (flow, twice) = (number.with_commas(), (2 * number).with_commas())
-  first = words_in(screen_of(state, ["=" + up], standard))
+  first = words_in(screen_of(state, ["=" + up]))
   expect first.contains("> 2026-03-01 -{flow}.000 {flow}.000 -{twice}.000 50.0% -0.500 not judged")
-  second = words_in(screen_of(state, ["="], standard))
+  second = words_in(screen_of(state, ["="]))
   expect second.contains("> 2026-03-02 {flow}.000 0.000001 {flow}.000 50.0% {number / 2}")
 }
 
 test "the history can be drawn and closed on a screen of any size" (columns: u8, rows: u8) {
   size = (Int(columns), Int(rows))
-  expect screen_of(sample_app(), ["=", up, escape], size) == screen_of(sample_app(), [], size)
+  expect screen_after(["=", up, escape], size) == screen_after([], size)
 }

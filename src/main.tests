@@ -8,9 +8,7 @@ import ./fixtures {
   flow_header, gauge_header, reach_header, sample_days, sample_gauges, sample_reaches,
 }
 import ./model { model_from }
-import ./playing { has_words, screen_of }
-
-const quit = "\x11"
+import ./playing { escape, has_words, left, page_up, quit, screen_of, up }
 
 fn disk_with_files() -> FakeDisk {
   var disk = FakeDisk.new()
@@ -84,10 +82,8 @@ fn edit_file(name: Str, before: Str, after: Str) {
 
 fn name_mark(mark: Str) { Env.arguments.extend(["--missing", mark]) }
 
-// Loads the files as main does, and returns a standard screen after each group of keys is typed.
-fn screen_after(groups: [Str]) -> Text {
-  screen_of(load(cli.read<Options>("upstream")), groups, (80, 24))
-}
+// Loads the files as main does.
+fn loaded() -> App { load(cli.read<Options>("upstream")) }
 
 // Fills in line 28 of the sample's flows.
 fn use_sample_with_flow(cell: Str) {
@@ -122,7 +118,7 @@ test "once a mark is named, the gauges above stand in" {
   use_sample_with_flow(cell)
   name_mark(mark)
   expect has_words(
-    screen_after(["1040\r["]),
+    screen_of(loaded(), ["1040\r["]),
     "8.320 m³/s = 4.520 from gauges above + 3.800 unmeasured",
   )
 }
@@ -133,7 +129,7 @@ test "any other negative flow is counted" {
     ("-999.5", "-996.260 from gauges above + 1,004.580"),
   )
   use_sample_with_flow(cell)
-  expect has_words(screen_after(["1040\r["]), "8.320 m³/s = {figures} unmeasured")
+  expect has_words(screen_of(loaded(), ["1040\r["]), "8.320 m³/s = {figures} unmeasured")
 }
 
 // Returns the rows in the notice of doubts, with single spaces between words, or none if it isn't
@@ -208,20 +204,21 @@ fn set_1060_area(area: Str) {
 test "a notice names a reach that's smaller than one that flows into it" {
   use_sample()
   set_c2_area("20")
-  expect notice_on(screen_after([])) == small_reach_words(1, "C2, 20.0", "C1, 60.0") + closing_words
+  expect notice_on(screen_of(loaded(), []))
+    == small_reach_words(1, "C2, 20.0", "C1, 60.0") + closing_words
 }
 
 test "a notice names gauges whose order is left to the file" {
   use_sample()
   if each(true, false) { edit_file("gauges.csv", "area_km2", "area") } else { set_1060_area("600") }
-  expect notice_on(screen_after([])) == tie_words(1, "A4", "1060", "1050") + closing_words
+  expect notice_on(screen_of(loaded(), [])) == tie_words(1, "A4", "1060", "1050") + closing_words
 }
 
 test "one notice gives both doubts" {
   use_sample()
   set_c2_area("20")
   edit_file("gauges.csv", "area_km2", "area")
-  expect notice_on(screen_after([]))
+  expect notice_on(screen_of(loaded(), []))
     == small_reach_words(1, "C2, 20.0", "C1, 60.0")
       + tie_words(1, "A4", "1060", "1050")
       + closing_words
@@ -231,7 +228,7 @@ test "there's no notice without a doubt, even if a reach is smaller than its inf
   use_sample()
   set_c2_area(each("95", "60", "70"))
   set_1060_area(each("", "620"))
-  screen = screen_after([])
+  screen = screen_of(loaded(), [])
   expect notice_on(screen) is none and has_words(screen, "> ● 1060")
 }
 
@@ -239,20 +236,21 @@ test "a notice names a gauge that drains less than its nearest gauges" {
   use_sample()
   (area, own, above) = each(("150", "150.0", "180.0"), ("179.99", "179.99", "180"))
   set_1040_area(area)
-  expect notice_on(screen_after([])) == small_gauge_words(1, "1040, {own}", above) + closing_words
+  expect notice_on(screen_of(loaded(), []))
+    == small_gauge_words(1, "1040, {own}", above) + closing_words
 }
 
 test "equal areas are no doubt, and nor is a mouth that drains less than its gauges" {
   use_sample()
   set_1040_area("180")
   edit_file("gauges.csv", "Ferny Ford,F1,", "Ferny Ford,F1,19")
-  expect notice_on(screen_after([])) is none
+  expect notice_on(screen_of(loaded(), [])) is none
 }
 
 test "a notice names a mark that matches nothing, and doesn't blame the areas" {
   use_sample()
   name_mark("Ice")
-  screen = screen_after([])
+  screen = screen_of(loaded(), [])
   expect notice_on(screen) == mark_words(1, "Ice") + closing_words
   expect screen.contains("Check the marks")
 }
@@ -261,7 +259,7 @@ test "a notice about both areas and marks says so, and has a blank line after ea
   use_sample()
   set_1040_area("150")
   name_mark("Ice")
-  screen = screen_after([])
+  screen = screen_of(loaded(), [])
   expect screen.contains(" Check the areas and the marks ─")
   expect paragraphs_on(screen) == [
     small_gauge_words(1, "1040, 150.0", "180.0").trim(),
@@ -276,16 +274,16 @@ test "one notice gives all four doubts, and closes on the screen that the files 
   set_1060_area("600")
   set_1040_area("150")
   name_mark("Ice")
-  expect notice_on(screen_after([]))
+  expect notice_on(screen_of(loaded(), []))
     == small_reach_words(1, "C2, 20.0", "C1, 60.0")
       + tie_words(1, "A4", "1060", "1050")
       + small_gauge_words(1, "1040, 150.0", "180.0")
       + mark_words(1, "Ice")
       + closing_words
 
-  var undoubted = load(cli.read<Options>("upstream"))
+  var undoubted = loaded()
   undoubted.doubts = none
-  expect screen_after(["\r"]) == screen_of(undoubted, [], (80, 24))
+  expect screen_of(loaded(), ["\r"]) == screen_of(undoubted, [])
 }
 
 test "a mouth's areas are given in full if they'd look the same" {
@@ -295,8 +293,8 @@ test "a mouth's areas are given in full if they'd look the same" {
     ("18.06", "18.0 km², but gauges above drain 18.1"),
   )
   edit_file("gauges.csv", "Ferny Ford,F1,", "Ferny Ford,F1,{area}")
-  expect notice_on(screen_after([])) is none
-  expect has_words(screen_after(["1025\r\x1b[D"]), "Basin {words}, so check the areas")
+  expect notice_on(screen_of(loaded(), [])) is none
+  expect has_words(screen_of(loaded(), ["1025\r" + left]), "Basin {words}, so check the areas")
 }
 
 // The flows have one reading, which is `gauge`'s.
@@ -317,7 +315,7 @@ test "wherever an area is called too small, it looks smaller" (base: u32, excess
   (low, high) = (Int(base), Int(base) + 1 + Int(excess))
   use_rows("a,Alder,b,{high}e-6\nb,Alder,,{low}e-6", "up,,a,\ndown,,b,", "up")
 
-  (notice, screen) = (screen_after([]), screen_after(["\r", "down\r"]))
+  (notice, screen) = (screen_of(loaded(), []), screen_of(loaded(), ["\r", "down\r"]))
   places: [(Str, Str, Str)] = [
     (notice, "First b,", "Inflow a,"),
     (notice, "First down,", "Above"),
@@ -355,7 +353,7 @@ test "the notice gives just the doubts that the files have" (seed: u64) {
   }
 
   expected: Text? = if words.is_empty() { none } else { words + closing_words }
-  expect notice_on(screen_after([])) == expected
+  expect notice_on(screen_of(loaded(), [])) == expected
 }
 
 test "with no doubt, the gauges counted above a gauge never drain more than it does" (seed: u64) {
@@ -364,7 +362,7 @@ test "with no doubt, the gauges counted above a gauge never drain more than it d
   if model.gauges.is_empty() { return }
   (reach_rows, gauge_rows) = model.rows()
   use_rows(reach_rows, gauge_rows, "g0")
-  if load(cli.read<Options>("upstream")).doubts is not none { return }
+  if loaded().doubts is not none { return }
   for gauge in model.gauge_places() {
     for day in 0..8 { expect model.counted_area(gauge, day) <= model.area(gauge) }
   }
@@ -372,21 +370,20 @@ test "with no doubt, the gauges counted above a gauge never drain more than it d
 
 test "Enter or Esc closes the notice, and leaves the screen that opens without one" {
   use_sample()
-  next = each("", "\x1b[A", "\t\r", "[")
-  usual = screen_after([next])
+  next = each("", up, "\t\r", "[")
+  usual = screen_of(loaded(), [next])
   set_c2_area("20")
-  expect screen_after([each("\r", "\x1b"), next]) == usual
+  expect screen_of(loaded(), [each("\r", escape), next]) == usual
 }
 
 test "no other key closes the notice, or does anything behind it" {
   use_sample()
-  usual = screen_after([])
+  usual = screen_of(loaded(), [])
   set_c2_area("20")
   click = "\x1b[<0;10;22M\x1b[<0;10;22m"
-  keys =
-    each("m", "/", "?", "=", "[", "*", " ", "\t", "\x1b[A", "\x1b[5~", "\x1b[200~a\x1b[201~", click)
-  expect screen_after([keys]) == screen_after([])
-  expect screen_after([keys, "\r"]) == usual
+  keys = each("m", "/", "?", "=", "[", "*", " ", "\t", up, page_up, "\x1b[200~a\x1b[201~", click)
+  expect screen_of(loaded(), [keys]) == screen_of(loaded(), [])
+  expect screen_of(loaded(), [keys, "\r"]) == usual
 }
 
 test "Ctrl-Q quits from the notice" {
@@ -408,7 +405,7 @@ test "the notice can be read whole, with ids of 40 columns and the longest areas
     one,
   )
 
-  screen = screen_after([])
+  screen = screen_of(loaded(), [])
   expect [low, high, side, one, two].all(id => screen.contains(id))
   expect notice_on(screen)
     == small_reach_words(1, "{low}, 9,000,000,000,000.000001", "{high}, 9,000,000,000,000.000002")
@@ -428,7 +425,7 @@ test "three doubts can be read whole, with a blank line after each" {
     one,
   )
 
-  screen = screen_after([])
+  screen = screen_of(loaded(), [])
   (area_shown, larger_shown) = ("9,000,000,000,000.000001", "9,000,000,000,000.000002")
   expect screen.contains(" Check the areas ─")
   expect paragraphs_on(screen) == [
@@ -452,7 +449,7 @@ test "all four doubts can be read whole, with ids and marks of 40 columns and th
   )
   name_mark(mark)
 
-  screen = screen_after([])
+  screen = screen_of(loaded(), [])
   (area_shown, larger_shown) = ("9,000,000,000,000.000001", "9,000,000,000,000.000002")
   expect [low, high, side, one, two, small, mark].all(id => screen.contains(id))
   expect notice_on(screen)
@@ -467,9 +464,9 @@ test "the notice can be drawn and closed on a screen of any size" (columns: u8, 
   run_as_written()
   use_sample()
   size = (Int(columns), Int(rows))
-  usual = screen_of(load(cli.read<Options>("upstream")), [], size)
+  usual = screen_of(loaded(), [], size)
   set_c2_area("20")
-  expect screen_of(load(cli.read<Options>("upstream")), ["\r"], size) == usual
+  expect screen_of(loaded(), ["\r"], size) == usual
 }
 
 const history_of_1040 = """
@@ -736,6 +733,6 @@ test "just the marks that match no cell are in doubt" (cells: List<u8>, marks: L
   })
 
   words = unmatched.first().map(first => mark_words(unmatched.size, first))
-  expect notice_on(screen_after([])) == words.map(all => all + closing_words)
+  expect notice_on(screen_of(loaded(), [])) == words.map(all => all + closing_words)
   expect history_of("1").0 == 0 and logged_words() == (words else " ")
 }

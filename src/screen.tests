@@ -3,7 +3,7 @@ import extra/term_ui as ui
 import ./app { App }
 import ./diagram
 import ./model { Model, Place, day_count, model_from }
-import ./view
+import ./playing { render }
 
 // The screen is tall enough that nothing scrolls, and wide enough that nothing wraps.
 const size = (110, 100)
@@ -13,9 +13,8 @@ data Scene { model: read Model, place: Place, day: Size }
 
 // Returns the lines inside the diagram's panel and the details', with single spaces between words.
 fn panels(edit session: ui.Session, edit state: App) -> (List<Text>, List<Text>) {
-  frame = session.render((edit provider) => with ui.View = edit provider { view.show(edit state) })
   var found = List<List<Text>>()
-  for line in frame.text().lines() {
+  for line in render(edit session, edit state).lines() {
     if line.starts_with("╭") { found.push([]) }
     inside = line.strip_prefix("│") else continue
     words = inside.trim_suffix("│").words().list()

@@ -1,14 +1,15 @@
 import ./fixtures { app_from, sample_app, sample_app_with, sample_flow_rows }
-import ./playing { down, has_words, left, page_down, page_up, render, right, screen_of, up }
-
-fn screen_after(groups: [Str], size: (Int, Int) = (80, 50)) -> Text {
-  screen_of(sample_app(), groups, size)
+import ./playing {
+  down, escape, has_words, left, page_down, page_up, quit, render, right, screen_after, screen_of,
+  standard, up,
 }
+
+const tall = (80, 50)  // The whole of the sample's diagram fits.
 
 fn bottom_line(screen: Str) -> Text { (screen.lines().last() else "").trim() }
 
 test "it opens on the last day at the largest gauge, with the diagram around it" {
-  screen = screen_after([])
+  screen = screen_after([], tall)
   expect has_words(screen, "2026-03-07 · Alder River basin")
   expect has_words(screen, "> ● 1060 Alder at Kingsmill 14.470 0.350")
   expect has_words(screen, "● 1050 Alder at Longmead 14.120 4.730† counted")
@@ -17,15 +18,15 @@ test "it opens on the last day at the largest gauge, with the diagram around it"
 }
 
 test "the keys move along a river, into a tributary and out again" {
-  expect has_words(screen_after([up, up]), "> ├─╯ Birch River")
-  expect has_words(screen_after([up, up, right]), "> │ ● 2030")
-  expect has_words(screen_after([up + right + up + left + down]), "> ● 1050")
-  expect has_words(screen_after([page_up, page_up, page_up, page_down]), "> ● 1040")
+  expect has_words(screen_after([up, up], tall), "> ├─╯ Birch River")
+  expect has_words(screen_after([up, up, right], tall), "> │ ● 2030")
+  expect has_words(screen_after([up + right + up + left + down], tall), "> ● 1050")
+  expect has_words(screen_after([page_up, page_up, page_up, page_down], tall), "> ● 1040")
 }
 
 test "a key that can't go on says why, until the next one" {
-  expect screen_after([page_down]).contains("There's no gauge downstream.")
-  expect not screen_after([page_down, up]).contains("There's no gauge")
+  expect screen_after([page_down], tall).contains("There's no gauge downstream.")
+  expect not screen_after([page_down, up], tall).contains("There's no gauge")
 }
 
 test "each way that leads nowhere has its own reason, and leaves the cursor where it is" {
@@ -36,14 +37,14 @@ test "each way that leads nowhere has its own reason, and leaves the cursor wher
     ("A5", "> ▼ Alder River (outlet)", down, "This is the outlet."),
     ("A5", "> ▼ Alder River (outlet)", left, "This is the outlet."),
   )
-  screen = screen_after(["{id}\r", key], (80, 24))
+  screen = screen_after(["{id}\r", key])
   expect bottom_line(screen) == reason and has_words(screen, row)
 }
 
 test "the day can be changed, within those that the flows cover" {
-  expect screen_after(["[[]"]).contains("2026-03-06 ·")
-  expect has_words(screen_after(["\{"]), "Alder at Kingsmill 12.040 0.390")
-  expect screen_after(["\{}]"]).contains("The flows run from 2026-03-01 to 2026-03-07.")
+  expect screen_after(["[[]"], tall).contains("2026-03-06 ·")
+  expect has_words(screen_after(["\{"], tall), "Alder at Kingsmill 12.040 0.390")
+  expect screen_after(["\{}]"], tall).contains("The flows run from 2026-03-01 to 2026-03-07.")
 }
 
 test "a step of 30 days stops at the first day, and the next says how far the flows run" {
@@ -55,27 +56,27 @@ test "a step of 30 days stops at the first day, and the next says how far the fl
     ("\{\{\{\{", "2025-12-31"),
     ("\{\{\{\{}", "2026-01-30"),
   )
-  screen = screen_of(sample_app_with(sample_flow_rows() + "1010,2025-12-31,2\n"), [typed], (80, 24))
+  screen = screen_of(sample_app_with(sample_flow_rows() + "1010,2025-12-31,2\n"), [typed])
   expect screen.contains("{date} · Alder River basin")
   expect (bottom_line(screen) == "The flows run from 2025-12-31 to 2026-03-07.")
     == (typed == "\{\{\{\{")
 }
 
 test "the diagram marks the gauges that are counted, and those that stand in" {
-  screen = screen_after([up])
+  screen = screen_after([up], tall)
   expect has_words(screen, "Alder at Crossing 7.160 2.780 counted")
   expect has_words(screen, "Birch at Stonebridge 2.230 2.230 stands in")
   expect not has_words(screen, "Alder at Highfell 2.750 2.750 counted")
 }
 
 test "* hides the ungauged rivers, and shows them again" {
-  expect not screen_after(["*"]).contains("Dry Gulch")
-    and screen_after(["**"]).contains("Dry Gulch")
+  expect not screen_after(["*"], tall).contains("Dry Gulch")
+    and screen_after(["**"], tall).contains("Dry Gulch")
 }
 
 test "the diagram says how many rows are out of view, and whether ungauged rivers are hidden" {
-  expect has_words(screen_after([], (80, 24)), "│ 10 rows above, 0 below")
-  hidden = screen_after(["*"], (80, 24))
+  expect has_words(screen_after([]), "│ 10 rows above, 0 below")
+  hidden = screen_after(["*"])
   expect hidden.contains(" 2026-03-07 · Alder River basin · ungauged rivers hidden ─")
   expect has_words(hidden, "│ 6 rows above, 0 below")
 }
@@ -87,7 +88,7 @@ test "the panels are side by side from 150 columns on" {
 }
 
 test "a substitution is shown in full on a standard terminal" {
-  screen = screen_after([up], (80, 24))
+  screen = screen_after([up])
   expect has_words(screen, "Flow 14.120 m³/s = 9.390 from gauges above + 4.730 unmeasured")
   expect has_words(screen, "Basin 600.0 km²; gauges above miss 35.0% of it, or 210.0 km²")
   expect has_words(screen, "2030 Birch at Eastwick no reading 240.0 replaced by 1")
@@ -111,7 +112,7 @@ test "a stand-in names the gauge that it replaces in full" {
 }
 
 test "ids of up to 40 columns are never cut in the list, at any size of screen" {
-  size = each((80, 24), (149, 24), (150, 24), (240, 60))
+  size = each(standard, (149, 24), (150, 24), (240, 60))
   letter = each("x", "川")
   for count in 0..=39 / tui.display_width(letter) {
     (stand_in, silent) = (letter.repeat(count) + "1", letter.repeat(count) + "2")
@@ -133,7 +134,7 @@ test "names that wrap don't crowd the stand-ins off a standard terminal" {
       + "USGS-14148000,\"{station}{more}\",b,",
     "USGS-1,2026-03-01,4\nUSGS-3,2026-03-01,5",
   )
-  screen = screen_of(state, [page_up], (80, 24))
+  screen = screen_of(state, [page_up])
   expect has_words(screen, "stands in for USGS-2") and has_words(screen, "> │ ● USGS-3")
   expect has_words(screen, "(23751940,") and has_words(screen, "with no gaps they'd miss 0.0%")
 }
@@ -149,12 +150,12 @@ fn screen_above_a_gauge(stand_in: Str, silent: Str, size: (Int, Int)) -> Text {
 }
 
 test "a remark on the next row is in view at a gauge that feeds another" {
-  screen = screen_above_a_gauge("USGS-394220106431500", "USGS-394220106431501", (80, 24))
+  screen = screen_above_a_gauge("USGS-394220106431500", "USGS-394220106431501", standard)
   expect has_words(screen, "stands in for USGS-394220106431501")
 }
 
 test "three gauges are in view with their remarks, whatever else takes up rows" {
-  size = each((80, 24), (149, 24), (150, 24))
+  size = each(standard, (149, 24), (150, 24))
   (id, river) = ("x".repeat(each(0, 13, 14, 39)), "Clackamas" + " and more".repeat(each(0, 8)))
   state = app_from(
     "a,{river},,90\nb,Side,a,10",
@@ -179,7 +180,7 @@ fn listed_rows(screen: Str) -> List<Text> {
 
 // Returns the list's ids from top to bottom, scrolling to each.
 fn listed_ids(take start: App, keys: Str) -> Text {
-  var state = start, session = ui.Session.new((80, 24)), ids = List<Text>()
+  var state = start, session = ui.Session.new(standard), ids = List<Text>()
   session.send_keys(keys + "\t")
   for _ in 0..10 {
     for row in listed_rows(render(edit session, edit state)) {
@@ -204,7 +205,7 @@ fn five_creeks() -> App {
 }
 
 test "a substitution is in view, however many gauges have readings" {
-  screen = screen_of(five_creeks(), [], (80, 24))
+  screen = screen_of(five_creeks(), [])
   expect listed_rows(screen).first_items(3).join("; ")
     == "E e no reading 60.0 replaced by 1; ↳ E0 e0 2.500 25.0 stands in for E; D d 5.000 50.0"
   expect has_words(screen, "20.000 m³/s = 14.500 from gauges above + 5.500 unmeasured")
@@ -212,8 +213,7 @@ test "a substitution is in view, however many gauges have readings" {
 }
 
 test "a gauge with no reading and no stand-in comes before a larger one with a reading" {
-  expect listed_rows(screen_of(five_creeks(), ["["], (80, 24)))[0]
-    == "D d no reading 50.0 no stand-in"
+  expect listed_rows(screen_of(five_creeks(), ["["]))[0] == "D d no reading 50.0 no stand-in"
   expect listed_ids(five_creeks(), "[") == "D E B C A"
 }
 
@@ -224,8 +224,8 @@ test "the list has the gaps first, with the gauges above them, and then the larg
 }
 
 test "Enter goes to the gauge that's shown in the chosen row" {
-  expect has_words(screen_after([up + "[[["], (80, 24)), "no reading 300.0 replaced by 2")
-  expect has_words(screen_after([up + "[[[", "\t", "\r"], (80, 24)), "> ● 1040")
+  expect has_words(screen_after([up + "[[["]), "no reading 300.0 replaced by 2")
+  expect has_words(screen_after([up + "[[[", "\t", "\r"]), "> ● 1040")
 }
 
 // A gauge below a folded tributary, which has `count` creeks with a reading each.
@@ -242,16 +242,16 @@ fn many_counted(count: Int) -> App {
 }
 
 test "a folded tributary's count isn't cut short" {
-  expect has_words(screen_of(many_counted(120), [], (80, 24)), "Side (120 gauges) 120 counted")
+  expect has_words(screen_of(many_counted(120), []), "Side (120 gauges) 120 counted")
 }
 
 test "a flow of -888888, which may be a mark for a gap, isn't cut short in the list" {
   state = app_from("a,Alder,,100", "1,Up,a,40\n2,Low,a,", "1,2026-03-01,-888888")
-  expect has_words(screen_of(state, [], (80, 24)), "│ 1 Up -888,888.000 40.0")
+  expect has_words(screen_of(state, []), "│ 1 Up -888,888.000 40.0")
 }
 
 test "every figure is shown whole, whatever its size, and it's the name that gives way" {
-  (size, sign, zeros) = (each((80, 24), (150, 24)), each("", "-"), each(0..=12))
+  (size, sign, zeros) = (each(standard, (150, 24)), each("", "-"), each(0..=12))
   number = 9 * 10.pow(zeros)
   name = "Alder below the old mill ".repeat(4)
   state = app_from(
@@ -270,20 +270,20 @@ test "every figure is shown whole, whatever its size, and it's the name that giv
 
 test "a count of any size is shown whole" {
   count = each(99, 100, 1_000, 10_000)
-  expect has_words(screen_of(many_counted(count), [], (80, 24)), " {count} counted")
+  expect has_words(screen_of(many_counted(count), []), " {count} counted")
 }
 
 test "the search shows all of a river's id, even in wide letters" {
   state =
     app_from("荒川水系一,Arakawa,,2\n荒川水系二,Arakawa,,1", "1,,荒川水系一,", "1,2026-03-01,4")
-  screen = screen_of(state, ["arakawa"], (80, 24))
+  screen = screen_of(state, ["arakawa"])
   expect has_words(screen, "~ 荒川水系一 Arakawa") and has_words(screen, "~ 荒川水系二 Arakawa")
 }
 
 test "one long id doesn't take the names out of every search" {
   address = "http://hydrology.example/id/stations/052d0819-2a32-47df-9b99-c243c9c8235b"
   state = app_from("a,Alder,,9\nm,Mill Creek,a,3", "{address},Weir,a,", "{address},2026-03-01,1")
-  expect has_words(screen_of(state, ["mill"], (80, 24)), "~ m Mill Creek joins Alder 3.0")
+  expect has_words(screen_of(state, ["mill"]), "~ m Mill Creek joins Alder 3.0")
 }
 
 test "stations whose names begin alike can be told apart in the search" {
@@ -293,8 +293,8 @@ test "stations whose names begin alike can be told apart in the search" {
     "1,{river} NEAR OAKRIDGE,a,600\n2,{river} NEAR DEXTER,a,2500\n3,Springfield,a,",
     "1,2026-03-01,1",
   )
-  expect has_words(screen_of(state, ["near"], (80, 24)), "{river} NEAR DEXTER")
-  expect has_words(screen_of(state, ["near", down], (80, 24)), "{river} NEAR OAKRIDGE")
+  expect has_words(screen_of(state, ["near"]), "{river} NEAR DEXTER")
+  expect has_words(screen_of(state, ["near", down]), "{river} NEAR OAKRIDGE")
 }
 
 // Returns what's inside the search's dialog, with no spaces, so that it's the same however it
@@ -304,7 +304,7 @@ fn dialog_letters(screen: Str) -> Text {
 }
 
 test "the search's choice can be read in full, however long the ids and names" {
-  size = each((80, 24), (150, 24))
+  size = each(standard, (150, 24))
   (id, more) = ("x".repeat(each(1, 20, 39, 80)), " and more".repeat(each(0, 3, 6)))
   state = app_from(
     "{id}0,Alder{more},,9\n{id}1,Mill{more},{id}0,3",
@@ -327,7 +327,7 @@ test "the search's choice can be read in full, however long the ids and names" {
 }
 
 test "a gauge in the list can be visited, and then the arrows follow the river again" {
-  size = each((80, 50), (160, 40))
+  size = each(tall, (160, 40))
   expect has_words(screen_after([up, "\t", down, down, "\r"], size), "> │ ● 2010")
   expect has_words(
     screen_after([up + "\t" + down + down + "\r" + down], size),
@@ -336,65 +336,63 @@ test "a gauge in the list can be visited, and then the arrows follow the river a
 }
 
 test "Tab gives the arrows to the list, Esc gives them back, and the bottom line says so" {
-  expect bottom_line(screen_after(["1040\r", "\t"], (80, 24)))
-    .contains("↑↓ choose  Enter go  Tab back")
-  expect has_words(screen_after(["1040\r", "\t", down], (80, 24)), "> ● 1040")
-  expect bottom_line(screen_after(["1040\r", "\t", down, "\x1b"], (80, 24))).contains("↑↓ along")
-  expect has_words(
-    screen_after(["1040\r", "\t", down, "\x1b", down], (80, 24)),
-    "> ├─╯ Birch River",
-  )
+  expect bottom_line(screen_after(["1040\r", "\t"])).contains("↑↓ choose  Enter go  Tab back")
+  expect has_words(screen_after(["1040\r", "\t", down]), "> ● 1040")
+  expect bottom_line(screen_after(["1040\r", "\t", down, escape])).contains("↑↓ along")
+  expect has_words(screen_after(["1040\r", "\t", down, escape, down]), "> ├─╯ Birch River")
 }
 
 test "the list keeps up when the day changes its length" {
-  expect has_words(screen_after([up + "\t" + down + down + down + "[\r"]), "> │ ● 2030")
+  expect has_words(screen_after([up + "\t" + down + down + down + "[\r"], tall), "> │ ● 2030")
 }
 
 test "typing lists each river of a name with what it joins, and Enter goes to one" {
-  screen = screen_after(["mill creek"], (80, 24))
+  screen = screen_after(["mill creek"])
   expect has_words(screen, "M2 Mill Creek joins Alder River 75.0")
   expect has_words(screen, "K1 Mill Creek joins Birch River 40.0")
   expect has_words(screen, "S1 Mill Creek joins Cormorant River 15.0")
 
-  chosen = screen_after(["mill creek" + down + down + "\r"])
+  chosen = screen_after(["mill creek" + down + down + "\r"], tall)
   expect chosen.contains("Cormorant River basin") and has_words(chosen, "> ├─╴ Mill Creek")
 }
 
 test "after a search the arrows follow the river, wherever it began" {
-  expect has_words(screen_after([each("", "\t"), "1040\r", down]), "> ├─╯ Birch River")
+  expect has_words(screen_after([each("", "\t"), "1040\r", down], tall), "> ├─╯ Birch River")
 }
 
 test "a pasted name is searched for" {
-  expect has_words(screen_after(["\x1b[200~Old Dam\r\x1b[201~", "\r"]), "> │ ● 1020")
+  expect has_words(screen_after(["\x1b[200~Old Dam\r\x1b[201~", "\r"], tall), "> │ ● 1020")
 }
 
 test "a search that finds nothing stays open until Esc, and changes nothing" {
-  expect screen_after(["zebra[*\r"]).contains("No river or station matches.")
-  expect screen_after(["zebra[*\r", "\x1b"]) == screen_after([])
+  expect screen_after(["zebra[*\r"], tall).contains("No river or station matches.")
+  expect screen_after(["zebra[*\r", escape], tall) == screen_after([], tall)
 }
 
 test "typing a date goes to that day, if the flows cover it" {
-  expect screen_after(["2026-03-04\r"]).contains("2026-03-04 · Alder River basin")
-  expect screen_after(["2027-03-04\r"]).contains("The flows run from 2026-03-01 to 2026-03-07.")
+  expect screen_after(["2026-03-04\r"], tall).contains("2026-03-04 · Alder River basin")
+  expect screen_after(["2027-03-04\r"], tall)
+    .contains("The flows run from 2026-03-01 to 2026-03-07.")
 
   // Many stations' ids have eight digits.
-  expect screen_after(["20260304"]).contains("No river or station matches.")
+  expect screen_after(["20260304"], tall).contains("No river or station matches.")
 }
 
 test "a date that's pasted with a no-break space is still a date" {
-  expect screen_after(["\x1b[200~2026-03-04\u{a0}\x1b[201~", "\r"]).contains("2026-03-04 · Alder")
+  expect screen_after(["\x1b[200~2026-03-04\u{a0}\x1b[201~", "\r"], tall)
+    .contains("2026-03-04 · Alder")
 }
 
 test "Ctrl-Q quits, even during a search" {
-  var state = sample_app(), session = ui.Session.new((80, 24))
-  session.send_keys(each("\x11", "q\x11"))
+  var state = sample_app(), session = ui.Session.new(standard)
+  session.send_keys(each(quit, "q" + quit))
   _ = render(edit session, edit state)
   expect session.has_quit()
 }
 
 test "? lists the keys" {
-  expect has_words(screen_after(["?"], (80, 24)), "▼ the outlet")
-  expect screen_after(["?", each("?", "\x1b")]) == screen_after([])
+  expect has_words(screen_after(["?"]), "▼ the outlet")
+  expect screen_after(["?", each("?", escape)], tall) == screen_after([], tall)
 }
 
 test "whatever is pressed, the cursor is in view once the dialogs are closed" (choices: List<u8>) {
@@ -408,7 +406,7 @@ test "whatever is pressed, the cursor is in view once the dialogs are closed" (c
     page_down,
     "\t",
     "\r",
-    "\x1b",
+    escape,
     "\x7f",
     "[",
     "]",
@@ -421,7 +419,7 @@ test "whatever is pressed, the cursor is in view once the dialogs are closed" (c
     "m",
     "0",
   ]
-  var state = sample_app(), session = ui.Session.new((80, 24))
+  var state = sample_app(), session = ui.Session.new(standard)
   for choice in choices.first_items(25) {
     session.send_keys(keys[choice % keys.size])
     screen = render(edit session, edit state)
