@@ -1,7 +1,7 @@
 import ./fixtures {
   flows_from, march, sample_flow_rows, sample_flows, sample_network, stop_of, two_gauges,
 }
-import ./model { model_from }
+import ./model { median, model_from, oddness }
 
 fn sample_history(id: Str) -> History {
   net = sample_network()
@@ -80,23 +80,23 @@ const model_days = 24
 
 // Compares each place's history with the model's, and returns the verdicts that were given.
 fn check_histories(seed: u64) -> List<Verdict> {
-  system = model_from(seed, days: model_days)
+  model = model_from(seed, days: model_days)
   var seen = List<Verdict>()
-  if system.gauges.is_empty() { return seen }
-  net = system.network()
-  readings = system.readings(net, seed)
-  for place in system.places() {
-    past = History.at(net, readings, system.stop(net, place))
-    daily = List.filled_by(model_days, at => system.ratio(place, at))
-    words = model.oddness(daily)
+  if model.gauges.is_empty() { return seen }
+  net = model.network()
+  readings = model.readings(net, seed)
+  for place in model.places() {
+    past = History.at(net, readings, model.stop(net, place))
+    daily = List.filled_by(model_days, at => model.ratio(place, at))
+    words = oddness(daily)
     expect past.days.size == model_days
-    expect past.usual.median == model.median(daily).map(ratio => i128(ratio))
+    expect past.usual.median == median(daily).map(ratio => i128(ratio))
     expect past.odd_count == words.count(word => word == "high" or word == "low")
 
-    measured = List.filled_by(model_days, at => at).filter(at => system.flow(place, at) is not none)
-    own = measured.sum(at => 1000 * (system.flow(place, at) else 0))
-    above = measured.sum(at => 1000 * (system.above(place, at) else 0))
-    uncounted_days = measured.count(at => system.above(place, at) is none)
+    measured = List.filled_by(model_days, at => at).filter(at => model.flow(place, at) is not none)
+    own = measured.sum(at => 1000 * (model.flow(place, at) else 0))
+    above = measured.sum(at => 1000 * (model.above(place, at) else 0))
+    uncounted_days = measured.count(at => model.above(place, at) is none)
     expect past.sums == Sums {
       day_count: measured.size,
       flow: own,
@@ -107,8 +107,8 @@ fn check_histories(seed: u64) -> List<Verdict> {
 
     for at, day in past.days {
       expect day.date == march(at + 1) and day.ratio == daily[at].map(ratio => i128(ratio))
-      expect day.flow == system.flow(place, at).map(litres => 1000 * litres)
-      expect day.above == system.above(place, at).map(litres => i128(1000 * litres))
+      expect day.flow == model.flow(place, at).map(litres => 1000 * litres)
+      expect day.above == model.above(place, at).map(litres => i128(1000 * litres))
       expect words[at] == match past.verdict(day) {
         :not_judged => ""
         :passed => "no"

@@ -1,7 +1,7 @@
 import time { Date }
 import extra/tui
 import ./fixtures { app_from, sample_app, sample_app_with, sample_flow_rows, two_gauges }
-import ./model { model_from }
+import ./model { model_from, oddness }
 import ./playing {
   down, escape, has_words, left, page_down, page_up, quit, render, right, screen_after, screen_of,
   standard, up,
@@ -145,29 +145,29 @@ fn figure(thousandths: Int?) -> Text {
 const model_days = 9
 
 test "each day shows the model's figures, gaps and stand-ins" (seed: u64, choice: u8) {
-  system = model_from(seed, days: model_days)
-  if system.gauges.is_empty() { return }
-  net = system.network()
-  upward = system.places().sorted_by(each => -system.stop(net, each))
+  model = model_from(seed, days: model_days)
+  if model.gauges.is_empty() { return }
+  net = model.network()
+  upward = model.places().sorted_by(each => -model.stop(net, each))
   place = upward[choice % upward.size]
-  daily = List.filled_by(model_days, day => system.ratio(place, day))
+  daily = List.filled_by(model_days, day => model.ratio(place, day))
 
-  var state = App.new(net, system.readings(net, seed)), session = ui.Session.new(standard)
-  state.go_to(system.stop(net, place))
+  var state = App.new(net, model.readings(net, seed)), session = ui.Session.new(standard)
+  state.go_to(model.stop(net, place))
   session.send_keys("=" + home)
-  for day, odd in model.oddness(daily) {
+  for day, odd in oddness(daily) {
     screen = render(edit session, edit state)
     session.send_keys(down)
 
-    listed = system.list_order(place, day, upward)
-    gaps = listed.filter(each => system.nearest(place).has(each) and system.flow(each, day) is none)
-    names = [gaps.map(gap => system.id(gap)), system.stand_ins(place, day, listed)].map(
+    listed = model.list_order(place, day, upward)
+    gaps = listed.filter(each => model.nearest(place).has(each) and model.flow(each, day) is none)
+    names = [gaps.map(gap => model.id(gap)), model.stand_ins(place, day, listed)].map(
       all => if all.is_empty() { "none" } else { all.join("; ") }
     )
     expect names_in(screen) == (names[0], names[1])
 
-    (own, above) = (system.flow(place, day), system.above(place, day))
-    (basin, gauged) = (system.area(place), system.counted_area(place, day))
+    (own, above) = (model.flow(place, day), model.above(place, day))
+    (basin, gauged) = (model.area(place), model.counted_area(place, day))
     missed = (1000.0 * F64(basin - gauged) / F64(basin)).round() / 10.0
     mark = if own is none or gaps.is_empty() { "" } else { "†" }
     row: List<Text> = [

@@ -1,6 +1,6 @@
 import random
 import ./fixtures { sample_network, stop_of }
-import ./model { model_from }
+import ./model { Place, model_from }
 
 test "gauges on separate branches or in different basins are found, in the order given" {
   net = sample_network()
@@ -26,23 +26,23 @@ test "a gauge that drains through another is refused, however far above and in e
 }
 
 test "gauges are refused just if the model says that they share water" (seed: u64) {
-  system = model_from(seed)
-  if system.gauges.is_empty() { return }
-  net = system.network()
+  model = model_from(seed)
+  if model.gauges.is_empty() { return }
+  net = model.network()
   var rng = random.new(seed)
-  places = List.filled_by(1 + rng.below(4), _ => model.Place.gauge(rng.below(system.gauges.size)))
+  places = List.filled_by(1 + rng.below(4), _ => Place.gauge(rng.below(model.gauges.size)))
   var reasons = List<Refusal>()
   for upper in places {
-    if places.count(other => other == upper) > 1 { reasons.push(:repeated(system.id(upper))) }
-    for lower in places.filter(other => system.drains_through(upper, other)) {
-      reasons.push(:nested(system.id(upper), system.id(lower)))
+    if places.count(other => other == upper) > 1 { reasons.push(:repeated(model.id(upper))) }
+    for lower in places.filter(other => model.drains_through(upper, other)) {
+      reasons.push(:nested(model.id(upper), model.id(lower)))
     }
   }
 
-  stops = find(net, places.map(place => system.id(place))) catch refusal {
+  stops = find(net, places.map(place => model.id(place))) catch refusal {
     expect reasons.has(refusal)
     return
   }
 
-  expect reasons.is_empty() and stops == places.map(place => system.stop(net, place))
+  expect reasons.is_empty() and stops == places.map(place => model.stop(net, place))
 }

@@ -1,6 +1,6 @@
 import random
 import ./fixtures { flows_from, march, network_from, stop_of, two_gauges }
-import ./model { Place, model_from }
+import ./model { Place, model_from, oddness }
 
 fn rows_of(net: Network, readings: Flows, id: Str) -> List<Text> {
   var out = List<u8>()
@@ -29,17 +29,17 @@ fn thousandths_cell(count: Int?) -> Text { count.map(known => "{F64(known) / 100
 const model_days = 16
 
 test "each row has the model's figures and stand-ins" (seed: u64) {
-  system = model_from(seed, days: model_days)
-  if system.gauges.is_empty() { return }
-  net = system.network()
-  readings = system.readings(net, seed)
-  upward = system.places().sorted_by(place => -system.stop(net, place))
-  for place in system.gauge_places() {
-    daily = List.filled_by(model_days, day => system.ratio(place, day))
-    words = model.oddness(daily)
-    expect rows_of(net, readings, system.id(place)) == List.filled_by(model_days, day => {
-      (own, above) = (system.flow(place, day), system.above(place, day))
-      (basin, gauged) = (system.area(place), system.counted_area(place, day))
+  model = model_from(seed, days: model_days)
+  if model.gauges.is_empty() { return }
+  net = model.network()
+  readings = model.readings(net, seed)
+  upward = model.places().sorted_by(place => -model.stop(net, place))
+  for place in model.gauge_places() {
+    daily = List.filled_by(model_days, day => model.ratio(place, day))
+    words = oddness(daily)
+    expect rows_of(net, readings, model.id(place)) == List.filled_by(model_days, day => {
+      (own, above) = (model.flow(place, day), model.above(place, day))
+      (basin, gauged) = (model.area(place), model.counted_area(place, day))
       missed = (1000.0 * F64(basin - gauged) / F64(basin)).round() / 10.0
       row: List<Text> = [
         "{march(day + 1)}",
@@ -47,8 +47,8 @@ test "each row has the model's figures and stand-ins" (seed: u64) {
         thousandths_cell(above),
         thousandths_cell(own.map(flow => flow - (above else 0))),
         if basin == 0 or gauged > basin { "" } else { missed.to_fixed(1) },
-        "{system.nearest(place).count(gauge => system.flow(gauge, day) is none)}",
-        system.stand_ins(place, day, system.list_order(place, day, upward)).join("; "),
+        "{model.nearest(place).count(gauge => model.flow(gauge, day) is none)}",
+        model.stand_ins(place, day, model.list_order(place, day, upward)).join("; "),
         daily[day].map(ratio => (F64(ratio) / 1000.0).to_fixed(3)) else "",
         words[day],
       ]
@@ -80,32 +80,32 @@ test "a total's figures are exact, flows that cancel are 0, and ids are quoted i
 }
 
 test "each row of a total has the model's figures and stand-ins" (seed: u64) {
-  system = model_from(seed, days: model_days)
-  if system.gauges.is_empty() { return }
-  net = system.network()
-  upward = system.places().sorted_by(place => -system.stop(net, place))
+  model = model_from(seed, days: model_days)
+  if model.gauges.is_empty() { return }
+  net = model.network()
+  upward = model.places().sorted_by(place => -model.stop(net, place))
 
   // The gauges are named in any order. Lists that overlap are refused, which named.tests covers.
-  var shuffled = system.gauge_places(), chosen = List<Place>(), rng = random.new(seed)
+  var shuffled = model.gauge_places(), chosen = List<Place>(), rng = random.new(seed)
   rng.shuffle(edit shuffled)
   for gauge in shuffled[..1 + rng.below(shuffled.size)] {
-    if chosen.any(other => system.drains_through(gauge, other)) { continue }
-    if not chosen.any(other => system.drains_through(other, gauge)) { chosen.push(gauge) }
+    if chosen.any(other => model.drains_through(gauge, other)) { continue }
+    if not chosen.any(other => model.drains_through(other, gauge)) { chosen.push(gauge) }
   }
 
-  rows = total_rows(net, system.readings(net, seed), chosen.map(gauge => system.id(gauge)))
+  rows = total_rows(net, model.readings(net, seed), chosen.map(gauge => model.id(gauge)))
   expect rows == List.filled_by(model_days, day => {
-    counted = chosen.flat_map(gauge => system.counted_for(gauge, day, upward))
-    silent = chosen.filter(gauge => system.flow(gauge, day) is none)
+    counted = chosen.flat_map(gauge => model.counted_for(gauge, day, upward))
+    silent = chosen.filter(gauge => model.flow(gauge, day) is none)
     stand_ins = silent.flat_map(gauge => {
-      system.counted_for(gauge, day, upward).map(each => "{system.id(each)} for {system.id(gauge)}")
+      model.counted_for(gauge, day, upward).map(each => "{model.id(each)} for {model.id(gauge)}")
     })
 
-    litres = counted.filter_map(gauge => system.flow(gauge, day))
+    litres = counted.filter_map(gauge => model.flow(gauge, day))
     row: List<Text> = [
       "{march(day + 1)}",
       if litres.is_empty() { "" } else { thousandths_cell(litres.sum()) },
-      "{counted.sum(gauge => system.area(gauge))}",
+      "{counted.sum(gauge => model.area(gauge))}",
       "{silent.size}",
       stand_ins.join("; "),
     ]
