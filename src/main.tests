@@ -394,70 +394,37 @@ test "Ctrl-Q quits from the notice" {
   expect main() == 0 and Stdout.out.contains("Inflow")
 }
 
-test "the notice can be read whole, with ids of 40 columns and the longest areas" {
-  part = each("x", "川", "a- ")
-  stem = part.repeat(39 / tui.display_width(part))
-  (low, high, side, one, two) = ("{stem}1", "{stem}2", "{stem}3", "{stem}4", "{stem}5")
-  (area, larger) = ("9000000000000.000001", "9000000000000.000002")
-  use_rows(
-    "{low},,,{area}\n{high},,{low},{larger}\n{side},,,1",
-    "{one},,{side},\n{two},,{side},",
-    one,
-  )
-
-  screen = screen_of(loaded(), [])
-  expect [low, high, side, one, two].all(id => screen.contains(id))
-  expect notice_on(screen)
-    == small_reach_words(1, "{low}, 9,000,000,000,000.000001", "{high}, 9,000,000,000,000.000002")
-      + tie_words(1, side, one, two)
-      + closing_words
-}
-
-test "three doubts can be read whole, with a blank line after each" {
-  part = each("x", "川", "a- ")
-  stem = part.repeat(39 / tui.display_width(part))
-  (low, high, side, one, two) = ("{stem}1", "{stem}2", "{stem}3", "{stem}4", "{stem}5")
-  small = "{stem}6"
-  (area, larger) = ("9000000000000.000001", "9000000000000.000002")
-  use_rows(
-    "{low},,,{area}\n{high},,{low},{larger}\n{side},,,1",
-    "{one},,{side},\n{two},,{side},\n{small},,{low},\nlarge,,{high},",
-    one,
-  )
-
-  screen = screen_of(loaded(), [])
-  (area_shown, larger_shown) = ("9,000,000,000,000.000001", "9,000,000,000,000.000002")
-  expect screen.contains(" Check the areas ─")
-  expect paragraphs_on(screen) == [
-    small_reach_words(1, "{low}, {area_shown}", "{high}, {larger_shown}").trim(),
-    tie_words(1, side, one, two).trim(),
-    small_gauge_words(1, "{small}, {area_shown}", larger_shown).trim(),
-    closing_words,
-  ]
-}
-
-test "all four doubts can be read whole, with ids and marks of 40 columns and the longest areas" {
-  part = each("x", "川", "a- ")
+test "the notice can be read whole, with ids and marks of 40 columns and the longest areas" {
+  (doubt_count, part) = (each(2, 3, 4), each("x", "川", "a- "))
   stem = part.repeat(39 / tui.display_width(part))
   (low, high, side, one, two) = ("{stem}1", "{stem}2", "{stem}3", "{stem}4", "{stem}5")
   (small, mark) = ("{stem}6", "{stem}7")
   (area, larger) = ("9000000000000.000001", "9000000000000.000002")
+  more_gauges = if doubt_count >= 3 { "{small},,{low},\nlarge,,{high}," } else { "" }
   use_rows(
     "{low},,,{area}\n{high},,{low},{larger}\n{side},,,1",
-    "{one},,{side},\n{two},,{side},\n{small},,{low},\nlarge,,{high},",
+    "{one},,{side},\n{two},,{side},\n{more_gauges}",
     one,
   )
-  name_mark(mark)
+  if doubt_count == 4 { name_mark(mark) }
 
-  screen = screen_of(loaded(), [])
   (area_shown, larger_shown) = ("9,000,000,000,000.000001", "9,000,000,000,000.000002")
-  expect [low, high, side, one, two, small, mark].all(id => screen.contains(id))
-  expect notice_on(screen)
-    == small_reach_words(1, "{low}, {area_shown}", "{high}, {larger_shown}")
-      + tie_words(1, side, one, two)
-      + small_gauge_words(1, "{small}, {area_shown}", larger_shown)
-      + mark_words(1, mark)
-      + closing_words
+  all: List<Text> = [
+    small_reach_words(1, "{low}, {area_shown}", "{high}, {larger_shown}"),
+    tie_words(1, side, one, two),
+    small_gauge_words(1, "{small}, {area_shown}", larger_shown),
+    mark_words(1, mark),
+  ]
+  screen = screen_of(loaded(), [])
+  expect [low, high, side, one, two, small, mark][..3 + doubt_count].all(id => screen.contains(id))
+  expect notice_on(screen) == all[..doubt_count].join("") + closing_words
+
+  // A blank line follows each doubt, unless there are all four.
+  if doubt_count < 4 {
+    expect paragraphs_on(screen)
+      == all[..doubt_count].map(words => "{words.trim()}") + [closing_words]
+    expect screen.contains(" Check the areas ─")
+  }
 }
 
 test "the notice can be drawn and closed on a screen of any size" (columns: u8, rows: u8) {
@@ -481,36 +448,36 @@ const history_of_1040 = """
 
   """
 
-// Runs main with no terminal, and returns its exit code and what it printed.
-fn history_of(id: Str) -> (u8, Text) {
+// Runs main with no terminal, and with the option once for each id. Returns its exit code and what
+// it printed.
+fn report_of(option: Str, ids: [Str]) -> (u8, Text) {
   Terminal.attached = false
-  Env.arguments.extend(["--history", id])
+  for id in ids { Env.arguments.extend([option, id]) }
   code = main()
   (code, Stdout.out.utf8_lossy())
 }
 
 test "--history prints a gauge's rows, and needs no terminal" {
   use_sample()
-  expect history_of("1040") == (0, history_of_1040) and Log.lines.is_empty()
+  expect report_of("--history", ["1040"]) == (0, history_of_1040) and Log.lines.is_empty()
 }
 
 test "--history refuses an unknown gauge, and a mouth" {
   use_sample()
   id = each("9999", "01040", "B3")
-  expect history_of(id) == (1, "")
+  expect report_of("--history", [id]) == (1, "")
   expect Log.lines == ["upstream: gauge {id} isn't among the gauges"]
 }
 
 test "--history is refused if it's given twice, before the files are read" {
   if each(true, false) { use_sample() } else { Fs.files.clear() }
-  Env.arguments.extend(["--history", "1040"])
-  expect history_of(each("1050", "1040")) == (2, "")
+  expect report_of("--history", ["1040", each("1050", "1040")]) == (2, "")
   expect Log.lines.any(line => line.contains("--history was given twice"))
 }
 
 test "--history takes the gauge, where a mouth above it has the same id" {
   use_rows("1,Mill,2,4\n2,Alder,,9", "1,,2,", "1")
-  expect history_of("1").1.ends_with("\n2026-03-01,1,,1,100.0,0,,,\n")
+  expect report_of("--history", ["1"]).1.ends_with("\n2026-03-01,1,,1,100.0,0,,,\n")
 }
 
 fn logged_words() -> Text {
@@ -521,7 +488,7 @@ test "--history sends doubts to standard error, and prints the same rows" {
   use_sample()
   set_c2_area("20")
   set_1060_area("600")
-  expect history_of("1040") == (0, history_of_1040)
+  expect report_of("--history", ["1040"]) == (0, history_of_1040)
   expect logged_words()
     == small_reach_words(1, "C2, 20.0", "C1, 60.0") + tie_words(1, "A4", "1060", "1050")
 }
@@ -529,7 +496,7 @@ test "--history sends doubts to standard error, and prints the same rows" {
 test "--history says why a gauge that's too small has no odd days" {
   use_sample()
   set_1040_area("150")
-  (code, rows) = history_of("1040")
+  (code, rows) = report_of("--history", ["1040"])
   expect code == 0 and rows.contains("\n2026-03-05,4.1,6.96,-2.86,,0,,,\n")
   expect logged_words() == small_gauge_words(1, "1040, 150.0", "180.0")
 }
@@ -546,23 +513,16 @@ const total_of_1040_and_2030 = """
 
   """
 
-// Runs main with no terminal, and returns its exit code and what it printed.
-fn total_of(ids: [Str]) -> (u8, Text) {
-  Terminal.attached = false
-  for id in ids { Env.arguments.extend(["--total", id]) }
-  code = main()
-  (code, Stdout.out.utf8_lossy())
-}
-
 test "--total prints a row for each date, and needs no terminal" {
   use_sample()
-  expect total_of(["1040", "2030"]) == (0, total_of_1040_and_2030) and Log.lines.is_empty()
+  expect report_of("--total", ["1040", "2030"]) == (0, total_of_1040_and_2030)
+    and Log.lines.is_empty()
 }
 
 test "--total adds gauges in different basins" {
   use_sample()
   daily: [Str] = ["13.56", "13.2", "32.33", "42.33", "25.98", "19.11", "16.28"]
-  expect total_of(["1060", "3010"]).1.lines()[1..].map(line => "{line}")
+  expect report_of("--total", ["1060", "3010"]).1.lines()[1..].map(line => "{line}")
     == List.filled_by(7, at => "2026-03-0{at + 1},{daily[at]},715,0,")
 }
 
@@ -573,12 +533,12 @@ test "--total names stand-ins in the order that their gauges were named" {
     ("2030", "1030", "2020 for 2030; 2010 for 2030; 1025 for 1030; 1020 for 1030"),
     ("1030", "2030", "1025 for 1030; 1020 for 1030; 2020 for 2030; 2010 for 2030"),
   )
-  expect total_of([first, second]).1.contains("\n2026-03-06,4.85,178,2,{stand_ins}\n")
+  expect report_of("--total", [first, second]).1.contains("\n2026-03-06,4.85,178,2,{stand_ins}\n")
 }
 
 test "--total leaves the flow blank if nothing is counted" {
   use_sample()
-  expect total_of(["1020"]).1.contains("\n2026-03-03,1.4,30,0,\n2026-03-04,,0,1,\n")
+  expect report_of("--total", ["1020"]).1.contains("\n2026-03-03,1.4,30,0,\n2026-03-04,,0,1,\n")
 }
 
 test "--total counts a flow of 0 or less, and not one that --missing names" {
@@ -587,7 +547,7 @@ test "--total counts a flow of 0 or less, and not one that --missing names" {
     each(("1.69", "1.69,40,1"), ("0", "0,40,1"), ("-0.25", "-0.25,40,1"), ("-9999", ",0,2"))
   edit_file("flows.csv", "2020,2026-03-03,1.69", "2020,2026-03-03,{cell}")
   if cell == "-9999" { name_mark(cell) }
-  expect total_of(["2010", "2020"]).1.contains("\n2026-03-03,{figures},\n")
+  expect report_of("--total", ["2010", "2020"]).1.contains("\n2026-03-03,{figures},\n")
 }
 
 test "a flow is taken over another row's blank or mark, whichever comes first" {
@@ -595,7 +555,7 @@ test "a flow is taken over another row's blank or mark, whichever comes first" {
   edit_file("flows.csv", "1040,2026-03-04,\n", "1040,2026-03-04,\n1040,2026-03-04,18\n")
   edit_file("flows.csv", "1040,2026-03-05,4.10\n", "1040,2026-03-05,4.10\n1040,2026-03-05,Ice\n")
   name_mark("Ice")
-  (code, rows) = total_of(["1040"])
+  (code, rows) = report_of("--total", ["1040"])
   expect rows.contains("\n2026-03-04,18,300,0,\n2026-03-05,4.1,300,0,\n")
   expect code == 0 and Log.lines.is_empty()
 }
@@ -603,7 +563,7 @@ test "a flow is taken over another row's blank or mark, whichever comes first" {
 test "--total refuses an unknown gauge, and a mouth" {
   use_sample()
   id = each("9999", "B3")
-  expect total_of(["1040", id]) == (1, "")
+  expect report_of("--total", ["1040", id]) == (1, "")
   expect Log.lines == ["upstream: gauge {id} isn't among the gauges"]
 }
 
@@ -614,14 +574,14 @@ test "--total refuses to count water twice" {
     ("1020", "gauge 1020 drains through gauge 1040"),
     ("1060", "gauge 1040 drains through gauge 1060"),
   )
-  expect total_of(["1040", "3010", id]) == (1, "")
+  expect report_of("--total", ["1040", "3010", id]) == (1, "")
   expect Log.lines == ["upstream: {reason}, so its water would be counted twice"]
 }
 
 test "a total and a history can't be asked for together" {
   use_sample()
   Env.arguments.extend(["--history", "1040"])
-  expect total_of(["1040"]) == (2, "")
+  expect report_of("--total", ["1040"]) == (2, "")
   expect Log.lines.any(line => line.contains("--total and --history can't be used together"))
 }
 
@@ -630,11 +590,11 @@ test "a report that's refused gives its reason, and no doubt" {
   set_1040_area("150")
   (outcome, reason) = if each(true, false) {
     (
-      total_of(["1040", "1030"]),
+      report_of("--total", ["1040", "1030"]),
       "gauge 1030 drains through gauge 1040, so its water would be counted twice",
     )
   } else {
-    (history_of("9999"), "gauge 9999 isn't among the gauges")
+    (report_of("--history", ["9999"]), "gauge 9999 isn't among the gauges")
   }
 
   expect outcome == (1, "") and Log.lines == ["upstream: {reason}"]
@@ -644,9 +604,9 @@ test "a report that can't be printed fails, and says which it was" {
   use_sample()
   Stdout.flush.answer_next(:failed(:full))
   (code, name) = if each(true, false) {
-    (history_of("1040").0, "history")
+    (report_of("--history", ["1040"]).0, "history")
   } else {
-    (total_of(["1040"]).0, "total")
+    (report_of("--total", ["1040"]).0, "total")
   }
 
   expect code == 1
@@ -656,14 +616,14 @@ test "a report that can't be printed fails, and says which it was" {
 test "--total sends doubts to standard error, and prints the same rows" {
   use_sample()
   set_c2_area("20")
-  expect total_of(["1040", "2030"]) == (0, total_of_1040_and_2030)
+  expect report_of("--total", ["1040", "2030"]) == (0, total_of_1040_and_2030)
   expect logged_words() == small_reach_words(1, "C2, 20.0", "C1, 60.0")
 }
 
 test "--total tells of a gauge that's too large for the one below it" {
   use_sample()
   edit_file("gauges.csv", "Eastwick,B3,240", "Eastwick,B3,2400")
-  (code, rows) = total_of(["1040", "2030"])
+  (code, rows) = report_of("--total", ["1040", "2030"])
   expect code == 0 and rows.contains("\n2026-03-01,10.69,2700,0,\n")
   expect logged_words() == small_gauge_words(1, "1050, 600.0", "2,700.0")
 }
@@ -672,7 +632,7 @@ test "of two gauges that are too small, the first in the file is named" {
   use_sample()
   edit_file("gauges.csv", "Eastwick,B3,240", "Eastwick,B3,2400")
   set_1040_area("150")
-  expect total_of(["1040", "2030"]).0 == 0
+  expect report_of("--total", ["1040", "2030"]).0 == 0
   expect logged_words() == small_gauge_words(2, "1040, 150.0", "180.0")
 }
 
@@ -681,7 +641,7 @@ fn marked_total(marks: [Str]) -> Text {
   use_sample()
   edit_file("flows.csv", "1040,2026-03-04,\n", "1040,2026-03-04,-99\n")
   for mark in marks { name_mark(mark) }
-  (code, rows) = total_of(["1040"])
+  (code, rows) = report_of("--total", ["1040"])
   expect code == 0
   rows.lines()[4]
 }
@@ -734,5 +694,5 @@ test "just the marks that match no cell are in doubt" (cells: List<u8>, marks: L
 
   words = unmatched.first().map(first => mark_words(unmatched.size, first))
   expect notice_on(screen_of(loaded(), [])) == words.map(all => all + closing_words)
-  expect history_of("1").0 == 0 and logged_words() == (words else " ")
+  expect report_of("--history", ["1"]).0 == 0 and logged_words() == (words else " ")
 }
