@@ -22,6 +22,11 @@ pub fn check(holds: Bool, what: Str) {
   if not holds { panic("{what} is wrong") }
 }
 
+pub fn command(arguments: [Text]) -> Command {
+  program = Env.get("PROGRAM") else panic("PROGRAM isn't set")
+  exec.any_command([copy Str(program)] + arguments)
+}
+
 // Runs it with no terminal, and with the option once for each id.
 pub fn run(
   option: Str,
@@ -29,10 +34,9 @@ pub fn run(
   output: exec.Stdio = :pipe,
   timeout: Duration = forever,
 ) -> exec.RunResult {
-  program = Env.get("PROGRAM") else panic("PROGRAM isn't set")
-  var words: List<Text> = [copy Str(program), "reaches.csv", "gauges.csv", "flows.csv"]
+  var words: List<Text> = ["reaches.csv", "gauges.csv", "flows.csv"]
   for id in ids { words.extend([option, id]) }
-  exec.run(exec.any_command(words), exec.Start { output }, timeout: timeout)
+  exec.run(command(words), exec.Start { output }, timeout: timeout)
 }
 
 // Returns the rows under the header that --total or --history prints, with no doubt or failure.
