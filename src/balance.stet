@@ -1,9 +1,11 @@
 // How much of a stop's water and basin the gauges above it account for on a given day.
 import time { Date }
 import ./amount { Area, Flow }
+import ./basins { area_if_nearest, area_of_nearest, is_nearest }
 import ./flows { Flows }
 import ./network { Network }
-import ./sources { Source, is_nearest }
+import ./sources { Source, area_if_counted }
+import ./sums { sum_of_listed }
 
 pub data Balance {
   sources: List<Source>,
@@ -83,50 +85,6 @@ pub fn Balance.has_gap(self) -> Bool { @gap_count() > 0 }
 
 pub fn Balance.stand_in_count(self) -> Int {
   @sources.count(source => source.flow is not none and source.stands_in_for is not none)
-}
-
-pub spec fn area_of_nearest(net: Network, stop: Int) -> Int {
-  range_list(0, net.stops.size).sum(gauge => area_if_nearest(net, gauge, stop))
-}
-
-pub spec fn area_if_nearest(net: Network, gauge: Int, stop: Int) -> Int {
-  if is_nearest(net, gauge, stop) { net.stops[gauge].area } else { 0 }
-}
-
-pub spec fn area_if_counted(net: Network, source: Source) -> Int {
-  if source.flow is not none and source.stop < net.stops.size {
-    net.stops[source.stop].area
-  } else {
-    0
-  }
-}
-
-// A sum over a list of gauges is the sum over all stops, if none is repeated and the rest add
-// nothing.
-pub proof fn sum_of_listed<T: Exact>(
-  items: [T],
-  stop_of: fn(T) -> Int,
-  size: Int,
-  amount_at: fn(Int) -> Int,
-) {
-  require size >= 0
-  require every i, a in items {
-    0 <= stop_of(a) < size and every j, b in items { i == j or stop_of(a) != stop_of(b) }
-  }
-
-  require every at in 0..size {
-    amount_at(at) == 0 or any item in items { stop_of(item) == at }
-  }
-
-  claim items.sum(item => amount_at(stop_of(item))) == range_list(0, size).sum(amount_at)
-  decreases size
-
-  if size == 0 { return }
-  if items.find_where(item => stop_of(item) == size - 1) is some(at) {
-    sum_of_listed(items.without(at), stop_of, size - 1, amount_at)
-  } else {
-    sum_of_listed(items, stop_of, size - 1, amount_at)
-  }
 }
 
 pub type Missed =

@@ -1,12 +1,14 @@
 // Proofs about the gauges that are counted above a stop, whichever way they're found.
 import time { Date }
-import ./balance { Balance, area_if_counted, area_if_nearest, area_of_nearest, sum_of_listed }
+import ./balance { Balance }
+import ./basins { area_if_nearest, has_nearest, is_above, is_gauge, is_nearest, lists_nearest }
 import ./doubts { is_small_gauge }
 import ./flows { Flows }
 import ./gauges { Gauge }
 import ./network { Network }
 import ./reaches { Reach }
-import ./sources { Source, is_above, is_gauge, is_nearest, lists_nearest }
+import ./sources { Source, area_if_counted }
+import ./sums { just_within, split_sum, sum_of_listed }
 import ./total { Total, counts_once, covers }
 
 // Whether `gauge` has a reading, and its water isn't measured again on its way to `stop`.
@@ -87,20 +89,6 @@ proof fn total_lists_counted(
   } by {
     has_nearest(net, upper, stop)
   }
-}
-
-// Each gauge above a stop is one of its nearest, or drains through one.
-proof fn has_nearest(net: Network, upper: Int, stop: Int) {
-  require is_gauge(net, upper), is_above(net, upper, stop)
-  claim any gauge in 0..net.stops.size {
-    is_nearest(net, gauge, stop) and (upper == gauge or is_above(net, upper, gauge))
-  }
-
-  decreases stop - upper
-
-  lower = range_list(0, net.stops.size)
-    .find_where(at => is_gauge(net, at) and is_above(net, upper, at) and is_above(net, at, stop))
-  if lower is some(between) { has_nearest(net, between, stop) }
 }
 
 proof fn same_gaps(
@@ -213,24 +201,4 @@ proof fn counted_fit(net: Network, area_at: fn(Int) -> Int, lower: Size, end: Si
   prove range_list(top, last).sum(area_at) + area_at(last) <= net.stops[last].area
   split_sum(area_at, start, top, last)
   split_sum(at => area_if_nearest(net, at, lower), start, top, last)
-}
-
-// A sum over all stops is that over a basin, if the rest add nothing.
-proof fn just_within(net: Network, amount_at: fn(Int) -> Int, lower: Size) {
-  require lower < net.stops.size
-  require every at in 0..net.stops.size { amount_at(at) == 0 or is_above(net, at, lower) }
-  claim range_list(0, net.stops.size).sum(amount_at)
-    == range_list(net.drainage.first[lower], lower).sum(amount_at)
-
-  split_sum(amount_at, 0, lower, net.stops.size)
-  split_sum(amount_at, 0, net.drainage.first[lower], lower)
-}
-
-proof fn split_sum(amount_at: fn(Int) -> Int, start: Int, middle: Int, end: Int) {
-  require start <= middle <= end
-  claim range_list(start, end).sum(amount_at)
-    == range_list(start, middle).sum(amount_at) + range_list(middle, end).sum(amount_at)
-  decreases end - middle
-
-  if middle < end { split_sum(amount_at, start, middle, end - 1) }
 }

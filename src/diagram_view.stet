@@ -3,6 +3,7 @@ import extra/term_ui as ui
 import extra/tui { Frame, Style }
 import ./amount
 import ./app { App }
+import ./basins { is_nearest }
 import ./diagram { Row }
 import ./source_view
 import ./sources { Source }
@@ -83,7 +84,7 @@ fn label(state: App, row: Row) -> Text {
 fn figures(state: App, row: Row) -> (Text, Text) {
   claim if row.shape is :gauge and state.readings.on(row.stop, state.day) is not none {
     result.1.ends_with("†") == any gauge in 0..state.net.stops.size {
-      sources.is_nearest(state.net, gauge, row.stop) and state.readings.on(gauge, state.day) is none
+      is_nearest(state.net, gauge, row.stop) and state.readings.on(gauge, state.day) is none
     }
   }
 

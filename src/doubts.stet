@@ -1,13 +1,12 @@
 // Signs that the files' areas, or the marks that were named, are wrong. They change no figure, but
 // the user is told of them.
 import ./amount { Area }
-import ./balance { area_of_nearest }
+import ./basins { area_of_nearest, is_gauge }
 import ./flows { Flows }
 import ./gauges { Gauge }
 import ./network { Network, Stop }
 import ./reaches { Reach }
 import ./rivers { is_larger }
-import ./sources { is_gauge }
 
 // How many reaches are smaller than one that flows in, and the first, with its largest inflow.
 pub data SmallReaches { count: Int, first: Reach, inflow: Reach }
@@ -189,7 +188,7 @@ fn small_gauges(stations: [Gauge], net: Network) -> SmallGauges? {
     invariant every id, at in small { is_small_gauge(net, at) and net.stops[at].id == id }
     invariant every at in 0..stop { not is_small_gauge(net, at) or small.has(net.stops[at].id) }
 
-    if gauge.kind is :gauge and gauge.area < area_above(net, stop) {
+    if gauge.kind is :gauge and gauge.area < basins.nearest_area(net, stop) {
       small[gauge.id] = stop
       count += 1
     }
@@ -198,21 +197,5 @@ fn small_gauges(stations: [Gauge], net: Network) -> SmallGauges? {
   if count == 0 { return none }
   at = stations.find_where(station => small.has(station.id)) else panic("each gauge has a row")
   first = small[stations[at].id]
-  SmallGauges { count, first: net.stops[first], above: area_above(net, first) }
-}
-
-fn area_above(net: Network, stop: Size) -> i128 {
-  require stop < net.stops.size
-  claim result == area_of_nearest(net, stop)
-
-  nearest = sources.nearest(net, stop)
-  var area: i128 = 0
-  for gauge in nearest { area += net.stops[gauge].area }
-  proof balance.sum_of_listed(
-    nearest,
-    at => at,
-    net.stops.size,
-    at => balance.area_if_nearest(net, at, stop),
-  )
-  area
+  SmallGauges { count, first: net.stops[first], above: basins.nearest_area(net, first) }
 }

@@ -2,11 +2,11 @@
 import time { Date }
 import ./amount { Flow }
 import ./balance { Balance, Missed }
+import ./basins { lists_nearest }
 import ./counting
 import ./flows { Flows }
 import ./network { Network }
 import ./ratios { Ratio, Usual, Verdict }
-import ./sources { lists_nearest }
 import ./total { Total }
 
 // A day's balance without its list of gauges, which would be too large to keep for every day.
@@ -97,10 +97,10 @@ pub fn History.at(net: Network, readings: Flows, stop: Size) -> History {
   claim result.stop == stop
   claim result.days.size == readings.first_day.through(readings.last_day).size
   claim every at, date in readings.first_day.through(readings.last_day) {
-    result.days[at] == Day.at(net, readings, date, stop, sources.nearest(net, stop))
+    result.days[at] == Day.at(net, readings, date, stop, basins.nearest(net, stop))
   }
 
-  (dates, nearest) = (readings.first_day.through(readings.last_day), sources.nearest(net, stop))
+  (dates, nearest) = (readings.first_day.through(readings.last_day), basins.nearest(net, stop))
   days = dates.map(date => Day.at(net, readings, date, stop, nearest))
   usual = Usual.of(days.filter_map(day => day.ratio))
   odd_count = days.count(day => usual.judge(day.ratio).is_odd)

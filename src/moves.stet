@@ -1,8 +1,8 @@
 // Where each movement leads. A tributary's mouth is a stop on the river that it joins, so going
 // along a river passes its gauges and its confluences. Each returns none if there's no way on.
+import ./basins { is_above, is_gauge, is_nearest, is_straight_above }
 import ./diagram { Viewpoint }
 import ./network { Network }
-import ./sources { is_above, is_gauge, is_nearest, is_straight_above }
 
 // Returns the lowest stop that's shown on the river that ends at `mouth`, among those before `end`.
 fn lowest_before(net: Network, viewpoint: Viewpoint, mouth: Size, end: Size) -> Size? {

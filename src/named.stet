@@ -1,6 +1,6 @@
 // Finds the gauges that the command line names, and refuses any that share their water.
+import ./basins { are_apart, is_above, is_gauge }
 import ./network { Network }
-import ./sources { is_above, is_gauge }
 
 pub type Refusal = unknown(Text) | repeated(Text) | nested(upper: Text, lower: Text)
 
@@ -10,13 +10,6 @@ pub fn Refusal.message(self) -> Text {
     :repeated(id) => "gauge {id} is named twice, so its water would be counted twice"
     :nested(upper, lower) =>
       "gauge {upper} drains through gauge {lower}, so its water would be counted twice"
-  }
-}
-
-// Whether they're all gauges, and none is repeated or drains through another.
-pub spec fn are_apart(net: Network, stops: [Size]) -> Bool {
-  every i, a in stops {
-    is_gauge(net, a) and every j, b in stops { (i == j or a != b) and not is_above(net, a, b) }
   }
 }
 

@@ -2,9 +2,9 @@
 import csv
 import decimal
 import ./amount { exact_text }
+import ./basins { are_apart }
 import ./flows { Flows }
 import ./history { Day, History }
-import ./named { are_apart }
 import ./network { Network }
 import ./ratios { Verdict }
 import ./sources { Source }
@@ -25,7 +25,7 @@ table odd_cell(verdict: Verdict) -> Str {
 
 // Passes each line to `add`.
 pub fn write_history<E>(net: Network, readings: Flows, stop: Size, add: fn([u8]) fails E) {
-  (past, nearest) = (History.at(net, readings, stop), sources.nearest(net, stop))
+  (past, nearest) = (History.at(net, readings, stop), basins.nearest(net, stop))
   add(history_header)
   for day in past.days {
     stand_ins: List<Source> = if day.gap_count == 0 {

@@ -1,6 +1,7 @@
 import random
 import ./fixtures { flows_from, march, network_from, stop_of, two_gauges }
 import ./model { Place, model_from, oddness }
+import ./named
 
 fn rows_of(net: Network, readings: Flows, id: Str) -> List<Text> {
   var out = List<u8>()

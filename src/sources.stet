@@ -1,7 +1,7 @@
 // Finds the gauges that feed a stop on a given day.
 import time { Date }
 import ./amount { Flow }
-import ./drainage { drains_through }
+import ./basins { is_above, is_gauge, is_nearest, is_straight_above }
 import ./flows { Flows }
 import ./network { Network }
 
@@ -10,62 +10,6 @@ pub data Source {
   stop: Size,
   flow: Flow?,
   stands_in_for: Size?,  // none if it's one of the stop's nearest gauges
-}
-
-pub spec fn is_above(net: Network, upper: Int, lower: Int) -> Bool {
-  drains_through(net.drainage.next, upper, lower)
-}
-
-pub spec fn is_gauge(net: Network, stop: Int) -> Bool {
-  0 <= stop < net.stops.size and net.stops[stop].kind is :gauge
-}
-
-// Whether water from `upper` gets to `lower` without passing a gauge on the way.
-pub spec fn is_straight_above(net: Network, upper: Int, lower: Int) -> Bool {
-  is_above(net, upper, lower) and every between in 0..net.stops.size {
-    not (is_gauge(net, between) and is_above(net, upper, between) and is_above(net, between, lower))
-  }
-}
-
-pub spec fn is_nearest(net: Network, gauge: Int, stop: Int) -> Bool {
-  is_gauge(net, gauge) and is_straight_above(net, gauge, stop)
-}
-
-pub spec fn lists_nearest(net: Network, gauges: [Size], stop: Int) -> Bool {
-  (every i, gauge in gauges {
-    is_nearest(net, gauge, stop) and every j in 0..i { gauges[j] < gauge }
-  })
-    and every gauge in 0..net.stops.size {
-      if is_nearest(net, gauge, stop) { gauges.has(gauge) }
-    }
-}
-
-// Returns the nearest gauges above `stop`, from the diagram's top down.
-pub fn nearest(net: Network, stop: Size) -> List<Size> {
-  require stop < net.stops.size
-  claim lists_nearest(net, result, stop)
-
-  first = net.drainage.first
-  var found = List<Size>(), end = stop
-  while net.gauge_ends[end] > first[stop] {
-    invariant first[stop] <= end <= stop
-    invariant every i, gauge in found {
-      end <= first[gauge] and is_nearest(net, gauge, stop) and every j in 0..i { gauge < found[j] }
-    }
-
-    // Each gauge that's been passed was found, or is in the basin of one that was.
-    invariant every passed in end..stop {
-      if is_gauge(net, passed) {
-        any gauge in found { first[gauge] <= passed <= gauge }
-      }
-    }
-
-    gauge = net.gauge_ends[end] - 1
-    found.push(gauge)
-    end = first[gauge]
-  }
-
-  found.reversed()
 }
 
 // Returns the nearest gauges above `stop`. Each that has no reading is followed by the gauges above
@@ -225,6 +169,14 @@ pub proof fn replacements(net: Network, readings: Flows, day: Date, stop: Size) 
 
 pub spec fn count_above(net: Network, found: [Source], stop: Int) -> Int {
   found.count(source => source.flow is not none and is_above(net, source.stop, stop))
+}
+
+pub spec fn area_if_counted(net: Network, source: Source) -> Int {
+  if source.flow is not none and source.stop < net.stops.size {
+    net.stops[source.stop].area
+  } else {
+    0
+  }
 }
 
 pub spec fn is_covered(net: Network, found: [Source], gauge: Int) -> Bool {

@@ -1,10 +1,9 @@
 // The flow past several gauges together on a given day, such as all those that feed a bay.
 import time { Date }
-import ./balance { area_if_counted }
+import ./basins { are_apart, is_above, is_gauge }
 import ./flows { Flows }
-import ./named { are_apart }
 import ./network { Network }
-import ./sources { Source, is_above, is_covered, is_gauge }
+import ./sources { Source, area_if_counted, is_covered }
 
 pub data Total {
   counted: List<Source>,  // from the diagram's bottom up; a stand-in is for a named gauge

@@ -1,4 +1,5 @@
 import ./fixtures { flows_from, march, network_from, sample_flows, sample_network, stop_of }
+import ./named
 import ./summary
 
 const million = 1_000_000
