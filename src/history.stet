@@ -2,8 +2,8 @@
 import time { Date }
 import ./amount { Flow }
 import ./balance { Balance, Missed }
+import ./balance_total { balance_is_total }
 import ./basins { lists_nearest }
-import ./counting
 import ./flows { Flows }
 import ./network { Network }
 import ./ratios { Ratio, Usual, Verdict }
@@ -40,7 +40,7 @@ pub fn Day.at(net: Network, readings: Flows, date: Date, stop: Size, nearest: [S
 
   (flow, basin) = (readings.on(stop, date), net.stops[stop].area)
   above = Total.at(net, readings, date, nearest)
-  proof counting.balance_is_total(net, readings, date, stop, nearest)
+  proof balance_is_total(net, readings, date, stop, nearest)
   accounted = above.flow else 0
   Day {
     date,
