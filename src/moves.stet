@@ -87,32 +87,12 @@ fn gauge_below(net: Network, viewpoint: Viewpoint) -> Size? {
   at
 }
 
-// Returns the largest of the nearest gauges upstream.
+// Returns the largest of the nearest gauges upstream. Of two as large, it's the one drawn lower.
 fn gauge_above(net: Network, viewpoint: Viewpoint) -> Size? {
   claim is_largest_nearest(net, viewpoint.cursor, result)
 
-  var nearest = List<Size>(), end = viewpoint.cursor
-  while end > net.drainage.first[viewpoint.cursor] {
-    invariant end <= viewpoint.cursor
-    invariant every gauge in nearest { is_nearest(net, gauge, viewpoint.cursor) }
-
-    // Each gauge that's been passed is a nearest one or is above one, and has no more basin to
-    // come.
-    invariant every passed in end..viewpoint.cursor {
-      if is_gauge(net, passed) {
-        end <= net.drainage.first[passed]
-          and any gauge in nearest { gauge == passed or is_above(net, passed, gauge) }
-      }
-    }
-
-    end -= 1
-    if net.stops[end].kind is :gauge {
-      nearest.push(end)
-      end = net.drainage.first[end]
-    }
-  }
-
-  nearest.max_by(gauge => net.stops[gauge].area)
+  nearest = basins.nearest(net, viewpoint.cursor)
+  nearest.max_by(gauge => (net.stops[gauge].area, gauge))
 }
 
 pub table Move   | dead_end: Str {
