@@ -51,7 +51,7 @@ pub fn Balance.at(net: Network, readings: Flows, day: Date, stop: Size) -> Balan
   var accounted: i128 = 0, counted_area: i128 = 0, nearest_area: i128 = 0
   for source in found {
     area = net.stops[source.stop].area
-    if source.stands_in_for is none { nearest_area += area }
+    if source.role() is :measured | :gap { nearest_area += area }
     if source.flow is some(flow) {
       accounted += flow
       counted_area += area
@@ -65,8 +65,8 @@ pub fn Balance.at(net: Network, readings: Flows, day: Date, stop: Size) -> Balan
     net.stops.size,
     at => area_if_nearest(net, at, stop),
   )
-  prove if found.all(source => source.flow is not none or source.stands_in_for is not none) {
-    found.all(source => source.flow is not none and source.stands_in_for is none)
+  prove if found.all(source => source.role() is not :gap) {
+    found.all(source => source.role() is :measured)
   }
 
   flow = readings.on(stop, day)
@@ -76,16 +76,11 @@ pub fn Balance.at(net: Network, readings: Flows, day: Date, stop: Size) -> Balan
 
 pub fn Balance.has_counted(self) -> Bool { @sources.any(source => source.flow is not none) }
 
-// Returns how many of the nearest gauges have no reading.
-pub fn Balance.gap_count(self) -> Int {
-  @sources.count(source => source.flow is none and source.stands_in_for is none)
-}
+pub fn Balance.gap_count(self) -> Int { @sources.count(source => source.role() is :gap) }
 
 pub fn Balance.has_gap(self) -> Bool { @gap_count() > 0 }
 
-pub fn Balance.stand_in_count(self) -> Int {
-  @sources.count(source => source.flow is not none and source.stands_in_for is not none)
-}
+pub fn Balance.stand_in_count(self) -> Int { @sources.count(source => source.role() is :stand_in) }
 
 pub type Missed =
   | share(area: i128, thousandths: i128)

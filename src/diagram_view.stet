@@ -6,7 +6,7 @@ import ./app { App }
 import ./basins { is_nearest }
 import ./diagram { Row }
 import ./source_view
-import ./sources { Source }
+import ./sources { Role, Source }
 
 const number_width = 11
 const role_width = 10
@@ -31,7 +31,7 @@ pub fn show(state: App, feeding: [Source]) {
 
 fn put_row(edit frame: Frame, line: Size, state: App, feeding: [Source], row: Row) {
   is_selected = row.stop == state.cursor()
-  (role, color) = role_of(state, feeding, row)
+  (role, color) = remark(state, feeding, row)
   is_ungauged = state.net.gauge_count(row.stop) == 0
   style = Style { color, reverse: is_selected, dim: is_ungauged and not is_selected }
 
@@ -96,20 +96,18 @@ fn figures(state: App, row: Row) -> (Text, Text) {
   (amount.flow_text(flow), amount.flow_text(unmeasured) + gap_mark)
 }
 
-fn role_of(state: App, feeding: [Source], row: Row) -> (Text, tui.Color) {
+fn remark(state: App, feeding: [Source], row: Row) -> (Text, tui.Color) {
   if row.shape is :folded {
     count = sources.counted_above(state.net, feeding, row.stop)
     if count > 0 { return ("{count} counted", :green) }
   }
 
   source = feeding.first_where(each => each.stop == row.stop) else return ("", :usual)
-  role = if source.flow is none {
-    ""
-  } else if source.stands_in_for is none {
-    "counted"
-  } else {
-    "stands in"
-  }
+  (role_words(source.role()), source_view.color_of(source.role()))
+}
 
-  (role, source_view.color_of(source))
+table role_words(role: Role) -> Str {
+  :measured             => "counted"
+  :stand_in             => "stands in"
+  :gap or :silent_above => ""
 }

@@ -61,7 +61,7 @@ pub fn write_total<E>(net: Network, readings: Flows, gauges: [Size], add: fn([u8
   add(total_header)
   for date in readings.first_day.through(readings.last_day) {
     day = Total.at(net, readings, date, in_order)
-    stand_ins = day.stand_ins().sorted_by(source => ranks[source.stands_in_for else source.stop])
+    stand_ins = day.stand_ins().sorted_by(source => ranks[source.counts_for()])
     add(csv_line([
       "{date}",
       day.flow.map(flow => exact_text(flow)) else "",

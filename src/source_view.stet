@@ -4,7 +4,7 @@ import extra/tui { Style }
 import ./amount
 import ./app { App }
 import ./network { Network }
-import ./sources { Source }
+import ./sources { Role, Source }
 
 const figure_width = 11
 const least_name_width = 6
@@ -34,7 +34,7 @@ pub fn show(edit state: App, feeding: [Source]) {
 
 // Returns the height of the header and a few gauges with their remarks, in a list this wide.
 pub fn least_height(net: Network, feeding: [Source], columns: Size) -> Size {
-  has_remarks = feeding.any(source => source.flow is none)
+  has_remarks = feeding.any(source => not source.is_counted())
   is_below = has_remarks and remark_width(net, feeding, max(columns - scrollbar_width, 0)) is none
   1 + least_gauges_shown * if is_below { 2 } else { 1 }
 }
@@ -52,12 +52,12 @@ fn remark_width(net: Network, feeding: [Source], row_width: Size) -> Size? {
 
 fn source_row(net: Network, feeding: [Source], source: Source, row_width: Size, beside: Size?) {
   gauge = net.stops[source.stop]
-  indent = if source.stands_in_for is none { "" } else { stand_in_indent }
+  indent = if source.role() is :measured | :gap { "" } else { stand_in_indent }
   name = "{indent}{gauge.id} {gauge.title()}"
   flow = if source.flow is some(own) { amount.flow_text(own) } else { "no reading" }
   note = remark(net, feeding, source)
 
-  style = Style { color: color_of(source) }
+  style = Style { color: color_of(source.role()) }
   cells([name, flow, amount.area_text(gauge.area), note], style, row_width, beside)
   if beside is none and not note.is_empty() {
     ui.column(padding: (2, 0), () => ui.text(note, style: style))
@@ -75,18 +75,19 @@ fn cells(texts: [Str; 4], style: Style, row_width: Size, beside: Size?) {
   })
 }
 
-pub fn color_of(source: Source) -> tui.Color {
-  if source.flow is none { :red } else if source.stands_in_for is none { :green } else { :yellow }
+pub table color_of(role: Role) -> tui.Color {
+  :measured             => :green
+  :stand_in             => :yellow
+  :gap or :silent_above => :red
 }
 
 fn remark(net: Network, feeding: [Source], source: Source) -> Text {
-  if source.flow is not none {
-    silent = source.stands_in_for else return ""
-    return stand_in_words + net.stops[silent].id
-  }
-
-  match sources.counted_above(net, feeding, source.stop) {
-    0 => "no stand-in"
-    count => "replaced by {count}"
+  match source.role() {
+    :measured => ""
+    :stand_in => stand_in_words + net.stops[source.counts_for()].id
+    :gap | :silent_above => match sources.counted_above(net, feeding, source.stop) {
+      0 => "no stand-in"
+      count => "replaced by {count}"
+    }
   }
 }

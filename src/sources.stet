@@ -12,6 +12,27 @@ pub data Source {
   stands_in_for: Size?,  // none if it's one of the stop's nearest gauges
 }
 
+// In a total of named gauges, those gauges take the part of the nearest ones.
+pub type Role =
+  | measured      // a nearest gauge that has a reading
+  | gap           // a nearest gauge that has none
+  | stand_in      // a gauge above a gap that has a reading
+  | silent_above  // a gauge above a gap that has none either
+
+pub fn Source.role(self) -> Role {
+  match (@stands_in_for, @flow) {
+    (none, some(_)) => :measured
+    (none, none) => :gap
+    (some(_), some(_)) => :stand_in
+    (some(_), none) => :silent_above
+  }
+}
+
+pub fn Source.is_counted(self) -> Bool { @flow is not none }
+
+// Returns the gauge whose water it accounts for: the gap that it's above, or else itself.
+pub fn Source.counts_for(self) -> Size { @stands_in_for else @stop }
+
 // Returns the nearest gauges above `stop`. Each that has no reading is followed by the gauges above
 // it, as far up each branch as the first that has one.
 pub fn find(net: Network, readings: Flows, day: Date, stop: Size) -> List<Source> {
@@ -49,6 +70,10 @@ pub fn find(net: Network, readings: Flows, day: Date, stop: Size) -> List<Source
 
   claim every source in result {
     (source.stands_in_for is none) == is_nearest(net, source.stop, stop)
+  }
+
+  claim every source in result {
+    source.role() == role_of(net, readings, day, source.stop, stop)
   }
 
   first = net.drainage.first
@@ -102,15 +127,13 @@ pub fn find(net: Network, readings: Flows, day: Date, stop: Size) -> List<Source
 // with one, each from the largest basin down. The sort is stable, and the gauges above one with no
 // reading share its key, so they stay directly under it.
 pub fn gaps_first(net: Network, found: [Source]) -> List<Source> {
-  require every source in found { (source.stands_in_for else source.stop) < net.stops.size }
+  require every source in found { source.counts_for() < net.stops.size }
   claim is_permutation(result, found)
 
   // No gap or stand-in is ever pushed down by a nearest gauge that has its reading.
   claim every j, later in result {
     every i in 0..j {
-      if result[i].stands_in_for is none and result[i].flow is not none {
-        later.stands_in_for is none and later.flow is not none
-      }
+      if result[i].role() is :measured { later.role() is :measured }
     }
   }
 
@@ -118,25 +141,20 @@ pub fn gaps_first(net: Network, found: [Source]) -> List<Source> {
   claim every j, later in result {
     every i in 0..j {
       earlier = result[i]
-      if earlier.stands_in_for is none
-          and later.stands_in_for is none
-          and (earlier.flow is none) == (later.flow is none) {
+      if earlier.role() is :measured | :gap and later.role() == earlier.role() {
         net.stops[earlier.stop].area >= net.stops[later.stop].area
       }
     }
   }
 
-  found.sorted_by(source => {
-    is_measured = source.stands_in_for is none and source.flow is not none
-    (is_measured, -net.stops[source.stands_in_for else source.stop].area)
-  })
+  found.sorted_by(source => (source.role() is :measured, -net.stops[source.counts_for()].area))
 }
 
 // Returns how many of these sources are counted and drain through `stop`.
 pub fn counted_above(net: Network, found: [Source], stop: Size) -> Int {
   claim result == count_above(net, found, stop)
 
-  found.count(source => source.flow is not none and net.drainage.is_above(source.stop, stop))
+  found.count(source => source.is_counted() and net.drainage.is_above(source.stop, stop))
 }
 
 // What the list says of a gauge that has no reading.
@@ -164,6 +182,15 @@ pub proof fn replacements(net: Network, readings: Flows, day: Date, stop: Size) 
           == found.count(source => source.flow is not none and source.stands_in_for == silent.stop)
       }
     }
+  }
+}
+
+// The role of a gauge that's listed above `stop`, by the network and the readings themselves.
+pub spec fn role_of(net: Network, readings: Flows, day: Date, gauge: Size, stop: Int) -> Role {
+  if is_nearest(net, gauge, stop) {
+    if readings.on(gauge, day) is none { :gap } else { :measured }
+  } else {
+    if readings.on(gauge, day) is none { :silent_above } else { :stand_in }
   }
 }
 

@@ -40,6 +40,13 @@ test "a stand-in that has no reading is replaced in turn" {
     == "2030, 1040?, 1030? for 1040, 1025 for 1040, 1020? for 1040, 1010 for 1040"
 }
 
+test "each gauge that's listed has its role" {
+  net = sample_network()
+  found = find(net, sample_flows(net), march(4), stop_of(net, "1050"))
+  expect found.map(source => "{net.stops[source.stop].id} {source.role().name}").join(", ")
+    == "2030 measured, 1040 gap, 1030 silent_above, 1025 stand_in, 1020 silent_above, 1010 stand_in"
+}
+
 test "the sources of each gauge and mouth are those that the files' links give" (seed: u64) {
   model = model_from(seed)
   net = model.network()

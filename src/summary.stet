@@ -61,16 +61,14 @@ pub fn gaps(stop: Stop, totals: Balance) -> Text? {
 
 // Names each of the nearest gauges that has no reading.
 pub fn gap_ids(net: Network, feeding: [Source]) -> List<Text> {
-  feeding
-    .filter(source => source.flow is none and source.stands_in_for is none)
-    .map(source => net.stops[source.stop].id)
+  feeding.filter(source => source.role() is :gap).map(source => net.stops[source.stop].id)
 }
 
 // Names each stand-in, and whom it stands in for.
 pub fn stand_ins(net: Network, feeding: [Source]) -> List<Text> {
   feeding.filter_map(source => {
-    if source.flow is none { return none }
-    "{net.stops[source.stop].id} for {net.stops[try source.stands_in_for].id}"
+    if source.role() is not :stand_in { return none }
+    "{net.stops[source.stop].id} for {net.stops[source.counts_for()].id}"
   })
 }
 

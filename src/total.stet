@@ -66,7 +66,7 @@ pub fn Total.at(net: Network, readings: Flows, day: Date, gauges: [Size]) -> Tot
 }
 
 pub fn Total.stand_ins(self) -> List<Source> {
-  @counted.filter(source => source.stands_in_for is not none)
+  @counted.filter(source => source.role() is :stand_in)
 }
 
 // Returns those of the gauges that have a reading anywhere in their basins, from the last back.

@@ -12,7 +12,7 @@ fn sample_total(ids: [Text], day: Int) -> Total {
 test "the named gauges' flows and areas are added up" {
   day = sample_total(["1040", "2030"], 1)
   expect day.flow == 5_920_000 + 4_770_000 and day.area == (300 + 240) * million
-  expect day.gap_count == 0 and day.counted.all(source => source.stands_in_for is none)
+  expect day.gap_count == 0 and day.counted.all(source => source.role() is :measured)
 }
 
 test "stand-ins bring their own flows and areas, and are for the gauge that was named" {
