@@ -9,23 +9,24 @@ import ./sums { sum_of_listed }
 
 pub data Balance {
   sources: List<Source>,
-  flow: Flow?,         // the stop's own reading
-  accounted: i128,     // the counted gauges' flow
-  unmeasured: i128?,   // the rest of the reading, which is negative if the river loses water
-  counted_area: i128,  // the counted gauges' basins
-  nearest_area: i128,  // what that would be if all the nearest gauges had readings
+  reading: Flow?,       // the stop's own
+  counted_flow: i128?,  // none if no gauge is counted
+  unmeasured: i128?,    // the rest of the reading, which is negative if the river loses water
+  counted_area: i128,   // the counted gauges' basins
+  nearest_area: i128,   // what that would be if all the nearest gauges had readings
 }
 
 pub fn Balance.at(net: Network, readings: Flows, day: Date, stop: Size) -> Balance {
   require stop < net.stops.size
   claim result.sources == sources.find(net, readings, day, stop)
-  claim result.flow == readings.on(stop, day)
-  claim result.accounted == result.sources.sum(source => source.flow else 0)
+  claim result.reading == readings.on(stop, day)
+  claim (result.counted_flow is none) == result.sources.all(source => source.flow is none)
+  claim (result.counted_flow else 0) == result.sources.sum(source => source.flow else 0)
   claim result.counted_area == result.sources.sum(source => area_if_counted(net, source))
 
   // Nothing is said to be unmeasured unless the stop has a reading.
-  claim match result.flow {
-    some(flow) => result.unmeasured is some(rest) and result.accounted + rest == flow
+  claim match result.reading {
+    some(own) => result.unmeasured is some(rest) and (result.counted_flow else 0) + rest == own
     none => result.unmeasured is none
   }
 
@@ -48,12 +49,12 @@ pub fn Balance.at(net: Network, readings: Flows, day: Date, stop: Size) -> Balan
   })
 
   found = sources.find(net, readings, day, stop)
-  var accounted: i128 = 0, counted_area: i128 = 0, nearest_area: i128 = 0
+  var flow: i128 = 0, counted_area: i128 = 0, nearest_area: i128 = 0
   for source in found {
     area = net.stops[source.stop].area
     if source.role() is :measured | :gap { nearest_area += area }
-    if source.flow is some(flow) {
-      accounted += flow
+    if source.flow is some(own) {
+      flow += own
       counted_area += area
     }
   }
@@ -69,12 +70,11 @@ pub fn Balance.at(net: Network, readings: Flows, day: Date, stop: Size) -> Balan
     found.all(source => source.role() is :measured)
   }
 
-  flow = readings.on(stop, day)
-  unmeasured: i128? = if flow is some(own) { own - accounted } else { none }
-  Balance { sources: found, flow, accounted, unmeasured, counted_area, nearest_area }
+  reading = readings.on(stop, day)
+  counted_flow: i128? = if found.any(source => source.is_counted()) { flow } else { none }
+  unmeasured = reading.map(own => own - flow)
+  Balance { sources: found, reading, counted_flow, unmeasured, counted_area, nearest_area }
 }
-
-pub fn Balance.has_counted(self) -> Bool { @sources.any(source => source.flow is not none) }
 
 pub fn Balance.gap_count(self) -> Int { @sources.count(source => source.role() is :gap) }
 
@@ -88,7 +88,7 @@ pub type Missed =
   | no_area
 
 // Returns the part of a basin that lies outside the basins of gauges above it.
-pub fn missed(basin: Area, gauged: i128) -> Missed {
+pub fn Missed.of(basin: Area, gauged: i128) -> Missed {
   require gauged >= 0
   claim (result is :areas_disagree) == (gauged > basin)
   claim (result is :no_area) == (basin == 0 and gauged == 0)

@@ -9,7 +9,7 @@ fn sample_balance(id: Str, day: Int) -> Balance {
 
 test "what the gauges above don't account for is unmeasured" {
   crossing = sample_balance("1040", 1)
-  expect crossing.flow == 5_920_000 and crossing.accounted == 2_310_000 + 1_360_000
+  expect crossing.reading == 5_920_000 and crossing.counted_flow == 2_310_000 + 1_360_000
   expect crossing.unmeasured == 2_250_000
   expect crossing.counted_area == (110 + 70) * million and crossing.nearest_area == 180 * million
 }
@@ -22,13 +22,15 @@ test "stand-ins cover less of the basin than the gauge that they replace" {
 
 test "a gauge with no reading has a total above it, but nothing unmeasured" {
   crossing = sample_balance("1040", 4)
-  expect crossing.accounted > 0 and crossing.flow is none and crossing.unmeasured is none
+  expect (crossing.counted_flow else 0) > 0
+    and crossing.reading is none
+    and crossing.unmeasured is none
 }
 
 test "a dry gauge is counted, so nothing stands in for it, and a river can lose water" {
   net = sample_network()
   readings = flows_from(net, "1020,2026-03-01,5\n1030,2026-03-01,0\n1040,2026-03-01,1")
-  expect Balance.at(net, readings, march(1), stop_of(net, "1040")).accounted == 0
+  expect Balance.at(net, readings, march(1), stop_of(net, "1040")).counted_flow == 0
   expect Balance.at(net, readings, march(1), stop_of(net, "1030")).unmeasured == -5 * million
 }
 
@@ -38,9 +40,9 @@ test "the largest flows and areas add up" {
   readings = flows_from(net, "1,2026-03-01,{most}\n2,2026-03-01,{most}\n3,2026-03-01,-{most}")
   lowest = Balance.at(net, readings, march(1), stop_of(net, "3"))
   expect amount.flow_text(lowest.unmeasured else 0) == "-27,000,000,000,000.000"
-  expect missed(net.stops[stop_of(net, "3")].area, lowest.counted_area) == :areas_disagree
+  expect Missed.of(net.stops[stop_of(net, "3")].area, lowest.counted_area) == :areas_disagree
 }
 
-expect missed(300, 180) == :share(120, 400) and missed(3, 1) == :share(2, 667)
-expect missed(5, 0) == :share(5, 1000) and missed(5, 5) == :share(0, 0)
-expect missed(5, 6) == :areas_disagree and missed(0, 0) == :no_area
+expect Missed.of(300, 180) == :share(120, 400) and Missed.of(3, 1) == :share(2, 667)
+expect Missed.of(5, 0) == :share(5, 1000) and Missed.of(5, 5) == :share(0, 0)
+expect Missed.of(5, 6) == :areas_disagree and Missed.of(0, 0) == :no_area

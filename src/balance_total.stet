@@ -7,7 +7,7 @@ import ./flows { Flows }
 import ./network { Network }
 import ./sources { Source }
 import ./sums { sum_of_listed }
-import ./total { Total, counts_once, covers }
+import ./total { Total, counts_once, covers, is_explained }
 
 // A stop's balance has the same figures as the total of its nearest gauges.
 pub proof fn balance_is_total(
@@ -18,22 +18,21 @@ pub proof fn balance_is_total(
   nearest: [Size],
 ) {
   require stop < net.stops.size, lists_nearest(net, nearest, stop)
-  claim if Balance.at(net, readings, day, stop) returns totals {
-    if Total.at(net, readings, day, nearest) returns above {
-      (above.flow is none) == totals.sources.all(source => source.flow is none)
-        and (above.flow else 0) == totals.accounted
-        and above.area == totals.counted_area
-        and above.gap_count == totals.gap_count()
+  claim if Balance.at(net, readings, day, stop) returns balance {
+    if Total.at(net, readings, day, nearest) returns total {
+      total.counted_flow == balance.counted_flow
+        and total.counted_area == balance.counted_area
+        and total.gap_count == balance.gap_count()
     }
   }
 
-  if Balance.at(net, readings, day, stop) returns totals {
-    if Total.at(net, readings, day, nearest) returns above {
+  if Balance.at(net, readings, day, stop) returns balance {
+    if Total.at(net, readings, day, nearest) returns total {
       balance_lists_counted(net, readings, day, stop)
-      total_lists_counted(net, readings, day, stop, nearest, above.counted)
-      counted_sums(net, readings, day, totals.sources, stop)
-      counted_sums(net, readings, day, above.counted, stop)
-      same_gaps(net, readings, day, stop, nearest, totals.sources)
+      total_lists_counted(net, readings, day, stop, nearest, total.counted)
+      counted_sums(net, readings, day, balance.sources, stop)
+      counted_sums(net, readings, day, total.counted, stop)
+      same_gaps(net, readings, day, stop, nearest, balance.sources)
     }
   }
 }
@@ -47,7 +46,7 @@ proof fn total_lists_counted(
   counted: [Source],
 ) {
   require stop < net.stops.size, lists_nearest(net, nearest, stop), counts_once(net, counted)
-  require every source in counted { total.is_explained(net, readings, day, nearest, source) }
+  require every source in counted { is_explained(net, readings, day, nearest, source) }
   require every gauge in nearest { covers(net, readings, day, counted, gauge) }
   claim lists_counted(net, readings, day, counted, stop)
 

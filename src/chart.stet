@@ -19,8 +19,8 @@ table Series | rising: Str | hanging: Str | color: tui.Color {
 
 fn Series.flow_on(self, day: Day) -> i128? {
   match self {
-    :reading => day.flow.map(flow => i128(flow))
-    :above => day.above
+    :reading => day.reading.map(flow => i128(flow))
+    :above => day.counted_flow
   }
 }
 

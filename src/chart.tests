@@ -79,7 +79,15 @@ test "a long label is given whole, and the chosen day stays in view" {
 test "every bar fits on its side, and is right to a quarter of a row" (flows: List<Int>, more: u8) {
   date = Date.from_day_number(0)
   days = flows.map(flow => {
-    Day { date, flow, above: none, unmeasured: none, missed: :no_area, gap_count: 0, ratio: none }
+    Day {
+      date,
+      reading: flow,
+      counted_flow: none,
+      unmeasured: none,
+      missed: :no_area,
+      gap_count: 0,
+      ratio: none,
+    }
   })
 
   scale = Scale.of(days, 2 + Int(more))

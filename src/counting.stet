@@ -40,24 +40,24 @@ pub spec fn lists_counted(
     }
 }
 
-pub spec fn counted_flow(net: Network, readings: Flows, day: Date, gauge: Int, stop: Int) -> Int {
+pub spec fn flow_added(net: Network, readings: Flows, day: Date, gauge: Int, stop: Int) -> Int {
   if is_counted(net, readings, day, gauge, stop) { readings.on(gauge, day) else 0 } else { 0 }
 }
 
-pub spec fn counted_area(net: Network, readings: Flows, day: Date, gauge: Int, stop: Int) -> Int {
+pub spec fn area_added(net: Network, readings: Flows, day: Date, gauge: Int, stop: Int) -> Int {
   if is_counted(net, readings, day, gauge, stop) { net.stops[gauge].area } else { 0 }
 }
 
 pub proof fn counted_sums(net: Network, readings: Flows, day: Date, list: [Source], stop: Size) {
   require lists_counted(net, readings, day, list, stop)
   claim list.sum(source => source.flow else 0)
-    == range_list(0, net.stops.size).sum(gauge => counted_flow(net, readings, day, gauge, stop))
+    == range_list(0, net.stops.size).sum(gauge => flow_added(net, readings, day, gauge, stop))
   claim list.sum(source => area_if_counted(net, source))
-    == range_list(0, net.stops.size).sum(gauge => counted_area(net, readings, day, gauge, stop))
+    == range_list(0, net.stops.size).sum(gauge => area_added(net, readings, day, gauge, stop))
 
   size = net.stops.size
-  sum_of_listed(list, each => each.stop, size, at => counted_flow(net, readings, day, at, stop))
-  sum_of_listed(list, each => each.stop, size, at => counted_area(net, readings, day, at, stop))
+  sum_of_listed(list, each => each.stop, size, at => flow_added(net, readings, day, at, stop))
+  sum_of_listed(list, each => each.stop, size, at => area_added(net, readings, day, at, stop))
 }
 
 pub proof fn balance_lists_counted(net: Network, readings: Flows, day: Date, stop: Size) {

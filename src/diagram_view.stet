@@ -90,9 +90,9 @@ fn figures(state: App, row: Row) -> (Text, Text) {
 
   if row.shape is not :gauge { return ("", "") }
   flow = state.readings.on(row.stop, state.day) else return ("no reading", "")
-  totals = state.balance(row.stop)
-  unmeasured = totals.unmeasured else panic("it has a reading")
-  gap_mark = if totals.has_gap() { "†" } else { " " }
+  balance = state.balance(row.stop)
+  unmeasured = balance.unmeasured else panic("it has a reading")
+  gap_mark = if balance.has_gap() { "†" } else { " " }
   (amount.flow_text(flow), amount.flow_text(unmeasured) + gap_mark)
 }
 

@@ -2,7 +2,7 @@
 import time { Date }
 import ./balance { Balance }
 import ./basins { area_if_nearest, is_gauge, is_nearest }
-import ./counting { balance_lists_counted, counted_area, counted_sums }
+import ./counting { balance_lists_counted, area_added, counted_sums }
 import ./doubts { is_small_gauge }
 import ./flows { Flows }
 import ./gauges { Gauge }
@@ -20,19 +20,19 @@ pub proof fn excess_is_doubted(
   stop: Size,
 ) {
   require is_gauge(net, stop)
-  claim if Balance.at(net, readings, day, stop) returns totals {
+  claim if Balance.at(net, readings, day, stop) returns balance {
     if doubts.find(all, stations, net, readings) returns doubted {
-      totals.counted_area <= net.stops[stop].area
+      balance.counted_area <= net.stops[stop].area
         or (doubted is some(found) and found.small_gauges is not none)
     }
   }
 
   if any at in 0..net.stops.size { is_small_gauge(net, at) } { return }
-  if Balance.at(net, readings, day, stop) returns totals {
+  if Balance.at(net, readings, day, stop) returns balance {
     balance_lists_counted(net, readings, day, stop)
-    counted_sums(net, readings, day, totals.sources, stop)
-    counted_fit(net, at => counted_area(net, readings, day, at, stop), stop, stop)
-    just_within(net, at => counted_area(net, readings, day, at, stop), stop)
+    counted_sums(net, readings, day, balance.sources, stop)
+    counted_fit(net, at => area_added(net, readings, day, at, stop), stop, stop)
+    just_within(net, at => area_added(net, readings, day, at, stop), stop)
     just_within(net, at => area_if_nearest(net, at, stop), stop)
   }
 }

@@ -12,8 +12,8 @@ import ./total { Total }
 // A day's balance without its list of gauges, which would be too large to keep for every day.
 pub data Day {
   date: Date,
-  flow: Flow?,
-  above: i128?,  // none if no gauge above is counted
+  reading: Flow?,
+  counted_flow: i128?,  // none if no gauge above is counted
   unmeasured: i128?,
   missed: Missed,
   gap_count: Int,
@@ -26,57 +26,59 @@ pub fn Day.at(net: Network, readings: Flows, date: Date, stop: Size, nearest: [S
   proved require lists_nearest(net, nearest, stop)
 
   // The figures are the main screen's.
-  claim if Balance.at(net, readings, date, stop) returns totals {
+  claim if Balance.at(net, readings, date, stop) returns balance {
+    area = net.stops[stop].area
     result.date == date
-      and result.flow == totals.flow
-      and result.unmeasured == totals.unmeasured
-      and result.missed == balance.missed(net.stops[stop].area, totals.counted_area)
-      and result.gap_count == totals.gap_count()
-      and (result.above is none) == totals.sources.all(source => source.flow is none)
-      and (result.above else 0) == totals.accounted
+      and result.reading == balance.reading
+      and result.counted_flow == balance.counted_flow
+      and result.unmeasured == balance.unmeasured
+      and result.missed == Missed.of(area, balance.counted_area)
+      and result.gap_count == balance.gap_count()
       and result.ratio
-        == ratios.of(totals.flow, net.stops[stop].area, totals.accounted, totals.counted_area)
+        == ratios.of(balance.reading, area, balance.counted_flow else 0, balance.counted_area)
   }
 
-  (flow, basin) = (readings.on(stop, date), net.stops[stop].area)
-  above = Total.at(net, readings, date, nearest)
+  (reading, basin) = (readings.on(stop, date), net.stops[stop].area)
+  total = Total.at(net, readings, date, nearest)
   proof balance_is_total(net, readings, date, stop, nearest)
-  accounted = above.flow else 0
+  counted_flow = total.counted_flow else 0
   Day {
     date,
-    flow,
-    above: above.flow,
-    unmeasured: flow.map(own => own - accounted),
-    missed: balance.missed(basin, above.area),
-    gap_count: above.gap_count,
-    ratio: ratios.of(flow, basin, accounted, above.area),
+    reading,
+    counted_flow: total.counted_flow,
+    unmeasured: reading.map(own => own - counted_flow),
+    missed: Missed.of(basin, total.counted_area),
+    gap_count: total.gap_count,
+    ratio: ratios.of(reading, basin, counted_flow, total.counted_area),
   }
 }
 
 // The sums that the means come from, over just the days that have a reading.
 pub data Sums {
   day_count: Int,
-  flow: i128,
-  above: i128,
+  reading: i128,
+  counted_flow: i128,
   unmeasured: i128,
   uncounted_days: Int,  // how many of them have no flow from above, so that all is unmeasured
 }
 
 fn Sums.of(days: [Day]) -> Sums {
-  claim result.day_count == days.count(day => day.flow is not none)
-  claim result.uncounted_days == days.count(day => day.flow is not none and day.above is none)
-  claim result.flow == days.sum(day => day.flow else 0)
-  claim result.above == days.sum(day => if day.flow is none { 0 } else { day.above else 0 })
-  claim result.above + result.unmeasured == result.flow
+  claim result.day_count == days.count(day => day.reading is not none)
+  claim result.uncounted_days
+    == days.count(day => day.reading is not none and day.counted_flow is none)
+  claim result.reading == days.sum(day => day.reading else 0)
+  claim result.counted_flow
+    == days.sum(day => if day.reading is none { 0 } else { day.counted_flow else 0 })
+  claim result.counted_flow + result.unmeasured == result.reading
 
-  var day_count = 0, uncounted_days = 0, flow: i128 = 0, above: i128 = 0
+  var day_count = 0, uncounted_days = 0, reading: i128 = 0, counted_flow: i128 = 0
   for day in days {
-    flow += day.flow else continue
+    reading += day.reading else continue
     day_count += 1
-    if day.above is some(counted) { above += counted } else { uncounted_days += 1 }
+    if day.counted_flow is some(flow) { counted_flow += flow } else { uncounted_days += 1 }
   }
 
-  Sums { day_count, flow, above, unmeasured: flow - above, uncounted_days }
+  Sums { day_count, reading, counted_flow, unmeasured: reading - counted_flow, uncounted_days }
 }
 
 pub type History {
@@ -119,7 +121,7 @@ pub proof fn silence_is_not_judged(net: Network, readings: Flows, stop: Size) {
   require stop < net.stops.size
   claim if History.at(net, readings, stop) returns past {
     every day in past.days {
-      if readings.on(stop, day.date) is none or day.above is none {
+      if readings.on(stop, day.date) is none or day.counted_flow is none {
         past.verdict(day) is :not_judged
       }
     }

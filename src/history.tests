@@ -25,7 +25,7 @@ test "a gauge that reads too little is low" {
   expect past.days.map(day => day.ratio) == [968, 967, 956, none, 353, 969, 981]
   expect past.usual.median == 967 and past.odd_days() == "5 low 0.353"
   low = past.days[4]
-  expect low.flow == 4_100_000 and low.above == 6_960_000 and low.unmeasured == -2_860_000
+  expect low.reading == 4_100_000 and low.counted_flow == 6_960_000 and low.unmeasured == -2_860_000
 }
 
 test "the next gauge down is then high, but isn't odd when that gauge is silent" {
@@ -43,11 +43,11 @@ test "a day on which too much of the basin is missed isn't judged" {
 }
 
 test "a gauge at the top has no flow from above, and a mouth has no readings" {
-  expect sample_history("1010").days.all(day => day.above is none and day.ratio is none)
+  expect sample_history("1010").days.all(day => day.counted_flow is none and day.ratio is none)
   mouth = sample_history("B3").days
-  expect mouth.all(day => day.flow is none and day.ratio is none)
-  expect mouth[0].above == 4_770_000 and mouth[0].missed is :share(_, 40)
-  expect mouth[6].above == 2_230_000 and mouth[6].missed is :share(_, 640)
+  expect mouth.all(day => day.reading is none and day.ratio is none)
+  expect mouth[0].counted_flow == 4_770_000 and mouth[0].missed is :share(_, 40)
+  expect mouth[6].counted_flow == 2_230_000 and mouth[6].missed is :share(_, 640)
 }
 
 test "five ratios are enough to judge by, and four aren't" {
@@ -63,10 +63,10 @@ test "five ratios are enough to judge by, and four aren't" {
 
 test "a date with no rows is in the history, and a day at a limit isn't odd" {
   past = lower_history("50")
-  expect past.days.size == 11 and past.days[8].flow is none and past.usual.median == 1_500
+  expect past.days.size == 11 and past.days[8].reading is none and past.usual.median == 1_500
   expect past.odd_days() == "5 high 2.251, 7 low 0.999, 8 low 0.000"
   expect past.days[3].ratio == 2_250 and past.days[5].ratio == 1_000
-  expect past.days[9].above == 0 and past.verdict(past.days[9]) == :not_judged
+  expect past.days[9].counted_flow == 0 and past.verdict(past.days[9]) == :not_judged
 }
 
 test "a day is judged by its rounded ratio, if a quarter of the basin is gauged" {
@@ -99,16 +99,16 @@ fn check_histories(seed: u64) -> List<Verdict> {
     uncounted_days = measured.count(at => model.above(place, at) is none)
     expect past.sums == Sums {
       day_count: measured.size,
-      flow: own,
-      above,
+      reading: own,
+      counted_flow: above,
       unmeasured: own - above,
       uncounted_days,
     }
 
     for at, day in past.days {
       expect day.date == march(at + 1) and day.ratio == daily[at].map(ratio => i128(ratio))
-      expect day.flow == model.flow(place, at).map(litres => 1000 * litres)
-      expect day.above == model.above(place, at).map(litres => i128(1000 * litres))
+      expect day.reading == model.flow(place, at).map(litres => 1000 * litres)
+      expect day.counted_flow == model.above(place, at).map(litres => i128(1000 * litres))
       expect words[at] == match past.verdict(day) {
         :not_judged => ""
         :passed => "no"

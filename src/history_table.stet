@@ -48,8 +48,8 @@ fn cells(past: History, day: Day) -> List<Text> {
   gap_mark = if day.gap_count > 0 { "†" } else { " " }
   [
     "{day.date}",
-    day.flow.map(flow => flow_text(flow)) else "no reading",
-    day.above.map(flow => flow_text(flow)) else no_figure,
+    day.reading.map(flow => flow_text(flow)) else "no reading",
+    day.counted_flow.map(flow => flow_text(flow)) else no_figure,
     day.unmeasured.map(flow => flow_text(flow) + gap_mark) else "{no_figure} ",
     match day.missed {
       :share(_, thousandths) => summary.percent(thousandths)

@@ -41,8 +41,8 @@ pub fn write_history<E>(net: Network, readings: Flows, stop: Size, add: fn([u8])
 fn history_cells(past: History, day: Day, stand_ins: [Text]) -> List<Text> {
   [
     "{day.date}",
-    day.flow.map(flow => exact_text(flow)) else "",
-    day.above.map(flow => exact_text(flow)) else "",
+    day.reading.map(flow => exact_text(flow)) else "",
+    day.counted_flow.map(flow => exact_text(flow)) else "",
     day.unmeasured.map(flow => exact_text(flow)) else "",
     if day.missed is :share(_, thousandths) { decimal.text(thousandths, 1) } else { "" },
     "{day.gap_count}",
@@ -60,13 +60,13 @@ pub fn write_total<E>(net: Network, readings: Flows, gauges: [Size], add: fn([u8
   ranks = Map.of_pairs(List.filled_by(gauges.size, at => (gauges[at], at)))
   add(total_header)
   for date in readings.first_day.through(readings.last_day) {
-    day = Total.at(net, readings, date, in_order)
-    stand_ins = day.stand_ins().sorted_by(source => ranks[source.counts_for()])
+    total = Total.at(net, readings, date, in_order)
+    stand_ins = total.stand_ins().sorted_by(source => ranks[source.counts_for()])
     add(csv_line([
       "{date}",
-      day.flow.map(flow => exact_text(flow)) else "",
-      exact_text(day.area),
-      "{day.gap_count}",
+      total.counted_flow.map(flow => exact_text(flow)) else "",
+      exact_text(total.counted_area),
+      "{total.gap_count}",
       summary.stand_ins(net, stand_ins).join("; "),
     ]))
   }

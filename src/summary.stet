@@ -1,7 +1,7 @@
 // Puts a stop's place, its balance and its history into words.
 import decimal
 import ./amount { area_text, flow_text, mean_flow_text }
-import ./balance { Balance }
+import ./balance { Balance, Missed }
 import ./history { History, Sums }
 import ./network { Network, Stop }
 import ./ratios { least_ratio_count }
@@ -16,12 +16,11 @@ pub fn whereabouts(net: Network, stop: Stop) -> Text {
   "on {river.title()} ({river.id}, {onward})"
 }
 
-pub fn flow(stop: Stop, totals: Balance) -> Text {
-  above = flow_text(totals.accounted)
-  if totals.flow is some(own) and totals.unmeasured is some(rest) {
-    return if not totals.has_counted() {
-      "{flow_text(own)} m³/s, none of it measured above"
-    } else if rest < 0 {
+pub fn flow(stop: Stop, balance: Balance) -> Text {
+  counted = balance.counted_flow.map(sum => flow_text(sum))
+  if balance.reading is some(own) and balance.unmeasured is some(rest) {
+    above = counted else return "{flow_text(own)} m³/s, none of it measured above"
+    return if rest < 0 {
       "{flow_text(own)} m³/s, which is {flow_text(-rest)} less than the {above} from gauges above"
     } else {
       "{flow_text(own)} m³/s = {above} from gauges above + {flow_text(rest)} unmeasured"
@@ -29,15 +28,15 @@ pub fn flow(stop: Stop, totals: Balance) -> Text {
   }
 
   here = if stop.kind is :gauge { "no reading" } else { "not measured at the mouth" }
-  if totals.has_counted() { "{here}; {above} m³/s from gauges above" } else { here }
+  if counted is some(above) { "{here}; {above} m³/s from gauges above" } else { here }
 }
 
-pub fn basin(stop: Stop, totals: Balance) -> Text {
+pub fn basin(stop: Stop, balance: Balance) -> Text {
   whole = "{area_text(stop.area)} km²"
-  match balance.missed(stop.area, totals.counted_area) {
+  match Missed.of(stop.area, balance.counted_area) {
     :no_area => whole
     :areas_disagree => {
-      (own, above) = amount.distinct_area_texts(stop.area, totals.counted_area)
+      (own, above) = amount.distinct_area_texts(stop.area, balance.counted_area)
       "{own} km², but gauges above drain {above}, so check the areas"
     }
     :share(area, thousandths) =>
@@ -46,13 +45,13 @@ pub fn basin(stop: Stop, totals: Balance) -> Text {
 }
 
 // Returns none if each of the nearest gauges has a reading.
-pub fn gaps(stop: Stop, totals: Balance) -> Text? {
-  claim (result is not none) == totals.has_gap()
+pub fn gaps(stop: Stop, balance: Balance) -> Text? {
+  claim (result is not none) == balance.has_gap()
 
-  if not totals.has_gap() { return none }
-  (silent, standing_in) = (totals.gap_count(), totals.stand_in_count())
+  if not balance.has_gap() { return none }
+  (silent, standing_in) = (balance.gap_count(), balance.stand_in_count())
   var text = "{silent} with no reading, {standing_in.with_noun("stand-in", "stand-ins")}"
-  if balance.missed(stop.area, totals.nearest_area) is :share(_, thousandths) {
+  if Missed.of(stop.area, balance.nearest_area) is :share(_, thousandths) {
     text.add("; with no gaps they'd miss {percent(thousandths)}")
   }
 
@@ -88,13 +87,13 @@ pub fn means(sums: Sums) -> Text {
   above = if sums.uncounted_days == count {
     "no flow from above"
   } else if sums.uncounted_days > 0 {
-    "{mean_flow_text(sums.above, count)} from above "
+    "{mean_flow_text(sums.counted_flow, count)} from above "
       + "(no gauge counted on {sums.uncounted_days.with_noun("day", "days")})"
   } else {
-    "{mean_flow_text(sums.above, count)} from above"
+    "{mean_flow_text(sums.counted_flow, count)} from above"
   }
 
-  "Means over {count.with_noun("day", "days")}: {mean_flow_text(sums.flow, count)} read, {above}, "
+  "Means over {count.with_noun("day", "days")}: {mean_flow_text(sums.reading, count)} read, {above}, "
     + "{mean_flow_text(sums.unmeasured, count)} unmeasured."
 }
 

@@ -7,8 +7,8 @@ fn sample(id: Str, day: Int) -> (Stop, Balance) {
 }
 
 fn flow_at(id: Str, day: Int) -> Text {
-  (stop, totals) = sample(id, day)
-  flow(stop, totals)
+  (stop, balance) = sample(id, day)
+  flow(stop, balance)
 }
 
 test "a stop's river is told from others of its name" {
@@ -48,6 +48,6 @@ test "the share missed is that day's, and the usual one is given with the gaps" 
 
 test "areas that can't be right are pointed out, and no share is given" {
   net = network_from("a,A,b,9\nb,A,,2", "1,,a,\n2,,b,")
-  totals = Balance.at(net, flows_from(net, "1,2026-03-01,1"), march(1), 1)
-  expect basin(net.stops[1], totals) == "2.0 km², but gauges above drain 9.0, so check the areas"
+  balance = Balance.at(net, flows_from(net, "1,2026-03-01,1"), march(1), 1)
+  expect basin(net.stops[1], balance) == "2.0 km², but gauges above drain 9.0, so check the areas"
 }

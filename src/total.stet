@@ -7,8 +7,8 @@ import ./sources { Source, area_if_counted, is_covered }
 
 pub data Total {
   counted: List<Source>,  // from the diagram's bottom up; a stand-in is for a named gauge
-  flow: i128?,            // none if no gauge is counted
-  area: i128,
+  counted_flow: i128?,    // none if no gauge is counted
+  counted_area: i128,
   gap_count: Int,
 }
 
@@ -27,9 +27,9 @@ pub fn Total.at(net: Network, readings: Flows, day: Date, gauges: [Size]) -> Tot
   claim every gauge in gauges { covers(net, readings, day, result.counted, gauge) }
 
   // The flow and the area are those of the same gauges. With none, there's no flow, and not 0.
-  claim (result.flow is none) == result.counted.is_empty()
-  claim (result.flow else 0) == result.counted.sum(source => source.flow else 0)
-  claim result.area == result.counted.sum(source => area_if_counted(net, source))
+  claim (result.counted_flow is none) == result.counted.is_empty()
+  claim (result.counted_flow else 0) == result.counted.sum(source => source.flow else 0)
+  claim result.counted_area == result.counted.sum(source => area_if_counted(net, source))
 
   claim result.gap_count == gauges.count(gauge => readings.on(gauge, day) is none)
 
@@ -62,7 +62,12 @@ pub fn Total.at(net: Network, readings: Flows, day: Date, gauges: [Size]) -> Tot
     area += net.stops[source.stop].area
   }
 
-  Total { flow: if counted.is_empty() { none } else { flow }, counted, area, gap_count }
+  Total {
+    counted_flow: if counted.is_empty() { none } else { flow },
+    counted,
+    counted_area: area,
+    gap_count,
+  }
 }
 
 pub fn Total.stand_ins(self) -> List<Source> {

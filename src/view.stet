@@ -54,17 +54,17 @@ pub fn show(edit state: App) {
 }
 
 fn panels(edit state: App, columns: Size, rows: Size) {
-  totals = state.balance(state.cursor())
+  balance = state.balance(state.cursor())
   if columns >= wide_screen {
     ui.row(height: :fill, () => {
-      diagram_panel(edit state, totals.sources)
-      details_view.show(edit state, totals, :fill)
+      diagram_panel(edit state, balance.sources)
+      details_view.show(edit state, balance, :fill)
     })
   } else {
-    diagram_panel(edit state, totals.sources)
+    diagram_panel(edit state, balance.sources)
     usual = max(min(rows / 2, 12), rows / 3)
-    needed = min(details_view.least_height(state, totals, columns), rows - least_diagram_height)
-    details_view.show(edit state, totals, :fixed(max(usual, needed)))
+    needed = min(details_view.least_height(state, balance, columns), rows - least_diagram_height)
+    details_view.show(edit state, balance, :fixed(max(usual, needed)))
   }
 }
 
