@@ -27,11 +27,11 @@ pub type App {
   pub search: Search? = none,
   pub history: OpenHistory? = none,
   pub is_showing_help: Bool = false,
-  pub notice: Text = "",  // why the last key did nothing
+  pub message: Text = "",  // why the last key did nothing, for the bottom line
 }
 
-// Starts on the last day, at the gauge with the largest basin, or the largest river if there's
-// none.
+// Starts on the last day, at the gauge with the largest basin. There is one, since the flows have a
+// row, and each row is a gauge's.
 pub fn App.new(take net: Network, take readings: Flows, take doubts: Doubts? = none) -> App {
   cursor = net.stops.find_max_by(stop => (stop.kind is :gauge, stop.area))
     else panic("a network has an outlet")
@@ -56,7 +56,7 @@ pub fn App.move(edit self, move: Move) {
 
   match move.target(@net, @viewpoint) {
     some(stop) => @go_to(stop)
-    none => @notice = move.dead_end
+    none => @message = move.dead_end
   }
 }
 
@@ -66,7 +66,7 @@ pub fn App.toggle_ungauged(edit self) { @viewpoint.hides_ungauged = not @viewpoi
 pub fn App.step_days(edit self, days: Int) {
   (first, last) = (@readings.first_day.day_number(), @readings.last_day.day_number())
   day = Date.from_day_number((@day.day_number() + days).clamp(first, last))
-  if day == @day { @notice = span_text(@readings) }
+  if day == @day { @message = span_text(@readings) }
   @day = day
 }
 
@@ -107,7 +107,7 @@ pub fn App.open_history(edit self) {
 pub fn App.step_history(edit self, days: Int) {
   edit open = @history else return
   chosen = (open.chosen + days).clamp(0, open.past.days.size - 1)
-  if chosen == open.chosen { @notice = span_text(@readings) }
+  if chosen == open.chosen { @message = span_text(@readings) }
   open.chosen = chosen
 }
 
@@ -117,7 +117,7 @@ pub fn App.seek_odd_day(edit self, direction: Direction) {
     open.chosen = found
   } else {
     reason = if open.past.usual.obstacle() is none { "" } else { ", since no day is judged" }
-    @notice = "There's no {direction.name} odd day{reason}."
+    @message = "There's no {direction.name} odd day{reason}."
   }
 }
 

@@ -7,7 +7,7 @@ import ./flows { Flows }
 import ./network { Network }
 import ./sources { Source }
 import ./sums { sum_of_listed }
-import ./total { Total, counts_once, covers, is_explained }
+import ./total { Total, counts_once, covers, is_named_or_stands_in }
 
 // A stop's balance has the same figures as the total of its nearest gauges.
 pub proof fn balance_is_total(
@@ -46,7 +46,7 @@ proof fn total_lists_counted(
   counted: [Source],
 ) {
   require stop < net.stops.size, lists_nearest(net, nearest, stop), counts_once(net, counted)
-  require every source in counted { is_explained(net, readings, day, nearest, source) }
+  require every source in counted { is_named_or_stands_in(net, readings, day, nearest, source) }
   require every gauge in nearest { covers(net, readings, day, counted, gauge) }
   claim lists_counted(net, readings, day, counted, stop)
 

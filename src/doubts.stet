@@ -18,17 +18,17 @@ pub data TiedGauges { count: Int, reach: Reach, earlier: Gauge, later: Gauge }
 pub data SmallGauges { count: Int, first: Stop, above: i128 }
 
 pub data Doubts {
-  small: SmallReaches?,
-  tied: TiedGauges?,
+  small_reaches: SmallReaches?,
+  tied_gauges: TiedGauges?,
   small_gauges: SmallGauges?,
   unmatched_marks: List<Text>,
 }
 
 pub fn Doubts.is_about_areas(self) -> Bool {
-  @small is not none or @tied is not none or @small_gauges is not none
+  @small_reaches is not none or @tied_gauges is not none or @small_gauges is not none
 }
 
-pub spec fn is_small(all: [Reach], at: Int) -> Bool {
+pub spec fn is_small_reach(all: [Reach], at: Int) -> Bool {
   0 <= at < all.size and any inflow in all { inflow.into == at and all[at].area < inflow.area }
 }
 
@@ -52,18 +52,18 @@ pub spec fn is_small_gauge(net: Network, stop: Int) -> Bool {
 pub fn find(all: [Reach], stations: [Gauge], net: Network, readings: Flows) -> Doubts? {
   claim (result is none)
     == (readings.unmatched_marks.is_empty()
-      and (every at in 0..all.size { not is_small(all, at) and not has_tie(stations, at) })
+      and (every at in 0..all.size { not is_small_reach(all, at) and not has_tie(stations, at) })
       and every stop in 0..net.stops.size { not is_small_gauge(net, stop) })
   claim if result is some(found) {
-    found.small == small_reaches(all)
-      and found.tied == tied_gauges(all, stations)
+    found.small_reaches == small_reaches(all)
+      and found.tied_gauges == tied_gauges(all, stations)
       and found.small_gauges == small_gauges(stations, net)
       and found.unmatched_marks == readings.unmatched_marks
   }
 
   found = Doubts {
-    small: small_reaches(all),
-    tied: tied_gauges(all, stations),
+    small_reaches: small_reaches(all),
+    tied_gauges: tied_gauges(all, stations),
     small_gauges: small_gauges(stations, net),
     unmatched_marks: readings.unmatched_marks,
   }
@@ -72,16 +72,16 @@ pub fn find(all: [Reach], stations: [Gauge], net: Network, readings: Flows) -> D
 }
 
 fn small_reaches(all: [Reach]) -> SmallReaches? {
-  claim (result is none) == every at in 0..all.size { not is_small(all, at) }
+  claim (result is none) == every at in 0..all.size { not is_small_reach(all, at) }
   claim if result is some(found) {
-    found.count == range_list(0, all.size).count(at => is_small(all, at))
+    found.count == range_list(0, all.size).count(at => is_small_reach(all, at))
   }
 
   claim if result is some(found) {
     any at, reach in all {
       reach == found.first
-        and is_small(all, at)
-        and (every earlier in 0..at { not is_small(all, earlier) })
+        and is_small_reach(all, at)
+        and (every earlier in 0..at { not is_small_reach(all, earlier) })
         and any largest, inflow in all {
           inflow == found.inflow and is_largest_inflow(all, largest, at)
         }

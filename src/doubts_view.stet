@@ -43,8 +43,8 @@ fn title(doubted: Doubts) -> Text {
 // Returns a paragraph for each doubt.
 pub fn paragraphs(doubted: Doubts) -> List<List<Line>> {
   var all = List<List<Line>>()
-  if doubted.small is some(small) { all.push(small_reaches(small)) }
-  if doubted.tied is some(tied) { all.push(tied_gauges(tied)) }
+  if doubted.small_reaches is some(small) { all.push(small_reaches(small)) }
+  if doubted.tied_gauges is some(tied) { all.push(tied_gauges(tied)) }
   if doubted.small_gauges is some(small) { all.push(small_gauges(small)) }
   if not doubted.unmatched_marks.is_empty() { all.push(unmatched_marks(doubted.unmatched_marks)) }
   all

@@ -9,7 +9,7 @@ const name_width = 11
 
 // `feeding` is in the list's order. This takes two rows, or up to `most_rows` if it needs them.
 pub fn show(net: Network, feeding: [Source], columns: Size, most_rows: Size) {
-  (gaps, stand_ins) = (summary.gap_ids(net, feeding), summary.stand_ins(net, feeding))
+  (gaps, stand_ins) = (summary.gap_names(net, feeding), summary.stand_in_names(net, feeding))
   (width, rows) = (max(columns - name_width, 1), max(most_rows, 2))
 
   // Each is sure of half the rows, and can have any that the other leaves.

@@ -16,10 +16,10 @@ pub fn show(edit state: App) {
   title = "History of {stop.id} {stop.title()}"
   ui.dialog("history", title, width: :percent(100), height: :percent(100), () => {
     ui.with_size(children: (columns, rows) => contents(state, columns, rows))
-    if state.notice.is_empty() {
+    if state.message.is_empty() {
       ui.label(keys, style: Style { dim: true })
     } else {
-      ui.label(state.notice, style: Style { color: :yellow })
+      ui.label(state.message, style: Style { color: :yellow })
     }
 
     handle_keys(edit state)

@@ -161,7 +161,7 @@ test "each day shows the model's figures, gaps and stand-ins" (seed: u64, choice
 
     listed = model.list_order(place, day, upward)
     gaps = listed.filter(each => model.nearest(place).has(each) and model.flow(each, day) is none)
-    names = [gaps.map(gap => model.id(gap)), model.stand_ins(place, day, listed)].map(
+    names = [gaps.map(gap => model.id(gap)), model.stand_in_names(place, day, listed)].map(
       all => if all.is_empty() { "none" } else { all.join("; ") }
     )
     expect names_in(screen) == (names[0], names[1])

@@ -217,7 +217,7 @@ pub fn Model.list_order(self, place: Place, day: Size, upward: [Place]) -> List<
 }
 
 // Returns "g1 for g2" for each stand-in among `listed`.
-pub fn Model.stand_ins(self, place: Place, day: Size, listed: [Place]) -> List<Text> {
+pub fn Model.stand_in_names(self, place: Place, day: Size, listed: [Place]) -> List<Text> {
   listed
     .filter(gauge => @flow(gauge, day) is not none)
     .filter_map(gauge => "{@id(gauge)} for {@id(try @replaced_by(gauge, place))}")

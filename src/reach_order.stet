@@ -33,7 +33,7 @@ pub fn upstream(listed: Reaches, joins: Rivers) -> List<Size> {
   }
 
   while not waiting.is_empty() {
-    invariant goes_upstream(listed, order) and are_apart(listed, waiting)
+    invariant goes_upstream(listed, order) and are_separate_basins(listed, waiting)
     invariant every reach in order { not is_to_come(listed, waiting, reach) }
     invariant every reach in 0..listed.all.size {
       order.has(reach) or is_to_come(listed, waiting, reach)
@@ -54,7 +54,7 @@ spec fn is_to_come(listed: Reaches, waiting: [Size], reach: Int) -> Bool {
   any lowest in waiting { listed.leads_to(reach, lowest) }
 }
 
-spec fn are_apart(listed: Reaches, waiting: [Size]) -> Bool {
+spec fn are_separate_basins(listed: Reaches, waiting: [Size]) -> Bool {
   every i, a in waiting {
     a < listed.all.size and every j, b in waiting { i == j or not listed.leads_to(a, b) }
   }
@@ -74,10 +74,10 @@ proof fn leads_to_an_outlet(listed: Reaches, outlets: [Size], reach: Int) {
 
 // When the last reach that's waiting is replaced by its inflows, only it is no longer to come.
 proof fn opens_basin(listed: Reaches, before: [Size], after: [Size]) {
-  require before.size > 0, are_apart(listed, before), after.size >= before.size - 1
+  require before.size > 0, are_separate_basins(listed, before), after.size >= before.size - 1
   require after[..before.size - 1] == before[..before.size - 1]
   require rivers.lists_inflows(listed.all, before[before.size - 1], after[before.size - 1..])
-  claim are_apart(listed, after)
+  claim are_separate_basins(listed, after)
   claim every reach in 0..listed.all.size {
     is_to_come(listed, after, reach)
       == (is_to_come(listed, before, reach) and reach != before[before.size - 1])

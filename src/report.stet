@@ -34,7 +34,7 @@ pub fn write_history<E>(net: Network, readings: Flows, stop: Size, add: fn([u8])
       sources.gaps_first(net, Total.at(net, readings, day.date, nearest).stand_ins())
     }
 
-    add(csv_line(history_cells(past, day, summary.stand_ins(net, stand_ins))))
+    add(csv_line(history_cells(past, day, summary.stand_in_names(net, stand_ins))))
   }
 }
 
@@ -67,7 +67,7 @@ pub fn write_total<E>(net: Network, readings: Flows, gauges: [Size], add: fn([u8
       total.counted_flow.map(flow => exact_text(flow)) else "",
       exact_text(total.counted_area),
       "{total.gap_count}",
-      summary.stand_ins(net, stand_ins).join("; "),
+      summary.stand_in_names(net, stand_ins).join("; "),
     ]))
   }
 }

@@ -49,7 +49,7 @@ test "each row has the model's figures and stand-ins" (seed: u64) {
         thousandths_cell(own.map(flow => flow - (above else 0))),
         if basin == 0 or gauged > basin { "" } else { missed.to_fixed(1) },
         "{model.nearest(place).count(gauge => model.flow(gauge, day) is none)}",
-        model.stand_ins(place, day, model.list_order(place, day, upward)).join("; "),
+        model.stand_in_names(place, day, model.list_order(place, day, upward)).join("; "),
         daily[day].map(ratio => (F64(ratio) / 1000.0).to_fixed(3)) else "",
         words[day],
       ]

@@ -59,7 +59,7 @@ pub fn find(net: Network, readings: Flows, day: Date, stop: Size) -> List<Source
 
   // A gauge is a stand-in just if there's another between it and the stop. It then names the
   // nearest gauge that it drains through, which is listed as having no reading.
-  claim every source in result { is_explained(net, result, source, stop) }
+  claim every source in result { names_its_gap(net, result, source, stop) }
 
   // Every nearest gauge is listed, and they're just the ones that stand in for none.
   claim every gauge in 0..net.stops.size {
@@ -123,9 +123,9 @@ pub fn find(net: Network, readings: Flows, day: Date, stop: Size) -> List<Source
   found
 }
 
-// Puts what `find` returned in the list's order: the nearest gauges with no reading and then those
-// with one, each from the largest basin down. The sort is stable, and the gauges above one with no
-// reading share its key, so they stay directly under it.
+// Puts sources in the list's order: the gaps and then the measured gauges, each from the largest
+// basin down. They may be all that `find` returned, or only a total's stand-ins. The sort is
+// stable, and the gauges above a gap share its key, so they stay together and directly under it.
 pub fn gaps_first(net: Network, found: [Source]) -> List<Source> {
   require every source in found { source.counts_for() < net.stops.size }
   claim is_permutation(result, found)
@@ -212,7 +212,9 @@ pub spec fn is_covered(net: Network, found: [Source], gauge: Int) -> Bool {
   }
 }
 
-pub spec fn is_explained(net: Network, found: [Source], source: Source, stop: Int) -> Bool {
+// Whether a source that's above a gap names it. One that names none must have no gauge below it on
+// its way to `stop`.
+pub spec fn names_its_gap(net: Network, found: [Source], source: Source, stop: Int) -> Bool {
   match source.stands_in_for {
     some(silent) => is_above(net, source.stop, silent)
       and found.has(Source { stop: silent, flow: none, stands_in_for: none })

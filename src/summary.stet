@@ -59,12 +59,12 @@ pub fn gaps(stop: Stop, balance: Balance) -> Text? {
 }
 
 // Names each of the nearest gauges that has no reading.
-pub fn gap_ids(net: Network, feeding: [Source]) -> List<Text> {
+pub fn gap_names(net: Network, feeding: [Source]) -> List<Text> {
   feeding.filter(source => source.role() is :gap).map(source => net.stops[source.stop].id)
 }
 
 // Names each stand-in, and whom it stands in for.
-pub fn stand_ins(net: Network, feeding: [Source]) -> List<Text> {
+pub fn stand_in_names(net: Network, feeding: [Source]) -> List<Text> {
   feeding.filter_map(source => {
     if source.role() is not :stand_in { return none }
     "{net.stops[source.stop].id} for {net.stops[source.counts_for()].id}"

@@ -18,7 +18,7 @@ pub fn Total.at(net: Network, readings: Flows, day: Date, gauges: [Size]) -> Tot
 
   // Each that's counted has its own reading. It's a named gauge, or else says which silent one it
   // stands in for.
-  claim every source in result.counted { is_explained(net, readings, day, gauges, source) }
+  claim every source in result.counted { is_named_or_stands_in(net, readings, day, gauges, source) }
 
   // No water is counted twice.
   claim counts_once(net, result.counted)
@@ -33,7 +33,7 @@ pub fn Total.at(net: Network, readings: Flows, day: Date, gauges: [Size]) -> Tot
 
   claim result.gap_count == gauges.count(gauge => readings.on(gauge, day) is none)
 
-  heard = with_readings(net, readings, day, gauges)
+  heard = without_silent_basins(net, readings, day, gauges)
   var counted = List<Source>(), gap_count = gauges.size
   for at, gauge in heard {
     // All that's counted so far is in an earlier gauge's basin, and the basins don't overlap.
@@ -52,7 +52,7 @@ pub fn Total.at(net: Network, readings: Flows, day: Date, gauges: [Size]) -> Tot
       gap_count -= 1
       counted.push(Source { stop: gauge, flow, stands_in_for: none })
     } else {
-      counted.extend(stand_ins(net, readings, day, gauge))
+      counted.extend(find_stand_ins(net, readings, day, gauge))
     }
   }
 
@@ -62,20 +62,16 @@ pub fn Total.at(net: Network, readings: Flows, day: Date, gauges: [Size]) -> Tot
     area += net.stops[source.stop].area
   }
 
-  Total {
-    counted_flow: if counted.is_empty() { none } else { flow },
-    counted,
-    counted_area: area,
-    gap_count,
-  }
+  counted_flow: i128? = if counted.is_empty() { none } else { flow }
+  Total { counted, counted_flow, counted_area: area, gap_count }
 }
 
 pub fn Total.stand_ins(self) -> List<Source> {
   @counted.filter(source => source.role() is :stand_in)
 }
 
-// Returns those of the gauges that have a reading anywhere in their basins, from the last back.
-fn with_readings(net: Network, readings: Flows, day: Date, gauges: [Size]) -> List<Size> {
+// Returns the gauges that have a reading, or are silent below one that has, from the last back.
+fn without_silent_basins(net: Network, readings: Flows, day: Date, gauges: [Size]) -> List<Size> {
   proved require are_apart(net, gauges) and gauges.is_sorted()
   claim are_apart(net, result) and every gauge in result { gauges.has(gauge) }
   claim every gauge in gauges {
@@ -134,7 +130,7 @@ spec fn is_silent_basin(net: Network, readings: Flows, day: Date, gauge: Size) -
 
 // Returns the gauges that are counted above one with no reading. They go from the diagram's bottom
 // up, as the list has them under a gap.
-fn stand_ins(net: Network, readings: Flows, day: Date, silent: Size) -> List<Source> {
+fn find_stand_ins(net: Network, readings: Flows, day: Date, silent: Size) -> List<Source> {
   require silent < net.stops.size
   claim every source in result {
     is_read(net, readings, day, source)
@@ -171,7 +167,7 @@ spec fn is_read(net: Network, readings: Flows, day: Date, source: Source) -> Boo
     and source.flow == readings.on(source.stop, day)
 }
 
-pub spec fn is_explained(
+pub spec fn is_named_or_stands_in(
   net: Network,
   readings: Flows,
   day: Date,

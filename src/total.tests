@@ -21,7 +21,8 @@ test "stand-ins bring their own flows and areas, and are for the gauge that was 
   expect total.counted_flow == 1_030_000 + 7_140_000 + 14_790_000
     and total.counted_area == (18 + 110 + 240) * million
   expect total.gap_count == 1
-  expect summary.stand_ins(sample_network(), total.counted) == ["1025 for 1040", "1010 for 1040"]
+  expect summary.stand_in_names(sample_network(), total.counted)
+    == ["1025 for 1040", "1010 for 1040"]
 }
 
 test "with nothing counted there's no flow, and no area" {

@@ -18,7 +18,7 @@ const least_diagram_height = 6
 
 pub fn show(edit state: App) {
   ui.intercept_keys(event => {
-    state.notice.clear()
+    state.message.clear()
     if event is :key(:char('q'), :ctrl) { ui.quit() }  // even in a dialog
     false
   })
@@ -83,8 +83,8 @@ fn diagram_panel(edit state: App, feeding: [Source]) {
 }
 
 fn status_line(state: App) {
-  if not state.notice.is_empty() {
-    return ui.label(state.notice, style: Style { color: :yellow })
+  if not state.message.is_empty() {
+    return ui.label(state.message, style: Style { color: :yellow })
   }
 
   keys = if ui.has_focus("sources") {
