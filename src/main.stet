@@ -8,8 +8,8 @@ import system
 import terminal
 import extra/term_ui as ui
 import ./app { App }
+import ./doubt_words
 import ./doubts
-import ./doubts_view
 import ./flows
 import ./gauges
 import ./named
@@ -83,7 +83,7 @@ fn find_gauges(net: Network, ids: [Text]) -> List<Size> {
 
 fn log_doubts(loaded: App) {
   doubted = loaded.doubts else return
-  for line in doubts_view.paragraphs(doubted).flat_map(lines => lines) {
+  for line in doubt_words.paragraphs(doubted).flat_map(lines => lines) {
     Log.line("upstream: {system.unquoted_line(line.plain_text())}")
   }
 }
