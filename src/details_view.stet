@@ -4,6 +4,7 @@ import extra/tui { Run, Style }
 import ./app { App }
 import ./balance { Balance }
 import ./moves { Move }
+import ./named_row
 import ./source_view
 import ./sources
 import ./summary
@@ -17,8 +18,7 @@ pub fn show(edit state: App, balance: Balance, height: ui.Length) {
   title = "{stop.id} {stop.title()}"
   ui.panel(title, width: :fill, height: height, padding: (1, 0), () => {
     for fact in facts(state, balance) {
-      ui.row(height: :fit, () => {
-        ui.label(fact.name, style: Style { dim: true }, width: :fixed(name_width))
+      named_row.show(fact.name, name_width, () => {
         ui.text(fact.text, style: Style { color: fact.color }, width: :fill)
       })
     }

@@ -3,6 +3,7 @@ import extra/term_ui as ui
 import extra/tui { Style }
 import ./app { App }
 import ./doubt_words { Line, name_width, paragraphs, title }
+import ./named_row
 
 // With more paragraphs than this, 24 rows may have no room for blank lines between them.
 const most_spaced = 3
@@ -25,9 +26,6 @@ pub fn show(edit state: App) {
 fn show_line(line: Line) {
   match line {
     :sentence(text) => ui.text(text)
-    :named(name, text) => ui.row(height: :fit, () => {
-      ui.label(name, style: Style { dim: true }, width: :fixed(name_width))
-      ui.text(text, width: :fill)
-    })
+    :named(name, text) => named_row.show(name, name_width, () => ui.text(text, width: :fill))
   }
 }

@@ -1,6 +1,7 @@
 // Names the gaps and the stand-ins on the history's chosen day.
 import extra/term_ui as ui
 import extra/tui { Run, Style }
+import ./named_row
 import ./network { Network }
 import ./sources { Source }
 import ./summary
@@ -16,20 +17,13 @@ pub fn show(net: Network, feeding: [Source], columns: Size, most_rows: Size) {
   stand_in_lines = fitted(stand_ins, width, rows - fitted(gaps, width, rows / 2).size)
   gap_lines = fitted(gaps, width, rows - stand_in_lines.size)
   style = Style { color: if gaps.is_empty() { :usual } else { :yellow } }
-  named("Gaps", gap_lines, style)
-  named("Stand-ins", stand_in_lines, style)
+  show_lines("Gaps", gap_lines, style)
+  show_lines("Stand-ins", stand_in_lines, style)
 }
 
-fn named(name: Str, lines: [Text], style: Style) {
+fn show_lines(name: Str, lines: [Text], style: Style) {
   for at, line in lines {
-    ui.row(() => {
-      ui.label(
-        if at == 0 { name } else { "" },
-        style: Style { dim: true },
-        width: :fixed(name_width),
-      )
-      ui.label(line, style: style)
-    })
+    named_row.show(if at == 0 { name } else { "" }, name_width, () => ui.label(line, style: style))
   }
 }
 
