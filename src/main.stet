@@ -41,6 +41,8 @@ Options is cli.Cli {
 // How long the program has to finish after a signal such as SIGTERM.
 const time_to_stop = 5s
 
+type Report = history | total
+
 type Failure { message: Text }
 
 fn read_file<T: Owned>(file: cli.File, parse: fn(Str) -> T fails Mistake) -> T {
@@ -75,12 +77,6 @@ fn browse(take loaded: App) -> ui.Ending {
   ending
 }
 
-fn find_gauges(net: Network, ids: [Text]) -> List<Size> {
-  proved require net.has_unique_gauge_ids()
-
-  named.find(net, ids) catch refusal { fail Failure { message: refusal.message() } }
-}
-
 fn log_doubts(loaded: App) {
   doubted = loaded.doubts else return
   for line in doubt_words.paragraphs(doubted).flat_map(lines => lines) {
@@ -88,23 +84,16 @@ fn log_doubts(loaded: App) {
   }
 }
 
-fn print_history(loaded: App, id: Text) {
+fn print_report(loaded: App, kind: Report, ids: [Text]) {
   proved require loaded.net.has_unique_gauge_ids()
 
-  stop = find_gauges(loaded.net, [id])[0]
+  stops = named.find(loaded.net, ids) catch refusal { fail Failure { message: refusal.message() } }
   log_doubts(loaded)
-  io.with_stdout(add => report.write_history(loaded.net, loaded.readings, stop, add)) catch e {
-    fail Failure { message: "can't print the history: {e.unquoted()}" }
-  }
-}
-
-fn print_total(loaded: App, ids: [Text]) {
-  proved require loaded.net.has_unique_gauge_ids()
-
-  stops = find_gauges(loaded.net, ids)
-  log_doubts(loaded)
-  io.with_stdout(add => report.write_total(loaded.net, loaded.readings, stops, add)) catch e {
-    fail Failure { message: "can't print the total: {e.unquoted()}" }
+  io.with_stdout(add => match kind {
+    :history => report.write_history(loaded.net, loaded.readings, stops[0], add)
+    :total => report.write_total(loaded.net, loaded.readings, stops, add)
+  }) catch e {
+    fail Failure { message: "can't print the {kind.name}: {e.unquoted()}" }
   }
 }
 
@@ -112,12 +101,12 @@ fn print_total(loaded: App, ids: [Text]) {
 fn run(options: Options) -> u8 {
   loaded = load(options)
   if options.history is some(id) {
-    print_history(loaded, id)
+    print_report(loaded, :history, [id])
     return 0
   }
 
   if not options.total.is_empty() {
-    print_total(loaded, options.total)
+    print_report(loaded, :total, options.total)
     return 0
   }
 
