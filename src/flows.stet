@@ -2,6 +2,7 @@
 import time { Date }
 import ./amount { Flow }
 import ./calendar { Calendar }
+import ./marks { Marks, is_mark_of, is_usual_mark }
 import ./network { Network }
 import ./sheet { Mistake, Row }
 
@@ -11,13 +12,6 @@ pub data Entry { gauge: Text, day: Date, cell: Text, flow: Flow? }
 type Reading { day: Date, flow: Flow, line: Size }
   // No reading is one of the usual marks for a missing one, whatever --missing names.
   claim not is_usual_mark(@flow)
-
-spec fn is_usual_mark(flow: Int) -> Bool {
-  flow == -999_000_000
-    or flow == -9_999_000_000
-    or flow == -99_999_000_000
-    or flow == -999_999_000_000
-}
 
 pub type Flows {
   by_stop: Map<Size, List<Reading>>,
@@ -56,11 +50,6 @@ pub spec fn is_entered(net: Network, entries: [Entry], stop: Int, day: Date, flo
   0 <= stop < net.stops.size and net.stops[stop].kind is :gauge and any entry in entries {
     entry.gauge == net.stops[stop].id and entry.day == day and entry.flow == flow
   }
-}
-
-// Whether a mark is a cell's text, or the same number.
-spec fn is_mark_of(mark: Str, cell: Str) -> Bool {
-  mark == cell or (amount.read(mark) is not none and amount.read(mark) == amount.read(cell))
 }
 
 spec fn unmatched_in(entries: [Entry], marks: [Text]) -> [Text] {
@@ -126,7 +115,7 @@ pub fn parse(text: Str, net: Network, missing: [Text] = []) -> Flows {
   }
 
   stops = net.gauge_stops()
-  var unmatched_marks = copy missing
+  var marks = Marks.new(missing)
   var by_stop = Map<Size, List<Reading>>(), span: (Date, Date)? = none
   var entries: ProofOnly<List<Entry>> = proof_only([])
   sheet.each_row(text, ["gauge", "date", "flow_m3s"], handle: row => {
@@ -145,29 +134,27 @@ pub fn parse(text: Str, net: Network, missing: [Text] = []) -> Flows {
       }
     }
 
-    invariant unmatched_marks == unmatched_in(entries, missing)
+    invariant marks.unmatched == unmatched_in(entries, missing)
 
     id = row.filled_cell(0)
     stop = stops.get(id) else fail row.mistake("gauge {id} isn't among the gauges")
     date = row.filled_cell(1)
     day = Date.parse(date) else fail row.mistake("\"{date}\" isn't a date such as 2026-03-31")
     cell = row.cell(2)
-    given = read_flow(row, cell, missing)
+    given = read_flow(row, cell, edit marks)
     proof one_more_entry(entries, Entry { gauge: id, day, cell, flow: given }, missing)
     entries = with_entry(entries, id, day, cell, given)
 
     (first, last) = span else (day, day)
     span = (if day < first { day } else { first }, if day > last { day } else { last })
     if given is some(flow) {
-      proof filter_all(unmatched_marks, mark => not is_mark_of(mark, cell))
       by_stop.get_or_insert(stop, []).push(Reading { day, flow, line: row.line() })
-    } else {
-      drop_matches(edit unmatched_marks, cell)
     }
   })
 
   (first_day, last_day) = span else fail Mistake { line: 1, message: "there are no flows" }
   sort_by_day(net, edit by_stop)
+  unmatched_marks = marks.unmatched
   Flows { calendar: calendar_of(by_stop), by_stop, first_day, last_day, unmatched_marks, entries }
 }
 
@@ -220,61 +207,13 @@ fn sort_by_day(net: Network, edit by_stop: Map<Size, List<Reading>>) {
   }
 }
 
-fn read_flow(row: Row, text: Str, missing: [Text]) -> Flow? {
-  flow_in(text, missing) catch e {
+fn read_flow(row: Row, text: Str, edit marks: Marks) -> Flow? {
+  marks.read(text) catch e {
     fail row.mistake(match e {
       :not_a_number => "\"{text}\" isn't a flow (if it means no reading, use --missing)"
       :unnamed_mark => "\"{text}\" is a mark for no reading, so use --missing {text}"
     })
   }
-}
-
-type NotAFlow = not_a_number | unnamed_mark
-
-// What agencies often put for a missing reading.
-const usual_marks: [Flow; 4] = [-999_000_000, -9_999_000_000, -99_999_000_000, -999_999_000_000]
-
-fn flow_in(text: Str, missing: [Text]) -> Flow? {
-  // A flow is the number in its cell, so neither a blank nor a mark is ever taken for zero.
-  claim if succeeds and result is some(flow) {
-    amount.read(text) == flow
-      and not text.is_empty()
-      and not is_usual_mark(flow)
-      and every mark in missing { mark != text and amount.read(mark) != flow }
-  }
-
-  // No number is dropped, unless it's been named as a mark. Only a usual mark is refused.
-  claim if not is_gap_word(text) and amount.read(text) is some(flow) {
-    if every mark in missing { mark != text and amount.read(mark) != flow } {
-      if is_usual_mark(flow) { fails } else { succeeds and result == flow }
-    }
-  }
-
-  if text.is_empty() or text.equals_no_case_ascii("NA") or text.equals_no_case_ascii("NaN") {
-    return none
-  }
-
-  flow = amount.read(text)
-  if missing.any(mark => matches(mark, text, flow)) { return none }
-
-  number = flow else fail NotAFlow.not_a_number
-  if usual_marks.has(number) { fail NotAFlow.unnamed_mark }
-  number
-}
-
-// A mark that's a number matches however it's written, so -9999 covers -9999.0 too.
-fn matches(mark: Str, text: Str, number: Flow?) -> Bool {
-  mark == text or (number is not none and amount.read(mark) == number)
-}
-
-fn drop_matches(edit marks: List<Text>, cell: Str) {
-  claim marks == (old marks).filter(mark => not is_mark_of(mark, cell))
-
-  marks.retain(mark => not matches(mark, cell, amount.read(cell)))
-}
-
-spec fn is_gap_word(text: Str) -> Bool {
-  text.is_empty() or text.equals_no_case_ascii("NA") or text.equals_no_case_ascii("NaN")
 }
 
 // A reading may be repeated, as where two downloads overlap, but only with the same flow.
