@@ -1,6 +1,7 @@
 // Networks and flows for the tests: the sample's, and others that are written out as rows.
 import time { Date }
 import ./app { App }
+import ./flow_file
 import ./flows { Flows }
 import ./gauges
 import ./network { Network }
@@ -35,7 +36,7 @@ pub fn network_from(reach_rows: Str, gauge_rows: Str) -> Network {
 }
 
 pub fn flows_from(net: Network, rows: Str) -> Flows {
-  accepted(flow_header + rows, text => flows.parse(text, net))
+  accepted(flow_header + rows, text => flow_file.parse(text, net))
 }
 
 pub fn app_from(reach_rows: Str, gauge_rows: Str, flow_rows: Str) -> App {

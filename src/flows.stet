@@ -1,12 +1,10 @@
-// The gauges' daily flows.
+// Keeps the gauges' daily flows, and finds them by stop and day.
 import time { Date }
 import ./amount { Flow }
 import ./calendar { Calendar }
-import ./marks { Marks, is_mark_of, is_usual_mark }
-import ./network { Network }
-import ./sheet { Mistake, Row }
+import ./marks { is_usual_mark }
 
-// What a row of the file says.
+// What a row of the file says. Entries are kept only in proofs, to compare the readings with.
 pub data Entry { gauge: Text, day: Date, cell: Text, flow: Flow? }
 
 type Reading { day: Date, flow: Flow, line: Size }
@@ -45,20 +43,129 @@ pub fn Flows.last_before(self, end: Size, day: Date) -> Size? {
   @calendar.last_before(end, day)
 }
 
-// Whether a row gives this flow for that day, with the id of the gauge at `stop`.
-pub spec fn is_entered(net: Network, entries: [Entry], stop: Int, day: Date, flow: Flow) -> Bool {
-  0 <= stop < net.stops.size and net.stops[stop].kind is :gauge and any entry in entries {
-    entry.gauge == net.stops[stop].id and entry.day == day and entry.flow == flow
+pub fn Flows.covers(self, day: Date) -> Bool { @first_day <= day and day <= @last_day }
+
+// The flows while their rows are being added, in any order.
+pub type Draft {
+  by_stop: Map<Size, List<Reading>>,
+  span: (Date, Date)?,  // the first and last days so far
+  pub readonly entries: ProofOnly<List<Entry>>,
+}
+  claim every entry in @entries {
+    @span is some((first, last)) and first <= entry.day and entry.day <= last
+  }
+
+pub fn Draft.new() -> Draft {
+  claim result.entries.is_empty()
+  claim every stop: Size {
+    every day: Date {
+      every flow: Flow { not result.has(stop, day, flow) }
+    }
+  }
+
+  Draft { by_stop: Map(), span: none, entries: proof_only([]) }
+}
+
+pub spec fn Draft.has(self, stop: Size, day: Date, flow: Flow) -> Bool {
+  is_kept(@by_stop, stop, day, flow)
+}
+
+// A row with no flow still counts toward the span. Only the proofs keep `gauge` and `cell`.
+pub fn Draft.add(edit self, stop: Size, gauge: Str, day: Date, cell: Str, flow: Flow?, line: Size) {
+  proved require if flow is some(given) { not is_usual_mark(given) }
+  claim @entries == old @entries + [Entry { gauge, day, cell, flow }]
+  claim every any_stop: Size {
+    every any_day: Date {
+      every any_flow: Flow {
+        @has(any_stop, any_day, any_flow)
+          == ((old self).has(any_stop, any_day, any_flow)
+            or (any_stop == stop and any_day == day and flow == any_flow))
+      }
+    }
+  }
+
+  @entries = proof_only(@entries + [Entry { gauge, day, cell, flow }])
+  (first, last) = @span else (day, day)
+  @span = (if day < first { day } else { first }, if day > last { day } else { last })
+  if flow is some(given) {
+    @by_stop.get_or_insert(stop, []).push(Reading { day, flow: given, line })
   }
 }
 
-spec fn unmatched_in(entries: [Entry], marks: [Text]) -> [Text] {
-  marks.filter(mark => not entries.any(entry => is_mark_of(mark, entry.cell)))
+pub type Flaw = no_rows | conflict(stop: Size, day: Date, earlier_line: Size, line: Size)
+
+pub fn Draft.finish(take self, take unmatched_marks: List<Text>) -> Flows {
+  claim if succeeds {
+    result.entries == old @entries and result.unmatched_marks == old unmatched_marks
+  }
+
+  claim if succeeds {
+    every stop: Size {
+      every day: Date {
+        every flow: Flow {
+          (result.on(stop, day) == flow) == (old self).has(stop, day, flow)
+        }
+      }
+    }
+  }
+
+  (first_day, last_day) = @span else fail Flaw.no_rows
+  entries = @entries
+  var by_stop = take @by_stop
+  sort_by_day(edit by_stop)
+  Flows { calendar: calendar_of(by_stop), by_stop, first_day, last_day, unmatched_marks, entries }
 }
 
-proof fn one_more_entry(entries: [Entry], entry: Entry, marks: [Text]) {
-  claim unmatched_in(entries + [entry], marks)
-    == unmatched_in(entries, marks).filter(mark => not is_mark_of(mark, entry.cell))
+fn sort_by_day(edit by_stop: Map<Size, List<Reading>>) {
+  claim if succeeds {
+    every _, readings in by_stop { is_by_day(readings) and has_no_conflict(readings) }
+  }
+
+  claim if succeeds {
+    every stop: Size {
+      every day: Date {
+        every flow: Flow {
+          is_kept(by_stop, stop, day, flow) == is_kept(old by_stop, stop, day, flow)
+        }
+      }
+    }
+  }
+
+  for stop, edit readings in by_stop {
+    readings.sort_by_int(reading => reading.day.day_number())
+    refuse_conflicts(stop, readings)
+  }
+}
+
+// A reading may be repeated, as where two downloads overlap, but only with the same flow.
+fn refuse_conflicts(stop: Size, readings: [Reading]) {
+  proved require is_by_day(readings)
+  claim succeeds == has_no_conflict(readings)
+
+  for at in 1..readings.size {
+    (earlier, later) = (readings[at - 1], readings[at])
+    if earlier.day == later.day and earlier.flow != later.flow {
+      fail Flaw.conflict(stop, later.day, earlier.line, later.line)
+    }
+  }
+}
+
+fn calendar_of(by_stop: Map<Size, List<Reading>>) -> Calendar {
+  claim is_calendar_of(by_stop, result)
+
+  stops = by_stop.keys().sorted()
+  var days = Calendar.new()
+  for done, stop in stops {
+    invariant every other: Size {
+      every day: Date {
+        days.has(other, day) == (stops[..done].has(other) and has_day(by_stop, other, day))
+      }
+    }
+
+    days.add(stop, by_stop[stop].map(reading => reading.day))
+  }
+
+  days
 }
 
 spec fn is_kept(by_stop: Map<Size, List<Reading>>, stop: Size, day: Date, flow: Flow) -> Bool {
@@ -83,151 +190,5 @@ spec fn is_by_day(readings: [Reading]) -> Bool {
 spec fn has_no_conflict(readings: [Reading]) -> Bool {
   every a in readings {
     every b in readings { a.day != b.day or a.flow == b.flow }
-  }
-}
-
-pub fn Flows.covers(self, day: Date) -> Bool { @first_day <= day and day <= @last_day }
-
-// `missing` has the file's own marks for a missing reading, such as -9999 or Ice.
-pub fn parse(text: Str, net: Network, missing: [Text] = []) -> Flows {
-  proved require net.has_unique_gauge_ids()
-
-  // A stop's reading for a day is the flow in its row. With no such row, it has no reading.
-  claim if succeeds {
-    every stop: Size {
-      every day: Date {
-        every flow: Flow {
-          (result.on(stop, day) == flow) == is_entered(net, result.entries, stop, day, flow)
-        }
-      }
-    }
-  }
-
-  // No row is for a gauge that's unknown, where it would be lost.
-  claim if succeeds {
-    every entry in result.entries {
-      any stop in net.stops { stop.kind is :gauge and stop.id == entry.gauge }
-    }
-  }
-
-  claim if succeeds {
-    result.unmatched_marks == unmatched_in(result.entries, missing)
-  }
-
-  stops = net.gauge_stops()
-  var marks = Marks.new(missing)
-  var by_stop = Map<Size, List<Reading>>(), span: (Date, Date)? = none
-  var entries: ProofOnly<List<Entry>> = proof_only([])
-  sheet.each_row(text, ["gauge", "date", "flow_m3s"], handle: row => {
-    invariant every entry in entries {
-      stops.has(entry.gauge)
-        and span is some((first, last))
-        and first <= entry.day
-        and entry.day <= last
-    }
-
-    invariant every stop: Size {
-      every day: Date {
-        every flow: Flow {
-          is_kept(by_stop, stop, day, flow) == is_entered(net, entries, stop, day, flow)
-        }
-      }
-    }
-
-    invariant marks.unmatched == unmatched_in(entries, missing)
-
-    id = row.filled_cell(0)
-    stop = stops.get(id) else fail row.mistake("gauge {id} isn't among the gauges")
-    date = row.filled_cell(1)
-    day = Date.parse(date) else fail row.mistake("\"{date}\" isn't a date such as 2026-03-31")
-    cell = row.cell(2)
-    given = read_flow(row, cell, edit marks)
-    proof one_more_entry(entries, Entry { gauge: id, day, cell, flow: given }, missing)
-    entries = with_entry(entries, id, day, cell, given)
-
-    (first, last) = span else (day, day)
-    span = (if day < first { day } else { first }, if day > last { day } else { last })
-    if given is some(flow) {
-      by_stop.get_or_insert(stop, []).push(Reading { day, flow, line: row.line() })
-    }
-  })
-
-  (first_day, last_day) = span else fail Mistake { line: 1, message: "there are no flows" }
-  sort_by_day(net, edit by_stop)
-  unmatched_marks = marks.unmatched
-  Flows { calendar: calendar_of(by_stop), by_stop, first_day, last_day, unmatched_marks, entries }
-}
-
-fn calendar_of(by_stop: Map<Size, List<Reading>>) -> Calendar {
-  claim is_calendar_of(by_stop, result)
-
-  stops = by_stop.keys().sorted()
-  var days = Calendar.new()
-  for done, stop in stops {
-    invariant every other: Size {
-      every day: Date {
-        days.has(other, day) == (stops[..done].has(other) and has_day(by_stop, other, day))
-      }
-    }
-
-    days.add(stop, by_stop[stop].map(reading => reading.day))
-  }
-
-  days
-}
-
-fn with_entry(
-  entries: ProofOnly<List<Entry>>,
-  gauge: Str,
-  day: Date,
-  cell: Str,
-  flow: Flow?,
-) -> ProofOnly<List<Entry>> {
-  proof_only(entries + [Entry { gauge, day, cell, flow }])
-}
-
-fn sort_by_day(net: Network, edit by_stop: Map<Size, List<Reading>>) {
-  claim if succeeds {
-    every _, readings in by_stop { is_by_day(readings) and has_no_conflict(readings) }
-  }
-
-  claim if succeeds {
-    every stop: Size {
-      every day: Date {
-        every flow: Flow {
-          is_kept(by_stop, stop, day, flow) == is_kept(old by_stop, stop, day, flow)
-        }
-      }
-    }
-  }
-
-  for stop, edit readings in by_stop {
-    readings.sort_by_int(reading => reading.day.day_number())
-    refuse_conflicts(net.stops[stop].id, readings)
-  }
-}
-
-fn read_flow(row: Row, text: Str, edit marks: Marks) -> Flow? {
-  marks.read(text) catch e {
-    fail row.mistake(match e {
-      :not_a_number => "\"{text}\" isn't a flow (if it means no reading, use --missing)"
-      :unnamed_mark => "\"{text}\" is a mark for no reading, so use --missing {text}"
-    })
-  }
-}
-
-// A reading may be repeated, as where two downloads overlap, but only with the same flow.
-fn refuse_conflicts(id: Str, readings: [Reading]) {
-  proved require is_by_day(readings)
-  claim succeeds == has_no_conflict(readings)
-
-  for at in 1..readings.size {
-    (earlier, later) = (readings[at - 1], readings[at])
-    if earlier.day == later.day and earlier.flow != later.flow {
-      fail Mistake {
-        line: later.line,
-        message: "gauge {id} has a different flow for {later.day} on line {earlier.line}",
-      }
-    }
   }
 }

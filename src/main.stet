@@ -10,7 +10,7 @@ import extra/term_ui as ui
 import ./app { App }
 import ./doubt_words
 import ./doubts
-import ./flows
+import ./flow_file
 import ./gauges
 import ./named
 import ./network { Network }
@@ -57,7 +57,7 @@ fn load(options: Options) -> App {
   listed = read_file(options.reaches, text => reaches.parse(text))
   stations = read_file(options.gauges, text => gauges.parse(text, listed))
   net = Network.new(listed, stations)
-  readings = read_file(options.flows, text => flows.parse(text, net, options.missing))
+  readings = read_file(options.flows, text => flow_file.parse(text, net, options.missing))
   doubted = doubts.find(listed.all, stations, net, readings)
   App.new(net, readings, doubted)
 }
