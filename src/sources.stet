@@ -16,8 +16,8 @@ pub data Source {
 pub type Role =
   | measured      // a nearest gauge that has a reading
   | gap           // a nearest gauge that has none
-  | stand_in      // a gauge above a gap that has a reading
-  | silent_above  // a gauge above a gap that has none either
+  | stand_in      // a gauge that's above a gap, and has a reading
+  | silent_above  // a gauge that's above a gap, and has none
 
 pub fn Source.role(self) -> Role {
   match (@stands_in_for, @flow) {
