@@ -61,6 +61,6 @@ None.
 
 ### The reports
 - `--history` and `--total` take a gauge's exact id, and not a mouth's. Their lines end in LF, and ids are written as they are, in quotes if CSV needs them. Doubts don't change their exit code.
-- Asking for both, or giving `--history` more than once, even for one gauge, is refused with exit code 2, before the files are read.
+- A second `--history` is refused even if it names the same gauge. That, and asking for both reports, are refused before the files are read.
 - If its gauges are refused, a report prints nothing, and gives one reason: the first unknown id, or else one gauge that's repeated or one pair that overlaps. Whether they're refused doesn't depend on the readings.
 - In a total, a stand-in is "for" the gauge that I named, even if other silent gauges lie between them. Those aren't gaps. Each gauge's stand-ins go from the diagram's bottom up, and not by size as in that gauge's own list.
